@@ -1,0 +1,54 @@
+// Points and headings on the floor, in whole centimeters and degrees. As on the sketch, x runs to
+// the east (right) and y to the south (down).
+import vectors { Vec2, vec2 }
+
+// Wide enough for the end of the longest wall, sticking out of the largest room.
+pub type Coordinate = Int where -8000 <= it <= 8000
+
+pub data Point { x: Coordinate, y: Coordinate }
+
+// Degrees clockwise from north, which is the top of the sketch.
+pub type Heading = Int where 0 <= it < 360
+
+pub type Vector = Vec2<F64>
+
+pub fn Point.vector(self) -> Vector { vec2(F64(@x), F64(@y)) }
+
+pub fn Point.distance_to(self, other: Point) -> Int {
+  rounded((other.vector() - @vector()).length())
+}
+
+// Returns none if the two points are the same.
+pub fn Point.heading_to(self, other: Point) -> Heading? {
+  if self == other { return none }
+  turned(0, rounded(F64(other.x - @x).atan2(F64(@y - other.y)).to_degrees()))
+}
+
+pub fn turned(heading: Heading, degrees: Int) -> Heading {
+  (heading + degrees.floor_mod(360)) % 360
+}
+
+// Returns a vector of length 1.
+pub fn direction(heading: Heading) -> Vector {
+  angle = F64(heading).to_radians()
+  vec2(angle.sin(), -angle.cos())
+}
+
+pub fn rounded(number: F64) -> Int {
+  number.round().to_int() else panic("a measurement of a room is finite")
+}
+
+test "headings go clockwise from the top of the sketch" {
+  middle = Point { x: 100, y: 100 }
+  expect middle.heading_to(Point { x: 100, y: 0 }) == 0
+  expect middle.heading_to(Point { x: 200, y: 100 }) == 90
+  expect middle.heading_to(Point { x: 0, y: 200 }) == 225
+  expect middle.heading_to(middle) is none
+  expect turned(350, 15) == 5 and turned(5, -15) == 350
+}
+
+test "walking along a heading leads to a point on that heading" {
+  heading: Heading = each(0..360)
+  end = direction(heading).scale(1000.0)
+  expect Point { x: 0, y: 0 }.heading_to(Point { x: rounded(end.x), y: rounded(end.y) }) == heading
+}

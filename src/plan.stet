@@ -1,0 +1,100 @@
+// A room, and what the crew has placed in it.
+import unicode
+import ./geometry { Heading, Point }
+
+// Sight lines are traced in exact 128-bit arithmetic, which has room for sizes up to this.
+pub const max_length = 5000
+
+pub type RoomSide = Int where 100 <= it <= max_length
+pub type Length = Int where 20 <= it <= max_length
+
+// A focal length in millimeters, on a full-frame sensor.
+pub type Lens = Int where 8 <= it <= 400
+
+pub type Name = Text where is_name(it), "must be printable text with no space at either end"
+
+pub type Kind =
+  | speaker
+  | bystander  // someone who is filmed but doesn't speak
+  | camera(Lens)
+  | lamp
+  | stand
+  | mirror(Length)
+  | wall(Length)
+
+// `at` is the item's middle. A wall or a mirror runs across its heading, and a mirror reflects on
+// the side that it faces.
+pub data Item { name: Name, kind: Kind, at: Point, heading: Heading }
+
+// The north-west corner is at (0, 0).
+pub data Room { width: RoomSide, depth: RoomSide }
+
+pub type Plan { pub readonly room: Room, pub readonly items: List<Item> }
+  // Everything is in the room.
+  claim every item in @items { @room.holds(item.at) }
+  // A report that names a mirror can mean only one.
+  claim every i in 0..@items.size {
+    every j in 0..i { @items[i].name != @items[j].name }
+  }
+
+pub table Refusal | message: Str {
+  outside_room    | "That's outside the room."
+  name_taken      | "Something else has that name."
+  in_the_way      | "Something would be left outside the room. Move it first."
+}
+
+fn is_name(text: Str) -> Bool {
+  not text.is_empty()
+    and unicode.trim(text) == text
+    and not text.chars.any(c => c.is_unsafe_to_print())
+}
+
+pub fn Kind.is_person(self) -> Bool { self is :speaker | :bystander }
+pub fn Kind.is_equipment(self) -> Bool { self is :camera(_) | :lamp | :stand }
+
+pub table noun(kind: Kind) -> Str {
+  :speaker or :bystander => "Person"
+  :camera(_)             => "Camera"
+  :lamp                  => "Lamp"
+  :stand                 => "Stand"
+  :mirror(_)             => "Mirror"
+  :wall(_)               => "Wall"
+}
+
+pub fn Room.holds(self, point: Point) -> Bool { 0 <= point.x <= @width and 0 <= point.y <= @depth }
+
+pub fn Plan.new(room: Room = Room { width: 500, depth: 400 }) -> Plan { Plan { room, items: [] } }
+
+// Returns the first of "Lamp 1", "Lamp 2" and so on that isn't in use.
+pub fn Plan.free_name(self, kind: Kind) -> Name {
+  var number = 1
+  while @has_name("{noun(kind)} {number}") { number += 1 }
+  "{noun(kind)} {number}"
+}
+
+fn Plan.has_name(self, name: Str) -> Bool { @items.any(item => item.name == name) }
+
+pub fn Plan.add(edit self, item: Item) {
+  if not @room.holds(item.at) { fail Refusal.outside_room }
+  if @has_name(item.name) { fail Refusal.name_taken }
+  @items.push(item)
+}
+
+pub fn Plan.replace(edit self, index: Size, item: Item) {
+  require index < @items.size
+
+  if not @room.holds(item.at) { fail Refusal.outside_room }
+  if item.name != @items[index].name and @has_name(item.name) { fail Refusal.name_taken }
+  @items[index] = item
+}
+
+pub fn Plan.remove(edit self, index: Size) {
+  require index < @items.size
+
+  _ = @items.remove(index)
+}
+
+pub fn Plan.resize(edit self, room: Room) {
+  if not @items.all(item => room.holds(item.at)) { fail Refusal.in_the_way }
+  @room = room
+}
