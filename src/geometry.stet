@@ -28,6 +28,12 @@ pub fn turned(heading: Heading, degrees: Int) -> Heading {
   (heading + degrees.floor_mod(360)) % 360
 }
 
+// Seen from `eye`, this is positive if `second` is to the right of `first`, negative if it's to the
+// left, and 0 if the three are in line.
+pub fn sweep(eye: Point, first: Point, second: Point) -> Int {
+  (first.x - eye.x) * (second.y - eye.y) - (first.y - eye.y) * (second.x - eye.x)
+}
+
 // Returns a vector of length 1.
 pub fn direction(heading: Heading) -> Vector {
   angle = F64(heading).to_radians()
