@@ -6,6 +6,7 @@ import vectors { Vec2, vec2 }
 pub type Coordinate = Int where -8000 <= it <= 8000
 
 pub data Point { x: Coordinate, y: Coordinate }
+pub data Edge { from: Point, to: Point }
 
 // Degrees clockwise from north, which is the top of the sketch.
 pub type Heading = Int where 0 <= it < 360
@@ -13,6 +14,11 @@ pub type Heading = Int where 0 <= it < 360
 pub type Vector = Vec2<F64>
 
 pub fn Point.vector(self) -> Vector { vec2(F64(@x), F64(@y)) }
+
+// Rounds to the nearest centimeter.
+pub fn Point.offset(self, step: Vector) -> Point {
+  Point { x: @x + rounded(step.x), y: @y + rounded(step.y) }
+}
 
 pub fn Point.distance_to(self, other: Point) -> Int {
   rounded((other.vector() - @vector()).length())

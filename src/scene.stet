@@ -1,0 +1,67 @@
+// The shapes that a plan's items have on the floor.
+import ./geometry { Edge, Point, direction, turned }
+import ./plan { Item, Kind, Plan, Room }
+
+// The glass is this far in front of a mirror's place, so one that's put on a wall hangs clear of
+// it.
+const mirror_thickness = 2.0
+
+// The numbers here and in a Body are indexes into the plan's items.
+pub type Surface = outer_wall | wall(Size) | mirror(Size)
+
+// Something that can't be seen through.
+pub data Barrier { surface: Surface, edge: Edge }
+
+// A person or a piece of equipment. It hides nothing, since a sketch doesn't say how tall it is.
+pub data Body { item: Size, outline: List<Edge> }
+
+pub data Scene { barriers: List<Barrier>, bodies: List<Body> }
+
+pub table radius(kind: Kind) -> Int? {
+  :speaker or :bystander => 22
+  :camera(_) or :lamp    => 15
+  :stand                 => 8
+  :mirror(_) or :wall(_) => none
+}
+
+pub fn Scene.of(layout: Plan) -> Scene {
+  var walls = outer_walls(layout.room), mirrors = List<Barrier>(), bodies = List<Body>()
+  for index, item in layout.items {
+    if item.kind is :wall(length) {
+      walls.push(Barrier { surface: :wall(index), edge: face(item, length, 0.0) })
+    } else if item.kind is :mirror(length) {
+      mirrors.push(Barrier { surface: :mirror(index), edge: face(item, length, mirror_thickness) })
+    } else if radius(item.kind) is some(size) {
+      bodies.push(Body { item: index, outline: octagon(item.at, size) })
+    }
+  }
+
+  // Where two barriers meet, the earlier one stops a ray. Walls are first so that no reflection
+  // can slip through the joint.
+  Scene { barriers: walls + mirrors, bodies }
+}
+
+fn outer_walls(room: Room) -> List<Barrier> {
+  corners = [
+    Point { x: 0, y: 0 },
+    Point { x: room.width, y: 0 },
+    Point { x: room.width, y: room.depth },
+    Point { x: 0, y: room.depth },
+  ]
+  polygon(corners).map(edge => Barrier { surface: :outer_wall, edge })
+}
+
+// The edge runs from the item's own left to its right.
+fn face(item: Item, length: Int, ahead: F64) -> Edge {
+  middle = direction(item.heading).scale(ahead)
+  half = direction(turned(item.heading, 90)).scale(F64(length) / 2.0)
+  Edge { from: item.at.offset(middle - half), to: item.at.offset(middle + half) }
+}
+
+fn octagon(middle: Point, size: Int) -> List<Edge> {
+  polygon(List.filled_by(8, i => middle.offset(direction(i * 45).scale(F64(size)))))
+}
+
+fn polygon(corners: [Point]) -> List<Edge> {
+  List.filled_by(corners.size, i => Edge { from: corners[i], to: corners[(i + 1) % corners.size] })
+}
