@@ -40,6 +40,16 @@ pub fn sweep(eye: Point, first: Point, second: Point) -> Int {
   (first.x - eye.x) * (second.y - eye.y) - (first.y - eye.y) * (second.x - eye.x)
 }
 
+// Returns none unless each edge passes right through the other.
+pub fn Edge.crossing(self, other: Edge) -> Vector? {
+  (before, after) = (sweep(other.from, other.to, @from), sweep(other.from, other.to, @to))
+  if before * after >= 0 or sweep(@from, @to, other.from) * sweep(@from, @to, other.to) >= 0 {
+    return none
+  }
+
+  @from.vector() + (@to.vector() - @from.vector()).scale(F64(before) / F64(before - after))
+}
+
 // Returns a vector of length 1.
 pub fn direction(heading: Heading) -> Vector {
   angle = F64(heading).to_radians()

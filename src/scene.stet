@@ -1,5 +1,5 @@
 // The shapes that a plan's items have on the floor.
-import ./geometry { Edge, Point, direction, turned }
+import ./geometry { Edge, Point, Vector, direction, turned }
 import ./plan { Item, Kind, Plan, Room }
 
 // The glass is this far in front of a mirror's place, so one that's put on a wall hangs clear of
@@ -39,6 +39,20 @@ pub fn Scene.of(layout: Plan) -> Scene {
   // Where two barriers meet, the earlier one stops a ray. Walls are first so that no reflection
   // can slip through the joint.
   Scene { barriers: walls + mirrors, bodies }
+}
+
+// Returns every corner, and every point where a barrier cuts through something. As a ray sweeps
+// across the scene, what it meets can change only when it passes one of these.
+pub fn Scene.landmarks(self) -> List<Vector> {
+  var edges = @bodies.flat_map(body => body.outline)
+  var points = edges.map(edge => edge.from.vector())
+  for barrier in @barriers {
+    points.extend([barrier.edge.from.vector(), barrier.edge.to.vector()])
+    points.append(edges.filter_map(edge => edge.crossing(barrier.edge)))
+    edges.push(barrier.edge)
+  }
+
+  points
 }
 
 fn outer_walls(room: Room) -> List<Barrier> {
