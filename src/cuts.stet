@@ -1,6 +1,6 @@
 // The 180-degree rule: a cut between cameras on opposite sides of the line through two speakers
 // reverses the way that they look.
-import ./geometry { Point, sweep }
+import ./geometry { Edge, Point, sweep }
 import ./plan { Item, Kind }
 
 // Two indexes into a plan's items. `first` is the lower.
@@ -11,7 +11,6 @@ pub data Cut { cameras: Pair, crossed: List<Pair> }
 
 pub fn Cut.is_flagged(self) -> Bool { not @crossed.is_empty() }
 
-// The line goes on past both speakers. A camera that's on it is on neither side.
 fn crosses_line(speaker: Point, partner: Point, camera: Point, other: Point) -> Bool {
   // It's true just when one camera has the speaker on the partner's left and the other on the
   // right.
@@ -19,9 +18,7 @@ fn crosses_line(speaker: Point, partner: Point, camera: Point, other: Point) -> 
     == (sweep(camera, speaker, partner) > 0 and sweep(other, partner, speaker) > 0
       or sweep(camera, partner, speaker) > 0 and sweep(other, speaker, partner) > 0)
 
-  side = sweep(speaker, partner, camera)
-  other_side = sweep(speaker, partner, other)
-  side < 0 < other_side or other_side < 0 < side
+  Edge { from: speaker, to: partner }.separates(camera, other)
 }
 
 fn pairs(items: [Item], is_wanted: fn(Kind) -> Bool) -> List<Pair> {

@@ -2,7 +2,7 @@ import ./sets { item }
 
 // Ann and Ben sit on the line y = 200.
 fn flags(others: [Item]) -> List<Bool> {
-  var items: List<Item> = [item("Ann", :speaker, 200, 200), item("Ben", :speaker, 300, 200)]
+  var items: List<Item> = [item("Ann", :speaker, 2000, 2000), item("Ben", :speaker, 3000, 2000)]
   items.extend(others)
   all(items).map(cut => cut.is_flagged())
 }
@@ -10,27 +10,28 @@ fn flags(others: [Item]) -> List<Bool> {
 fn camera(x: geometry.Coordinate, y: geometry.Coordinate) -> Item { item("C", :camera(35), x, y) }
 
 test "only cameras on opposite sides are flagged" {
-  expect flags([camera(100, 300), camera(400, 300), camera(250, 100)]) == [false, true, true]
-  expect flags([camera(100, 300)]) == []
+  expect flags([camera(1000, 3000), camera(4000, 3000), camera(2500, 1000)]) == [false, true, true]
+  expect flags([camera(1000, 3000)]) == []
 }
 
 test "the line goes on past the speakers, and a centimeter over it counts" {
-  expect flags([camera(10, 199), camera(10, 201)]) == [true]
+  expect flags([camera(100, 1990), camera(100, 2010)]) == [true]
 }
 
 test "a camera on the line cuts with both sides" {
-  expect flags([camera(10, 200), camera(250, 100), camera(250, 300)]) == [false, false, true]
+  expect flags([camera(100, 2000), camera(2500, 1000), camera(2500, 3000)]) == [false, false, true]
 }
 
 test "a third speaker has a line with each of the others, and a bystander has none" {
-  expect flags([item("Cy", :bystander, 250, 100), camera(100, 300), camera(400, 300)]) == [false]
+  expect flags([item("Cy", :bystander, 2500, 1000), camera(1000, 3000), camera(4000, 3000)])
+    == [false]
 
   items = [
-    item("Ann", :speaker, 200, 200),
-    item("Ben", :speaker, 300, 200),
-    item("Cy", :speaker, 250, 100),
-    camera(100, 300),
-    camera(250, 300),
+    item("Ann", :speaker, 2000, 2000),
+    item("Ben", :speaker, 3000, 2000),
+    item("Cy", :speaker, 2500, 1000),
+    camera(1000, 3000),
+    camera(2500, 3000),
   ]
   expect all(items)
     == [Cut { cameras: Pair { first: 3, second: 4 }, crossed: [Pair { first: 0, second: 2 }] }]
@@ -38,10 +39,10 @@ test "a third speaker has a line with each of the others, and a bystander has no
 
 test "two speakers on one spot have no line" {
   items = [
-    item("Ann", :speaker, 200, 200),
-    item("Ben", :speaker, 200, 200),
+    item("Ann", :speaker, 2000, 2000),
+    item("Ben", :speaker, 2000, 2000),
     camera(0, 0),
-    camera(400, 400),
+    camera(4000, 4000),
   ]
   expect not all(items)[0].is_flagged()
 }

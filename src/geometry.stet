@@ -1,9 +1,9 @@
-// Points and headings on the floor, in whole centimeters and degrees. As on the sketch, x runs to
+// Points and headings on the floor, in whole millimeters and degrees. As on the sketch, x runs to
 // the east (right) and y to the south (down).
 import vectors { Vec2, vec2 }
 
 // Wide enough for the end of the longest wall, sticking out of the largest room.
-pub type Coordinate = Int where -8000 <= it <= 8000
+pub type Coordinate = Int where -80_000 <= it <= 80_000
 
 pub data Point { x: Coordinate, y: Coordinate }
 pub data Edge { from: Point, to: Point }
@@ -15,7 +15,7 @@ pub type Vector = Vec2<F64>
 
 pub fn Point.vector(self) -> Vector { vec2(F64(@x), F64(@y)) }
 
-// Rounds to the nearest centimeter.
+// Rounds to the nearest millimeter.
 pub fn Point.offset(self, step: Vector) -> Point {
   Point { x: @x + rounded(step.x), y: @y + rounded(step.y) }
 }
@@ -40,13 +40,18 @@ pub fn sweep(eye: Point, first: Point, second: Point) -> Int {
   (first.x - eye.x) * (second.y - eye.y) - (first.y - eye.y) * (second.x - eye.x)
 }
 
+// Whether the points are on opposite sides of the edge's line, which goes on past both ends. A
+// point that's on the line is on neither side.
+pub fn Edge.separates(self, point: Point, other: Point) -> Bool {
+  (side, other_side) = (sweep(@from, @to, point), sweep(@from, @to, other))
+  side < 0 < other_side or other_side < 0 < side
+}
+
 // Returns none unless each edge passes right through the other.
 pub fn Edge.crossing(self, other: Edge) -> Vector? {
-  (before, after) = (sweep(other.from, other.to, @from), sweep(other.from, other.to, @to))
-  if before * after >= 0 or sweep(@from, @to, other.from) * sweep(@from, @to, other.to) >= 0 {
-    return none
-  }
+  if not @separates(other.from, other.to) or not other.separates(@from, @to) { return none }
 
+  (before, after) = (sweep(other.from, other.to, @from), sweep(other.from, other.to, @to))
   @from.vector() + (@to.vector() - @from.vector()).scale(F64(before) / F64(before - after))
 }
 

@@ -1,12 +1,12 @@
-// A room, and what the crew has placed in it.
+// A room, and what the crew has placed in it. Lengths are in millimeters.
 import unicode
 import ./geometry { Heading, Point }
 
 // Sight lines are traced in exact 128-bit arithmetic, which has room for sizes up to this.
-pub const max_length = 5000
+pub const max_length = 50_000
 
-pub type RoomSide = Int where 100 <= it <= max_length
-pub type Length = Int where 20 <= it <= max_length
+pub type RoomSide = Int where 1000 <= it <= max_length
+pub type Length = Int where 200 <= it <= max_length
 
 // A focal length in millimeters, on a full-frame sensor.
 pub type Lens = Int where 8 <= it <= 400
@@ -63,7 +63,7 @@ pub table noun(kind: Kind) -> Str {
 
 pub fn Room.holds(self, point: Point) -> Bool { 0 <= point.x <= @width and 0 <= point.y <= @depth }
 
-pub fn Plan.new(room: Room = Room { width: 500, depth: 400 }) -> Plan { Plan { room, items: [] } }
+pub fn Plan.new(room: Room = Room { width: 5000, depth: 4000 }) -> Plan { Plan { room, items: [] } }
 
 // Returns the first of "Lamp 1", "Lamp 2" and so on that isn't in use.
 pub fn Plan.free_name(self, kind: Kind) -> Name {

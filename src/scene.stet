@@ -4,7 +4,7 @@ import ./plan { Item, Kind, Plan, Room }
 
 // The glass is this far in front of a mirror's place, so one that's put on a wall hangs clear of
 // it.
-const mirror_thickness = 2.0
+const mirror_thickness = 10.0
 
 // The numbers here and in a Body are indexes into the plan's items.
 pub type Surface = outer_wall | wall(Size) | mirror(Size)
@@ -18,9 +18,9 @@ pub data Body { item: Size, outline: List<Edge> }
 pub data Scene { barriers: List<Barrier>, bodies: List<Body> }
 
 pub table radius(kind: Kind) -> Int? {
-  :speaker or :bystander => 22
-  :camera(_) or :lamp    => 15
-  :stand                 => 8
+  :speaker or :bystander => 220
+  :camera(_) or :lamp    => 150
+  :stand                 => 80
   :mirror(_) or :wall(_) => none
 }
 
@@ -78,4 +78,12 @@ fn octagon(middle: Point, size: Int) -> List<Edge> {
 
 fn polygon(corners: [Point]) -> List<Edge> {
   List.filled_by(corners.size, i => Edge { from: corners[i], to: corners[(i + 1) % corners.size] })
+}
+
+test "rounding its ends turns even the smallest mirror by less than half a degree" {
+  heading = each(0..360)
+  mirror = Item { name: "Hand", kind: :mirror(200), at: Point { x: 0, y: 0 }, heading }
+  edge = face(mirror, 200, mirror_thickness)
+  skew = (edge.to.vector() - edge.from.vector()).dot(direction(heading)) / 200.0
+  expect skew.abs().to_degrees() < 0.5
 }
