@@ -55,6 +55,13 @@ pub fn Edge.crossing(self, other: Edge) -> Vector? {
   @from.vector() + (@to.vector() - @from.vector()).scale(F64(before) / F64(before - after))
 }
 
+// Returns where the point appears to be, if this edge is a mirror.
+pub fn Edge.image_of(self, point: Vector) -> Vector {
+  along = @to.vector() - @from.vector()
+  foot = @from.vector() + along.scale((point - @from.vector()).dot(along) / along.length_squared())
+  foot + foot - point
+}
+
 // Returns a vector of length 1.
 pub fn direction(heading: Heading) -> Vector {
   angle = F64(heading).to_radians()

@@ -10,8 +10,8 @@ pub data Aim { x: Step, y: Step }
 // How far along a ray something is, as an exact fraction of the ray's step.
 data Reach { over: i128, under: i128 } where under > 0
 
-// The points (x, y) + t * (dx, dy), for every t beyond `start`.
-data Ray { x: Int, y: Int, dx: Int, dy: Int, start: Reach }
+// The points ((x, y) + t * (dx, dy)) / scale, for every t beyond `start`.
+data Ray { x: Int, y: Int, dx: Int, dy: Int, scale: Int, start: Reach }
 
 data Stop { barrier: Barrier, reach: Reach }
 
@@ -21,8 +21,27 @@ pub data Leg { items: List<Size>, barrier: Barrier? }
 
 pub fn direct(shapes: Scene, eye: Point, aim: Aim) -> Leg { Ray.new(eye, aim).follow(shapes) }
 
+// Follows the same line of sight onward from `mirror`, which is where `direct` said that it ends.
+pub fn reflected(shapes: Scene, eye: Point, aim: Aim, mirror: Edge) -> Leg {
+  start = Ray.new(eye, aim).reach_of(mirror) else panic("the ray reaches the mirror")
+
+  // It's a ray from the eye's image, which counts only once it has come out through the glass.
+  (along_x, along_y) = (mirror.to.x - mirror.from.x, mirror.to.y - mirror.from.y)
+  scale = along_x * along_x + along_y * along_y
+  (x, y) = flipped(eye.x - mirror.from.x, eye.y - mirror.from.y, along_x, along_y)
+  (dx, dy) = flipped(aim.x, aim.y, along_x, along_y)
+  ray = Ray { x: mirror.from.x * scale + x, y: mirror.from.y * scale + y, dx, dy, scale, start }
+  ray.follow(shapes)
+}
+
+// Reflects a vector in an axis. To stay whole, it's multiplied by the axis's length squared.
+fn flipped(x: Int, y: Int, axis_x: Int, axis_y: Int) -> (Int, Int) {
+  (straight, across) = (axis_x * axis_x - axis_y * axis_y, 2 * axis_x * axis_y)
+  (straight * x + across * y, across * x - straight * y)
+}
+
 fn Ray.new(eye: Point, aim: Aim) -> Ray {
-  Ray { x: eye.x, y: eye.y, dx: aim.x, dy: aim.y, start: Reach { over: 0, under: 1 } }
+  Ray { x: eye.x, y: eye.y, dx: aim.x, dy: aim.y, scale: 1, start: Reach { over: 0, under: 1 } }
 }
 
 fn Ray.follow(self, shapes: Scene) -> Leg {
@@ -52,8 +71,8 @@ fn Ray.passes_through(self, body: Body, limit: Reach?) -> Bool {
 
 // Returns where the ray crosses the edge, whose ends count. One that's seen end-on is missed.
 fn Ray.reach_of(self, edge: Edge) -> Reach? {
-  (from_x, from_y) = (edge.from.x - @x, edge.from.y - @y)
-  (to_x, to_y) = (edge.to.x - @x, edge.to.y - @y)
+  (from_x, from_y) = (edge.from.x * @scale - @x, edge.from.y * @scale - @y)
+  (to_x, to_y) = (edge.to.x * @scale - @x, edge.to.y * @scale - @y)
   from_side = cross(@dx, @dy, from_x, from_y)
   to_side = cross(@dx, @dy, to_x, to_y)
   if from_side < 0 and to_side < 0 or from_side > 0 and to_side > 0 { return none }
@@ -67,7 +86,13 @@ fn Ray.reach_of(self, edge: Edge) -> Reach? {
   if @start.is_before(reach) { reach } else { none }
 }
 
-fn Reach.is_before(self, other: Reach) -> Bool { @over * other.under < other.over * @under }
+fn Reach.is_before(self, other: Reach) -> Bool {
+  claim result == (@over * other.under < other.over * @under)
+
+  // After a reflection in a large room, those products don't fit in 128 bits.
+  scaled = @over.mul_div(other.under, @under, :floor) else return @over < 0
+  scaled < other.over
+}
 
 fn Reach.is_within(self, limit: Reach?) -> Bool {
   end = limit else return true

@@ -1,5 +1,5 @@
 // The shapes that a plan's items have on the floor.
-import ./geometry { Edge, Point, Vector, direction, turned }
+import ./geometry { Edge, Point, Vector, direction, sweep, turned }
 import ./plan { Item, Kind, Plan, Room }
 
 // The glass is this far in front of a mirror's place, so one that's put on a wall hangs clear of
@@ -22,6 +22,11 @@ pub table radius(kind: Kind) -> Int? {
   :camera(_) or :lamp    => 150
   :stand                 => 80
   :mirror(_) or :wall(_) => none
+}
+
+// Returns the mirror that this is, unless `eye` can see only its back.
+pub fn Barrier.mirror_facing(self, eye: Point) -> Size? {
+  if @surface is :mirror(item) and sweep(eye, @edge.from, @edge.to) < 0 { item } else { none }
 }
 
 pub fn Scene.of(layout: Plan) -> Scene {

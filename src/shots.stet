@@ -1,18 +1,21 @@
 // What each camera's picture contains.
 //
-// The picture is cut at every landmark of the scene. Nothing changes within a piece, so one ray
-// for each finds even a sliver that shows through a gap.
+// The picture is cut at every landmark of the scene, and at its image in each mirror. Nothing
+// changes within a piece, so one ray for each finds even a sliver that shows through a gap.
 import ./framing { Column, Framing, Span, frame_width }
-import ./geometry { Vector }
+import ./geometry { Edge, Point, Vector }
 import ./plan { Item, Lens, Plan }
 import ./rays
-import ./scene { Scene, Surface }
+import ./scene { Barrier, Scene, Surface }
 
 // A piece of the picture, the items in it, and what's behind them.
-pub data Piece { span: Span, direct: List<Size>, backdrop: Surface? }
+pub data Piece { span: Span, direct: List<Size>, backdrop: Surface?, reflection: Reflection? }
 
-// An item in the picture. `span` runs from its leftmost visible point to its rightmost.
-pub data Sighting { item: Size, span: Span }
+pub data Reflection { mirror: Size, items: List<Size> }
+
+// An item in the picture, seen directly or in one mirror. `span` runs from its leftmost visible
+// point to its rightmost.
+pub data Sighting { item: Size, mirror: Size?, span: Span }
 
 // Each list runs from left to right. `camera` and the items are indexes into the plan's items.
 pub data Shot {
@@ -30,7 +33,8 @@ pub fn all(layout: Plan) -> List<Shot> {
   for camera, item in layout.items {
     :camera(lens) = item.kind else continue
     frame = Framing.new(item.at, item.heading, lens)
-    pieces = spans_between(frame, landmarks).map(span => piece_at(shapes, camera, frame, span))
+    pieces =
+      spans_between(shapes, frame, landmarks).map(span => piece_at(shapes, camera, frame, span))
     found.push(Shot {
       camera,
       lens,
@@ -43,21 +47,68 @@ pub fn all(layout: Plan) -> List<Shot> {
   found
 }
 
-fn spans_between(frame: Framing, landmarks: [Vector]) -> List<Span> {
+fn spans_between(shapes: Scene, frame: Framing, landmarks: [Vector]) -> List<Span> {
   var columns: List<Column> = [0, frame_width]
   columns.append(landmarks.filter_map(point => frame.column_of(point)))
+  for barrier in shapes.barriers {
+    if barrier.mirror_facing(frame.eye) is none { continue }
+    for point in landmarks {
+      image = barrier.edge.image_of(point)
+      if is_toward(frame.eye, barrier.edge, image) and frame.column_of(image) is some(column) {
+        columns.push(column)
+      }
+    }
+  }
+
   columns.sort()
   columns.dedup()
   List.filled_by(columns.size - 1, i => Span { left: columns[i], right: columns[i + 1] })
 }
 
+// Whether, seen from `eye`, the point is between the ends of a mirror that faces it.
+fn is_toward(eye: Point, mirror: Edge, point: Vector) -> Bool {
+  sight = point - eye.vector()
+  sight.cross(mirror.to.vector() - eye.vector())
+    <= 0.0
+    <= sight.cross(mirror.from.vector() - eye.vector())
+}
+
 fn piece_at(shapes: Scene, camera: Size, frame: Framing, span: Span) -> Piece {
-  leg = rays.direct(shapes, frame.eye, frame.aim(span))
-  Piece { span, direct: leg.items.filter(item => item != camera), backdrop: leg.barrier?.surface }
+  aim = frame.aim(span)
+  leg = rays.direct(shapes, frame.eye, aim)
+  Piece {
+    span,
+    // A camera sees itself only in a mirror.
+    direct: leg.items.filter(item => item != camera),
+    backdrop: leg.barrier?.surface,
+    reflection: reflection_in(shapes, frame.eye, aim, leg.barrier),
+  }
+}
+
+fn reflection_in(shapes: Scene, eye: Point, aim: rays.Aim, backdrop: Barrier?) -> Reflection? {
+  barrier = try backdrop
+  mirror = try barrier.mirror_facing(eye)
+  Reflection { mirror, items: rays.reflected(shapes, eye, aim, barrier.edge).items }
 }
 
 fn subjects(items: [Item], pieces: [Piece]) -> List<Sighting> {
-  left_to_right(sightings(pieces).filter(seen => items[seen.item].kind.is_person()))
+  all_seen = sightings(pieces)
+  var found = List<Sighting>()
+  for index, item in items {
+    if item.kind.is_person() and main_sighting(all_seen, index) is some(seen) { found.push(seen) }
+  }
+
+  left_to_right(found)
+}
+
+// Someone who shows several times is placed where they're seen directly, or else in the mirror
+// that's furthest to the left.
+fn main_sighting(found: [Sighting], item: Size) -> Sighting? {
+  if found.first_where(seen => seen.item == item and seen.mirror is none) is some(direct) {
+    return direct
+  }
+
+  found.first_where(seen => seen.item == item)
 }
 
 fn equipment(items: [Item], pieces: [Piece]) -> List<Sighting> {
@@ -67,7 +118,14 @@ fn equipment(items: [Item], pieces: [Piece]) -> List<Sighting> {
 fn sightings(pieces: [Piece]) -> List<Sighting> {
   var found = List<Sighting>()
   for piece in pieces {
-    for item in piece.direct { widen(edit found, Sighting { item, span: piece.span }) }
+    for item in piece.direct {
+      widen(edit found, Sighting { item, mirror: none, span: piece.span })
+    }
+
+    reflection = piece.reflection else continue
+    for item in reflection.items {
+      widen(edit found, Sighting { item, mirror: reflection.mirror, span: piece.span })
+    }
   }
 
   found
@@ -75,7 +133,7 @@ fn sightings(pieces: [Piece]) -> List<Sighting> {
 
 // Joins `next` to the sighting that it continues, if there is one.
 fn widen(edit found: List<Sighting>, next: Sighting) {
-  if found.find_where(seen => seen.item == next.item) is some(at) {
+  if found.find_where(seen => seen.item == next.item and seen.mirror == next.mirror) is some(at) {
     found[at].span.right = next.span.right
   } else {
     found.push(next)

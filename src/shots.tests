@@ -8,7 +8,12 @@ fn filmed(others: [Item]) -> Plan {
 }
 
 fn names(layout: Plan, found: [Sighting]) -> Text {
-  found.map(seen => layout.items[seen.item].name).join(", ")
+  found
+    .map(seen => {
+      place = if seen.mirror is some(mirror) { " in {layout.items[mirror].name}" } else { "" }
+      "{layout.items[seen.item].name}{place}"
+    })
+    .join(", ")
 }
 
 fn subjects_of(layout: Plan, shot: Size = 0) -> Text { names(layout, all(layout)[shot].subjects) }
@@ -71,4 +76,69 @@ test "someone who shows on both sides of a pillar is listed once" {
 test "a lamp behind a speaker's head is reported" {
   layout = filmed([item("Ann", :speaker, 2500, 3000), item("Back", :lamp, 2500, 500)])
   expect equipment_of(layout) == "Back"
+}
+
+// The camera is at x = 2500, so this shows it what's beside it at x = 4500.
+fn glass(heading: geometry.Heading = 180) -> Item {
+  item("Glass", :mirror(400), 3500, 1000, heading)
+}
+
+test "a lamp that's out of frame is reported with the mirror that shows it" {
+  layout =
+    filmed([item("Other", :mirror(400), 1500, 1000, 180), glass(), item("Key", :lamp, 4500, 3800)])
+  expect equipment_of(layout) == "Key in Glass"
+}
+
+test "the back of a mirror reflects nothing, and hides what's behind it" {
+  layout = filmed([glass(0), item("Key", :lamp, 4500, 3800), item("Boom", :stand, 3750, 300)])
+  expect equipment_of(layout) == ""
+}
+
+test "a wall blocks a reflection on the way to the mirror, or on the way back" {
+  wall = item("Wall", :wall(700), each(3000, 4000), 2400)
+  expect equipment_of(filmed([glass(), item("Key", :lamp, 4500, 3800), wall])) == ""
+}
+
+test "a wall behind the mirror doesn't block it" {
+  wall = item("Wall", :wall(3000), 3500, each(500, 1000))
+  expect equipment_of(filmed([glass(), item("Key", :lamp, 4500, 3800), wall])) == "Key in Glass"
+}
+
+test "a camera sees itself, even in two mirrors that overlap" {
+  layout =
+    filmed([item("Hall", :mirror(600), 2500, 0, 180), item("Spare", :mirror(600), 2600, 0, 180)])
+  expect equipment_of(layout) == "Wide in Hall"
+}
+
+test "equipment is reported for each way that it shows, and a person only once" {
+  (west, east) =
+    (item("West", :mirror(3000), 1500, 2000, 90), item("East", :mirror(3000), 3500, 2000, 270))
+  expect equipment_of(filmed([west, east, item("Key", :lamp, 2500, 500)]))
+    == "Key in West, Key, Key in East"
+
+  layout = filmed([west, east, item("Ann", :speaker, 2200, 500), item("Ben", :speaker, 2800, 500)])
+  expect subjects_of(layout) == "Ann, Ben"
+}
+
+test "someone who shows only in a mirror is a subject there" {
+  layout = filmed([glass(), item("Ann", :speaker, 4500, 3700), item("Ben", :speaker, 3300, 2800)])
+  expect subjects_of(layout) == "Ann in Glass, Ben"
+}
+
+test "a second reflection isn't followed" {
+  periscope: List<Item> = [
+    item("First", :mirror(400), 2500, 1000, 135),
+    item("Second", :mirror(900), 4500, 1000, 225),
+  ]
+  expect equipment_of(filmed(periscope + [item("Key", :lamp, 3500, 1000)]))
+    == "Key in First, Key, Key in Second"
+  expect equipment_of(filmed(periscope + [item("Key", :lamp, 4500, 3500)])) == ""
+}
+
+test "the largest room, mirror and lens fit the arithmetic" {
+  var hall = Plan.new(plan.Room { width: 50_000, depth: 50_000 })
+  hall.add(item("Long", :camera(each(8, 400)), 200, 49_800, 45))
+  hall.add(item("Huge", :mirror(50_000), 49_000, 1000, 225))
+  hall.add(item("Wall", :wall(50_000), 0, 50_000, 45))
+  expect equipment_of(hall) == "Long in Huge"
 }
