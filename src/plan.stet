@@ -37,10 +37,20 @@ pub type Plan { pub readonly room: Room, pub readonly items: List<Item> }
     every j in 0..i { @items[i].name != @items[j].name }
   }
 
-pub table Refusal | message: Str {
-  outside_room    | "That's outside the room."
-  name_taken      | "Something else has that name."
-  in_the_way      | "Something would be left outside the room. Move it first."
+// Why a change to a plan wasn't made.
+pub table Refusal  | message: Str {
+  outside_room     | "That's outside the room."
+  name_taken       | "Something else has that name."
+  in_the_way       | "Something would be left outside the room. Move it first."
+  room_size        | "A room's sides are from 1 m to 50 m."
+  bad_name         | "A name can't be blank, or have control characters."
+  nothing_selected | "Add something first."
+  nobody_to_face   | "There's nobody to face."
+  not_a_person     | "Only a person can speak."
+  no_size          | "Only a lens, a wall or a mirror can be made longer or shorter."
+  at_limit         | "That's as far as it goes."
+  nothing_to_undo  | "There's nothing to undo."
+  nothing_to_redo  | "There's nothing to redo."
 }
 
 fn is_name(text: Str) -> Bool {

@@ -1,0 +1,83 @@
+fn after(changes: [Change]) -> Editor {
+  var desk = Editor.new(Plan.new())
+  for change in changes { desk.apply(change) }
+  desk
+}
+
+test "the first two speakers land facing each other" {
+  [first, second] =
+    after([:add(:speaker), :add(:speaker)]).layout.items else panic("two were added")
+  expect first.at.heading_to(second.at) == first.heading
+  expect second.at.heading_to(first.at) == second.heading
+}
+
+test "new things don't land on each other, until the room is full" {
+  items = after(List.filled(60, Change.add(:lamp))).layout.items
+  expect items.size == 60 and Set.of(items[..20].map(item => (item.at.x, item.at.y))).size == 20
+}
+
+test "a move stops at the wall" {
+  desk = after([:add(:lamp), :alter(:move(-9000, 9000))])
+  expect desk.selected_item()?.at == Point { x: 0, y: 4000 }
+}
+
+test "lenses step through the usual lengths, and walls by 20 cm" {
+  expect after([:add(:camera(50)), :alter(:lengthen)]).selected_item()?.kind == :camera(70)
+  expect after([:add(:camera(32)), :alter(:shorten)]).selected_item()?.kind == :camera(28)
+  expect after([:add(:wall(1000)), :alter(:lengthen)]).selected_item()?.kind == :wall(1200)
+  expect after([:add(:camera(400)), :alter(:lengthen)]) fails :at_limit
+  expect after([:add(:mirror(200)), :alter(:shorten)]) fails :at_limit
+  expect after([:add(:lamp), :alter(:shorten)]) fails :no_size
+}
+
+test "a camera faces each speaker in turn, and the point between them" {
+  var desk = after([:add(:speaker), :add(:speaker), :add(:camera(35)), :alter(:turn(-90))])
+  for expected in [14, 37, 51, 14] {
+    desk.apply(:alter(:face_next))
+    expect desk.selected_item()?.heading == expected
+  }
+
+  expect after([:add(:speaker), :alter(:face_next)]) fails :nobody_to_face
+}
+
+test "a name is trimmed, and can't be blank" {
+  expect after([:add(:speaker), :alter(:rename(" Ann "))]).selected_item()?.name == "Ann"
+  expect after([:add(:speaker), :alter(:rename(" "))]) fails :bad_name
+}
+
+test "a run of moves is undone at once" {
+  var desk = after([:add(:lamp), :alter(:move(100, 0)), :alter(:move(0, 100))])
+  desk.undo()
+  expect desk.layout == after([:add(:lamp)]).layout
+}
+
+test "any changes can all be undone and redone, and one that's refused does nothing" (
+  picks: List<u8>,
+) {
+  changes: List<Change> = [
+    :add(:speaker),
+    :add(:camera(35)),
+    :add(:wall(400)),
+    :remove,
+    :resize_room(-1000, 0),
+    :alter(:move(500, 0)),
+    :alter(:turn(15)),
+    :alter(:face_next),
+    :alter(:shorten),
+    :alter(:toggle_speaking),
+    :alter(:rename("Ann")),
+  ]
+  var desk = Editor.new(Plan.new())
+  for pick in picks {
+    if pick >= 200 { desk.select_next(-1) }
+    before = desk
+    desk.apply(changes[pick % changes.size]) catch _ { expect desk == before }
+    expect (desk.selected_item() is none) == desk.layout.items.is_empty()
+  }
+
+  final = desk.layout
+  while not desk.past.is_empty() { desk.undo() }
+  expect desk.layout == Plan.new()
+  while not desk.future.is_empty() { desk.redo() }
+  expect desk.layout == final
+}
