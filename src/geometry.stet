@@ -34,6 +34,9 @@ pub fn turned(heading: Heading, degrees: Int) -> Heading {
   (heading + degrees.floor_mod(360)) % 360
 }
 
+// The nearest of the eight compass points, where north is 0 and north-east is 1.
+pub fn octant(heading: Heading) -> Size { (heading + 22) / 45 % 8 }
+
 // Seen from `eye`, this is positive if `second` is to the right of `first`, negative if it's to the
 // left, and 0 if the three are in line.
 pub fn sweep(eye: Point, first: Point, second: Point) -> Int {

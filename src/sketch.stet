@@ -94,7 +94,7 @@ fn Paper.print(self, edit frame: Frame) {
   }
 }
 
-fn arrow_for(heading: Heading) -> Str { arrows[(heading + 22) / 45 % 8] }
+fn arrow_for(heading: Heading) -> Str { arrows[geometry.octant(heading)] }
 
 fn Paper.arrow(self, edit frame: Frame, item: Item) {
   if scene.radius(item.kind) is none { return }

@@ -1,0 +1,35 @@
+// The phrases that describe a plan.
+import ./geometry { Heading }
+import ./framing { field_of_view }
+import ./plan { Kind, Room }
+
+const compass_points = ["N", "NE", "E", "SE", "S", "SW", "W", "NW"]
+
+// Rounds to the nearest centimeter.
+pub fn meters(millimeters: Int) -> Text {
+  require millimeters >= 0
+
+  centimeters = (millimeters + 5) / 10
+  "{centimeters / 100}.{(centimeters % 100).zero_pad(2)} m"
+}
+
+pub fn bearing(heading: Heading) -> Text { "{compass_points[geometry.octant(heading)]} {heading}°" }
+
+pub fn room_size(room: Room) -> Text { "{meters(room.width)} × {meters(room.depth)}" }
+
+pub fn lens(length: plan.Lens) -> Text { "{length} mm, {field_of_view(length)}° wide" }
+
+pub fn kind(of: Kind) -> Text {
+  match of {
+    :speaker => "speaker"
+    :bystander => "silent"
+    :camera(length) => lens(length)
+    :lamp => "lamp"
+    :stand => "stand"
+    :mirror(length) => "{meters(length)} mirror"
+    :wall(length) => "{meters(length)} wall"
+  }
+}
+
+expect meters(0) == "0.00 m" and meters(1050) == "1.05 m" and meters(1995) == "2.00 m"
+expect bearing(22) == "N 22°" and bearing(23) == "NE 23°" and bearing(350) == "N 350°"
