@@ -24,3 +24,5 @@ pub fn tag(item: Item) -> Text {
 
   tui.truncate(item.name, max_tag_width)
 }
+
+pub fn initial(item: Item) -> Text { "{item.name.char_list()[0]}" }

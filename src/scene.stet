@@ -35,7 +35,7 @@ pub fn Scene.of(layout: Plan) -> Scene {
     if item.kind is :wall(length) {
       walls.push(Barrier { surface: :wall(index), edge: face(item, length, 0.0) })
     } else if item.kind is :mirror(length) {
-      mirrors.push(Barrier { surface: :mirror(index), edge: face(item, length, mirror_thickness) })
+      mirrors.push(Barrier { surface: :mirror(index), edge: glass(item, length) })
     } else if radius(item.kind) is some(size) {
       bodies.push(Body { item: index, outline: octagon(item.at, size) })
     }
@@ -70,6 +70,8 @@ fn outer_walls(room: Room) -> List<Barrier> {
   polygon(corners).map(edge => Barrier { surface: :outer_wall, edge })
 }
 
+pub fn glass(mirror: Item, length: Int) -> Edge { face(mirror, length, mirror_thickness) }
+
 // The edge runs from the item's own left to its right.
 fn face(item: Item, length: Int, ahead: F64) -> Edge {
   middle = direction(item.heading).scale(ahead)
@@ -88,7 +90,7 @@ fn polygon(corners: [Point]) -> List<Edge> {
 test "rounding its ends turns even the smallest mirror by less than half a degree" {
   heading = each(0..360)
   mirror = Item { name: "Hand", kind: :mirror(200), at: Point { x: 0, y: 0 }, heading }
-  edge = face(mirror, 200, mirror_thickness)
+  edge = glass(mirror, 200)
   skew = (edge.to.vector() - edge.from.vector()).dot(direction(heading)) / 200.0
   expect skew.abs().to_degrees() < 0.5
 }

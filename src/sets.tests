@@ -17,6 +17,22 @@ pub fn plan_of(items: [Item]) -> Plan {
   built
 }
 
+// An interview with two mistakes: Camera 1 sees a lamp in the mirror, and Camera 3 is over the
+// line.
+pub fn kitchen() -> Plan {
+  plan_of([
+    item("Camera 1", :camera(28), 2500, 3800, 0),
+    item("Camera 2", :camera(85), 4000, 2700, 299),
+    item("Camera 3", :camera(85), 500, 700, 107),
+    item("Ann", :speaker, 1800, 1500, 90),
+    item("Ben", :speaker, 3200, 1500, 270),
+    item("Lamp 1", :lamp, 3300, 3200, 315),
+    item("Stand 1", :stand, 400, 3500, 0),
+    item("Mirror 1", :mirror(1000), 2700, 0, 180),
+    item("Wall 1", :wall(1200), 600, 2900, 0),
+  ])
+}
+
 // Returns a cluttered room. Half of them are laid out on a coarse grid, where things line up,
 // touch and coincide.
 pub fn random_plan(seed: u64) -> Plan {

@@ -26,6 +26,42 @@ pub data Shot {
   equipment: List<Sighting>,
 }
 
+// Which way someone looks, in the picture.
+pub table Gaze | words: Str            | mark: Str {
+  left         | "looks left"          | "←"
+  right        | "looks right"         | "→"
+  at_lens      | "looks into the lens" | "•"
+  away         | "is seen from behind" | "↑"
+}
+
+// Someone who faces within this many degrees of the line of sight looks to neither side.
+const straight_gaze = 3.0
+
+pub fn Piece.shows(self, seen: Sighting) -> Bool {
+  mirror = seen.mirror else return @direct.has(seen.item)
+  @reflection is some(image) and image.mirror == mirror and image.items.has(seen.item)
+}
+
+// Returns the vector to the item from the camera, or for a reflection from the camera's image.
+pub fn Shot.sight_line(self, items: [Item], seen: Sighting) -> Vector {
+  var eye = items[@camera].at.vector()
+  if seen.mirror is some(mirror) and items[mirror].kind is :mirror(length) {
+    eye = scene.glass(items[mirror], length).image_of(eye)
+  }
+
+  items[seen.item].at.vector() - eye
+}
+
+pub fn Shot.gaze(self, items: [Item], seen: Sighting) -> Gaze {
+  (sight, facing) = (@sight_line(items, seen), geometry.direction(items[seen.item].heading))
+  degrees = sight.cross(facing).atan2(sight.dot(facing)).to_degrees()
+  if degrees.abs() < straight_gaze { return :away }
+  if degrees.abs() > 180.0 - straight_gaze { return :at_lens }
+
+  // A mirror swaps left and right.
+  if (degrees > 0.0) == (seen.mirror is none) { :right } else { :left }
+}
+
 pub fn all(layout: Plan) -> List<Shot> {
   shapes = Scene.of(layout)
   landmarks = shapes.landmarks()

@@ -142,3 +142,16 @@ test "the largest room, mirror and lens fit the arithmetic" {
   hall.add(item("Wall", :wall(50_000), 0, 50_000, 45))
   expect equipment_of(hall) == "Long in Huge"
 }
+
+test "crossing the line reverses a gaze, and so does a mirror at the side" {
+  layout = filmed([
+    item("Ann", :speaker, 2500, 1000, 90),
+    item("Reverse", :camera(18), 2500, 200, 180),
+    item("Front", :camera(18), 4000, 1000, 270),
+    item("Back", :camera(18), 2000, 1000, 90),
+    item("Aside", :camera(85), 2500, 3000, 315),
+    item("West", :mirror(600), 1500, 2000, 90),
+  ])
+  gazes = all(layout).map(shot => shot.gaze(layout.items, shot.subjects[0]))
+  expect gazes == [:right, :left, :at_lens, :away, :left]
+}
