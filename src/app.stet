@@ -1,18 +1,23 @@
 // The state of the interface.
 import ./editor { Change, Editor }
 import ./plan { Plan }
+import ./review { Review }
 
 pub type Mode = arranging | naming | sizing_room | reading_help
 
 pub type App {
   pub readonly editor: Editor,
+  // Kept up to date with the editor's plan, since the screen is drawn several times for each key.
+  pub readonly review: Frozen<Review>,
   pub mode: Mode = :arranging,
   pub typed_name: Text = "",
   // Why the last key did nothing.
   pub notice: Text = "",
 }
 
-pub fn App.new(layout: Plan) -> App { App { editor: Editor.new(layout) } }
+pub fn App.new(layout: Plan) -> App {
+  App { editor: Editor.new(layout), review: Frozen.of(Review.of(layout)) }
+}
 
 pub fn App.apply(edit self, change: Change) { @attempt((edit desk) => desk.apply(change)) }
 pub fn App.undo(edit self) { @attempt((edit desk) => desk.undo()) }
@@ -22,6 +27,7 @@ pub fn App.select_next(edit self, step: Int) { @editor.select_next(step) }
 fn App.attempt(edit self, action: fn(edit Editor) fails plan.Refusal) {
   @notice.clear()
   action(edit @editor) catch refusal { @notice = refusal.message }
+  if @review.layout != @editor.layout { @review = Frozen.of(Review.of(@editor.layout)) }
 }
 
 pub fn App.start_naming(edit self) {

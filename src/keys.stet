@@ -26,6 +26,7 @@ pub const help = [
   ("x Delete", "Remove it"),
   ("u U", "Undo or redo"),
   ("r", "Change the room's size"),
+  ("PgUp PgDn", "Scroll the shots"),
   ("q", "Quit"),
 ]
 

@@ -4,7 +4,11 @@ import extra/tui { Style }
 import ./app { App }
 import ./keys
 import ./looks
+import ./plan { Item }
+import ./review { Review }
+import ./shots { Shot }
 import ./sketch
+import ./strip
 import ./wording { meters }
 
 pub fn show(edit state: App) {
@@ -13,7 +17,15 @@ pub fn show(edit state: App) {
     false
   })
 
-  room_panel(state)
+  ui.row(height: :fill, () => {
+    ui.column(width: :percent(55), () => {
+      room_panel(state)
+      cuts_panel(state.review)
+    })
+
+    shot_list(state.review, state.editor.selected)
+  })
+
   status_line(state)
   for line in keys.reminders { ui.label(line, style: looks.muted) }
 
@@ -29,6 +41,60 @@ fn room_panel(state: App) {
   layout = state.editor.layout
   ui.panel("Room {wording.room_size(layout.room)}", width: :fill, height: :fill, () => {
     ui.canvas((edit frame) => sketch.draw(edit frame, layout, state.editor.selected))
+  })
+}
+
+fn cuts_panel(found: Review) {
+  flagged = found.cuts.count(cut => cut.is_flagged())
+  title = if flagged == 0 {
+    "Cuts"
+  } else {
+    "Cuts: {flagged} of {found.cuts.size} would reverse a gaze"
+  }
+
+  ui.panel(title, height: :percent(25), () => {
+    if found.cuts.is_empty() { ui.label("It takes two cameras to cut.", style: looks.muted) }
+    ui.with_size((_, rows) => {
+      // One more than fits makes the panel end in an ellipsis.
+      for cut in found.cuts.first_items(rows + 1) {
+        style = if cut.is_flagged() { looks.alarm } else { Style { color: :green } }
+        ui.text(wording.verdict(found.layout.items, cut), style)
+      }
+    })
+  })
+}
+
+fn shot_list(found: Review, selected: Size?) {
+  if found.shots.is_empty() {
+    return ui.panel("Shots", width: :fill, () => ui.text("Press c to add a camera.", looks.muted))
+  }
+
+  ui.scroll_list("shots", found.shots.size, takes_focus: false, index => {
+    shot = found.shots[index]
+    shot_entry(found.layout.items, shot, is_selected: selected == shot.camera)
+  })
+
+  current = found.shots.find_where(shot => selected == shot.camera)
+  if ui.has_changed("selected shot", if current is some(index) { "{index}" } else { "" })
+      and current is some(index) {
+    ui.scroll_to("shots", index)
+  }
+}
+
+fn shot_entry(items: [Item], shot: Shot, is_selected: Bool) {
+  ui.canvas(
+    height: :fixed(strip.height),
+    (edit frame) => strip.draw(edit frame, items, shot, is_selected),
+  )
+
+  subjects =
+    shot.subjects.map(seen => "{wording.sighting(items, seen)} {shot.gaze(items, seen).mark}")
+  ui.column(padding: (1, 0), () => {
+    ui.text(if subjects.is_empty() { "Nobody is in the shot." } else { subjects.join(", ") })
+    if not shot.equipment.is_empty() {
+      gear = shot.equipment.map(seen => wording.sighting(items, seen))
+      ui.text("Gear: {gear.join(", ")}", Style { color: :yellow })
+    }
   })
 }
 

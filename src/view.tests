@@ -1,4 +1,5 @@
 import ./plan { Plan }
+import ./sets { kitchen }
 
 // Returns the text on the screen after these keys are typed.
 fn screen_after(typed: Str, layout: Plan = Plan.new(), size: (Int, Int) = (80, 24)) -> Text {
@@ -48,6 +49,27 @@ test "the room is resized with the arrows" {
 
 test "the help opens and closes" {
   expect screen_after("?").contains("Turn it 1°") and not screen_after("??").contains("Turn it 1°")
+}
+
+test "each shot lists its subjects and its equipment, and the cuts are judged" {
+  screen = screen_after("", kitchen(), (160, 40))
+  expect screen.contains("Ann →, Ben ←")
+  expect screen.contains("Gear: Camera 3, Camera 1 in Mirror 1, Lamp 1 in Mirror 1")
+  expect screen.contains("✓ Camera 1 + Camera 2 cut together")
+  expect screen.contains("✗ Camera 1 + Camera 3 cross Ann–Ben")
+  expect screen.contains("2 of 3 would reverse a gaze")
+}
+
+test "a flag comes when a camera is moved over the line, and goes when that's undone" {
+  expect screen_after("ppcc{up.repeat(20)}").contains("✓ Camera 1 + Camera 2")
+  expect screen_after("ppcc{up.repeat(21)}").contains("✗ Camera 1 + Camera 2")
+  expect screen_after("ppcc{up.repeat(21)}u").contains("✓ Camera 1 + Camera 2")
+}
+
+test "the shots scroll to the selected camera, or by the page" {
+  expect screen_after("cccccccc").contains("┌ Camera 8")
+  expect screen_after("cccccccc\t").contains("┌ Camera 1")
+  expect not screen_after("cccccccc\t\x1b[6~").contains("┌ Camera 1")
 }
 
 test "no keys crash it, on a screen of any size" (picks: [u8; 30], columns: u8, rows: u8) {

@@ -1,7 +1,9 @@
 // The phrases that describe a plan.
+import ./cuts { Cut }
 import ./geometry { Heading }
 import ./framing { field_of_view }
-import ./plan { Kind, Room }
+import ./plan { Item, Kind, Room }
+import ./shots { Sighting }
 
 const compass_points = ["N", "NE", "E", "SE", "S", "SW", "W", "NW"]
 
@@ -29,6 +31,19 @@ pub fn kind(of: Kind) -> Text {
     :mirror(length) => "{meters(length)} mirror"
     :wall(length) => "{meters(length)} wall"
   }
+}
+
+pub fn sighting(items: [Item], seen: Sighting) -> Text {
+  mirror = seen.mirror else return items[seen.item].name
+  "{items[seen.item].name} in {items[mirror].name}"
+}
+
+pub fn verdict(items: [Item], cut: Cut) -> Text {
+  cameras = "{items[cut.cameras.first].name} + {items[cut.cameras.second].name}"
+  if not cut.is_flagged() { return "✓ {cameras} cut together" }
+
+  lines = cut.crossed.map(line => "{items[line.first].name}–{items[line.second].name}")
+  "✗ {cameras} cross {lines.join(", ")}"
 }
 
 expect meters(0) == "0.00 m" and meters(1050) == "1.05 m" and meters(1995) == "2.00 m"
