@@ -1,10 +1,16 @@
 // Draws the room from above. Lines are made of Braille dots, which are about square, since a cell
 // has two across and four down.
+import vectors { vec2 }
 import extra/tui { Frame, Style }
+import ./cuts
+import ./framing { Framing, Span, frame_width }
 import ./geometry { Edge, Heading, Vector, direction, rounded }
 import ./looks
 import ./plan { Item, Plan, Room }
+import ./rays
+import ./review { Review }
 import ./scene { Scene }
+import ./shots { Shot }
 
 const arrows = ["↑", "↗", "→", "↘", "↓", "↙", "←", "↖"]
 const blank_braille = 0x2800
@@ -15,11 +21,23 @@ data Cell { dots: u8 = 0, style: Style = Style {} }
 // `margin` is the number of dots to the left of the room. `cells` is keyed by column and row.
 type Paper { room: Room, dot_size: F64, margin: Int, cells: Map<(Int, Int), Cell> }
 
-pub fn draw(edit frame: Frame, layout: Plan, selected: Size?) {
+pub fn draw(edit frame: Frame, found: Review, selected: Size?) {
   if frame.columns == 0 or frame.rows == 0 { return }
 
+  layout = found.layout
+  shapes = Scene.of(layout)
   var paper = Paper.new(layout.room, frame.columns, frame.rows)
-  paper.draw_shapes(layout)
+  paper.draw_speaker_lines(found)
+
+  // Selecting a camera hides the others' sight lines.
+  is_focused = found.shots.any(shot => selected == shot.camera)
+  for shot in found.shots {
+    if not is_focused or selected == shot.camera {
+      paper.draw_sight_lines(layout.items, shapes, shot)
+    }
+  }
+
+  paper.draw_shapes(layout, shapes)
   paper.print(edit frame)
 
   for item in layout.items { paper.label(edit frame, item, is_selected: false) }
@@ -36,8 +54,50 @@ fn Paper.new(room: Room, columns: Size, rows: Size) -> Paper {
   Paper { room, dot_size, margin: spare_dots / 4 * 2, cells: Map() }
 }
 
-fn Paper.draw_shapes(edit self, layout: Plan) {
-  shapes = Scene.of(layout)
+fn Paper.draw_speaker_lines(edit self, found: Review) {
+  items = found.layout.items
+  for pair in cuts.speaker_pairs(items) {
+    from = items[pair.first].at.vector()
+    along = (items[pair.second].at.vector() - from).normalize() else continue
+    beyond = along.scale(F64(@room.width + @room.depth))
+    color: tui.Color = if found.cuts.any(cut => cut.crossed.has(pair)) { :red } else { :green }
+    @line(from - beyond, from + beyond, Style { color }, spacing: 2.0)
+  }
+}
+
+// Draws the two edges of the picture, and the path by which it catches each thing in a mirror.
+fn Paper.draw_sight_lines(edit self, items: [Item], shapes: Scene, shot: Shot) {
+  view = Framing.new(items[shot.camera].at, items[shot.camera].heading, shot.lens)
+  for side in [0, frame_width] {
+    end = sight_end(shapes, view, Span { left: side, right: side }) else continue
+    @line(
+      view.eye.vector(),
+      end,
+      Style { color: looks.color(:camera(shot.lens)), dim: true },
+      spacing: 3.0,
+    )
+  }
+
+  for seen in shot.equipment {
+    mirror = seen.mirror else continue
+    pieces = shot.pieces.filter(piece => piece.shows(seen))
+    bounce =
+      sight_end(shapes, view, pieces[pieces.size / 2].span) else panic("it ends on the mirror")
+    style = Style { color: looks.color(items[mirror].kind), dim: true }
+    @line(view.eye.vector(), bounce, style, spacing: 3.0)
+    @line(items[seen.item].at.vector(), bounce, style, spacing: 3.0)
+  }
+}
+
+fn sight_end(shapes: Scene, view: Framing, span: Span) -> Vector? {
+  aim = view.aim(span)
+  edge = (try rays.direct(shapes, view.eye, aim).barrier).edge
+  (step, along) = (vec2(F64(aim.x), F64(aim.y)), edge.to.vector() - edge.from.vector())
+  view.eye.vector()
+    + step.scale((edge.from.vector() - view.eye.vector()).cross(along) / step.cross(along))
+}
+
+fn Paper.draw_shapes(edit self, layout: Plan, shapes: Scene) {
   for body in shapes.bodies {
     for edge in body.outline {
       @edge(edge, Style { color: looks.color(layout.items[body.item].kind) })

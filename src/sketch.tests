@@ -7,7 +7,7 @@ test "each thing is drawn where it stands, with its name and the way that it fac
     item("Mirror 1", :mirror(800), 2500, 0, 180),
   ])
   var frame = Frame.new((51, 21))
-  draw(edit frame, layout, none)
+  draw(edit frame, Review.of(layout), none)
   picture = frame.text()
   lines = picture.lines()
   expect lines[5].char_list()[10] == '→' and lines[7].contains("Ann")
@@ -15,7 +15,15 @@ test "each thing is drawn where it stands, with its name and the way that it fac
   expect lines[1].contains("M1↓")
 }
 
+test "the edge of a picture ends on the wall that it meets" {
+  shapes = Scene.of(plan_of([item("Wall", :wall(2000), 1500, 3000)]))
+  view = Framing.new(geometry.Point { x: 2500, y: 4000 }, 0, 18)
+  expect sight_end(shapes, view, Span { left: 0, right: 0 }) == vec2(1500.0, 3000.0)
+  expect sight_end(shapes, view, Span { left: frame_width, right: frame_width })
+    == vec2(5000.0, 1500.0)
+}
+
 test "any plan can be drawn at any size" (seed: u64, columns: u8, rows: u8) {
   var frame = Frame.new((columns, rows))
-  draw(edit frame, random_plan(seed), 0)
+  draw(edit frame, Review.of(random_plan(seed)), 0)
 }

@@ -40,7 +40,7 @@ pub fn show(edit state: App) {
 fn room_panel(state: App) {
   layout = state.editor.layout
   ui.panel("Room {wording.room_size(layout.room)}", width: :fill, height: :fill, () => {
-    ui.canvas((edit frame) => sketch.draw(edit frame, layout, state.editor.selected))
+    ui.canvas((edit frame) => sketch.draw(edit frame, state.review, state.editor.selected))
   })
 }
 
