@@ -29,11 +29,23 @@ pub fn draw(edit frame: Frame, found: Review, selected: Size?) {
   var paper = Paper.new(layout.room, frame.columns, frame.rows)
   paper.draw_speaker_lines(found)
 
-  // Selecting a camera hides the others' sight lines.
+  // To keep the sketch clear, selecting a camera hides the edges of the other shots, and the path
+  // of a reflection is drawn only if the selection has a part in it.
   is_focused = found.shots.any(shot => selected == shot.camera)
   for shot in found.shots {
-    if not is_focused or selected == shot.camera {
-      paper.draw_sight_lines(layout.items, shapes, shot)
+    view = Framing.new(layout.items[shot.camera].at, layout.items[shot.camera].heading, shot.lens)
+    if not is_focused or selected == shot.camera { paper.draw_frame_edges(shapes, view, shot) }
+    for seen in shot.equipment {
+      if seen.mirror is some(mirror)
+          and selected is some(index)
+          and [shot.camera, mirror, seen.item].has(index) {
+        paper.draw_bounce(
+          shapes,
+          view,
+          shot.pieces.filter(piece => piece.shows(seen)),
+          layout.items[seen.item],
+        )
+      }
     }
   }
 
@@ -65,28 +77,19 @@ fn Paper.draw_speaker_lines(edit self, found: Review) {
   }
 }
 
-// Draws the two edges of the picture, and the path by which it catches each thing in a mirror.
-fn Paper.draw_sight_lines(edit self, items: [Item], shapes: Scene, shot: Shot) {
-  view = Framing.new(items[shot.camera].at, items[shot.camera].heading, shot.lens)
+fn Paper.draw_frame_edges(edit self, shapes: Scene, view: Framing, shot: Shot) {
   for side in [0, frame_width] {
     end = sight_end(shapes, view, Span { left: side, right: side }) else continue
-    @line(
-      view.eye.vector(),
-      end,
-      Style { color: looks.color(:camera(shot.lens)), dim: true },
-      spacing: 3.0,
-    )
+    @line(view.eye.vector(), end, Style { color: looks.color(:camera(shot.lens)), dim: true })
   }
+}
 
-  for seen in shot.equipment {
-    mirror = seen.mirror else continue
-    pieces = shot.pieces.filter(piece => piece.shows(seen))
-    bounce =
-      sight_end(shapes, view, pieces[pieces.size / 2].span) else panic("it ends on the mirror")
-    style = Style { color: looks.color(items[mirror].kind), dim: true }
-    @line(view.eye.vector(), bounce, style, spacing: 3.0)
-    @line(items[seen.item].at.vector(), bounce, style, spacing: 3.0)
-  }
+// `pieces` are the parts of the picture in which one mirror shows the item.
+fn Paper.draw_bounce(edit self, shapes: Scene, view: Framing, pieces: [shots.Piece], item: Item) {
+  bounce = sight_end(shapes, view, pieces[pieces.size / 2].span) else panic("it ends on a mirror")
+  style = Style { color: looks.color(item.kind) }
+  @line(view.eye.vector(), bounce, style, spacing: 2.0)
+  @line(item.at.vector(), bounce, style, spacing: 2.0)
 }
 
 fn sight_end(shapes: Scene, view: Framing, span: Span) -> Vector? {
