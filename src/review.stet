@@ -1,12 +1,15 @@
 // Everything that's worked out from a plan.
 import ./cuts { Cut }
 import ./plan { Plan }
+import ./scene { Scene }
 import ./shots { Shot }
+import ./warnings { Overlap }
 
 pub type Review {
   pub readonly layout: Plan,
   pub readonly shots: List<Shot>,
   pub readonly cuts: List<Cut>,
+  overlaps: List<Overlap>,
 }
 
 // Flagged cuts come first.
@@ -15,5 +18,10 @@ pub fn Review.of(layout: Plan) -> Review {
     layout,
     shots: shots.all(layout),
     cuts: cuts.all(layout.items).sorted_by(cut => not cut.is_flagged()),
+    overlaps: warnings.overlaps(Scene.of(layout)),
   }
+}
+
+pub fn Review.warnings_for(self, shot: Shot) -> List<Text> {
+  warnings.about(@layout.items, @overlaps, shot)
 }

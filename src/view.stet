@@ -4,7 +4,6 @@ import extra/tui { Style }
 import ./app { App }
 import ./keys
 import ./looks
-import ./plan { Item }
 import ./review { Review }
 import ./shots { Shot }
 import ./sketch
@@ -71,7 +70,7 @@ fn shot_list(found: Review, selected: Size?) {
 
   ui.scroll_list("shots", found.shots.size, takes_focus: false, index => {
     shot = found.shots[index]
-    shot_entry(found.layout.items, shot, is_selected: selected == shot.camera)
+    shot_entry(found, shot, is_selected: selected == shot.camera)
   })
 
   current = found.shots.find_where(shot => selected == shot.camera)
@@ -81,7 +80,8 @@ fn shot_list(found: Review, selected: Size?) {
   }
 }
 
-fn shot_entry(items: [Item], shot: Shot, is_selected: Bool) {
+fn shot_entry(found: Review, shot: Shot, is_selected: Bool) {
+  items = found.layout.items
   ui.canvas(
     height: :fixed(strip.height),
     (edit frame) => strip.draw(edit frame, items, shot, is_selected),
@@ -95,6 +95,8 @@ fn shot_entry(items: [Item], shot: Shot, is_selected: Bool) {
       gear = shot.equipment.map(seen => wording.sighting(items, seen))
       ui.text("Gear: {gear.join(", ")}", Style { color: :yellow })
     }
+
+    for warning in found.warnings_for(shot) { ui.text(warning, looks.alarm) }
   })
 }
 
