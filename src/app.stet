@@ -13,6 +13,7 @@ pub type App {
   pub typed_name: Text = "",
   // Why the last key did nothing.
   pub notice: Text = "",
+  pub save_problem: Text = "",
 }
 
 pub fn App.new(layout: Plan) -> App {

@@ -1,9 +1,11 @@
 // These tests run the real main on a fake terminal. Time is simulated, so waiting takes no time.
 import sockets { FakeSignals }
-import system { FakeEnv, FakeLog, FakeStdin, FakeStdout }
+import system { FakeDisk, FakeEnv, FakeLog, FakeStdin, FakeStdout }
 import unix { FakeTerminal }
+import ./sets { kitchen, random_plan }
 
 with Env = FakeEnv.new(),
+  Fs, Disk, FileInfo, FileControl = FakeDisk.new(),
   Log = FakeLog.new(),
   Signals = FakeSignals.new(),
   Stdin = FakeStdin { input: [], stays_open: true },
@@ -35,4 +37,68 @@ test "the terminal is put back after SIGTERM" {
 test "it says so if there's no terminal" {
   Terminal.attached = false
   expect main() == 1 and Log.lines.any(line => line.contains("can't use the terminal"))
+}
+
+fn saved_names() -> Text {
+  PlanFile.load("plan.json").saved.items.map(item => item.name).join(", ")
+}
+
+test "the plan is saved at a quit or Ctrl-C, and the next run carries on with it" {
+  run_as_written()
+  Stdin.after(1s, "pnZoë\rc{each("q", "\x03")}")
+  _ = main()
+  Stdin.after(1s, "lq")
+  expect main() == 0 and saved_names() == "Zoë, Camera 1, Lamp 1"
+}
+
+test "the plan is saved at SIGTERM" {
+  run_as_written()
+  Stdin.after(1s, "m")
+  Signals.after(1100ms, :term)
+  _ = main()
+  expect saved_names() == "Mirror 1"
+}
+
+test "looking without changing anything makes no file" {
+  run_as_written()
+  Stdin.after(5s, "q")
+  expect main() == 0 and not Fs.files.has("plan.json")
+}
+
+test "a plan that can't be saved says so, and is printed at the end" {
+  run_as_written()
+  Fs.free_bytes = 0
+  Stdin.after(1s, "l")
+  Stdin.after(3s, "q")
+  expect main() == 1
+  expect Stdout.out.contains("Not saved") and Stdout.out.contains(`"name": "Lamp 1"`)
+}
+
+test "a file that isn't a valid plan is left alone" {
+  run_as_written()
+  good = plan_file.encode(kitchen())
+  bad = each(
+    "",
+    "shopping list",
+    good.replace("Ben", "Ann"),
+    good.replace("Ben", `\u001b[2J`),
+    good.replace("3800", "4001"),
+    good.replace("299", "360"),
+  )
+  Fs.files["plan.json"] = copy bad.bytes
+  Stdin.after(1s, "pq")
+  expect main() == 1 and Fs.files["plan.json"] == bad.bytes
+}
+
+test "of two runs on one file, the second doesn't overwrite the first's work" {
+  var first = PlanFile.load("plan.json"), second = PlanFile.load("plan.json")
+  first.save("plan.json", kitchen())
+  expect second.save("plan.json", random_plan(1)) fails io.Error { reason: :changed, .. }
+  expect PlanFile.load("plan.json").saved == kitchen()
+}
+
+test "any plan reads back as it was saved" (seed: u64) {
+  var file = PlanFile.load("plan.json")
+  file.save("plan.json", random_plan(seed))
+  expect PlanFile.load("plan.json").saved == random_plan(seed)
 }

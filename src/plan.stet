@@ -1,4 +1,5 @@
 // A room, and what the crew has placed in it. Lengths are in millimeters.
+import json { Json }
 import unicode
 import ./geometry { Heading, Point }
 
@@ -33,9 +34,12 @@ pub type Plan { pub readonly room: Room, pub readonly items: List<Item> }
   // Everything is in the room.
   claim every item in @items { @room.holds(item.at) }
   // A report that names a mirror can mean only one.
+  // allow(slow-guard): a plan is placed by hand, and tracing its shots takes longer than this.
   claim every i in 0..@items.size {
     every j in 0..i { @items[i].name != @items[j].name }
   }
+
+pub Plan is Json { is_saved = true }
 
 // Why a change to a plan wasn't made.
 pub table Refusal  | message: Str {

@@ -25,6 +25,7 @@ pub fn show(edit state: App) {
     shot_list(state.review, state.editor.selected)
   })
 
+  if not state.save_problem.is_empty() { ui.text(state.save_problem, looks.alarm) }
   status_line(state)
   for line in keys.reminders { ui.label(line, style: looks.muted) }
 
