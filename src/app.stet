@@ -1,9 +1,10 @@
 // The state of the interface.
+import ./cards
 import ./editor { Change, Editor }
 import ./plan { Plan }
 import ./review { Review }
 
-pub type Mode = arranging | naming | sizing_room | reading_help
+pub type Mode = arranging | naming | sizing_room | reading_cards(lines: List<Text>) | reading_help
 
 pub type App {
   pub readonly editor: Editor,
@@ -14,6 +15,7 @@ pub type App {
   // Why the last key did nothing.
   pub notice: Text = "",
   pub save_problem: Text = "",
+  pub wants_cards_printed: Bool = false,
 }
 
 pub fn App.new(layout: Plan) -> App {
@@ -40,4 +42,9 @@ pub fn App.start_naming(edit self) {
 pub fn App.finish_naming(edit self) {
   if not @typed_name.is_empty() { @apply(:alter(:rename(@typed_name))) }
   if @notice.is_empty() { @mode = :arranging }
+}
+
+pub fn App.show_cards(edit self) {
+  printed = cards.all(@review)
+  @mode = :reading_cards(printed.lines().map(line => "{line}"))
 }

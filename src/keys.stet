@@ -10,7 +10,7 @@ const large_step = 500
 
 pub const reminders = [
   "add: p person  c camera  l lamp  s stand  m mirror  w wall      ? help  q quit",
-  "Tab select  ←↑↓→ move  , . turn  f face  + - lens  n name  u undo",
+  "Tab select  ←↑↓→ move  , . turn  f face  + - lens  n name  u undo  v cards",
 ]
 
 pub const help = [
@@ -27,6 +27,7 @@ pub const help = [
   ("u U", "Undo or redo"),
   ("r", "Change the room's size"),
   ("PgUp PgDn", "Scroll the shots"),
+  ("v", "View the setup cards, and print them"),
   ("q", "Quit"),
 ]
 
@@ -62,6 +63,7 @@ pub fn handle(edit state: App) {
   if ui.is_pressed(:char('U')) { state.redo() }
   if ui.is_pressed(:char('n')) { state.start_naming() }
   if ui.is_pressed(:char('r')) { state.mode = :sizing_room }
+  if ui.is_pressed(:char('v')) { state.show_cards() }
   if ui.is_pressed(:char('?')) { state.mode = :reading_help }
   if ui.is_pressed(:char('q')) { ui.quit() }
 }

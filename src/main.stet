@@ -1,4 +1,4 @@
-// camplan [FILE]
+// camplan [FILE] [--cards]
 //
 // Plans an interview's cameras on a sketch of the room, which is saved in FILE as it changes.
 import cli
@@ -7,11 +7,16 @@ import screen_io { ScreenIo }
 import terminal
 import extra/term_ui as ui
 import ./app { App }
+import ./cards
 import ./plan_file { PlanFile }
+import ./review { Review }
 import ./view
 
 // Plans an interview's cameras, and keeps the plan in FILE, or else in plan.json.
-data Options { file: cli.File? }
+data Options {
+  file: cli.File?,
+  cards: Bool,  // print the setup cards, without opening the screen
+}
 
 Options is cli.Cli { file as "FILE" }
 
@@ -53,6 +58,8 @@ fn edit_plan(path: Path, take file: PlanFile) -> u8 {
     io.report(1, "camplan: can't use the terminal: {e}")
   }
 
+  if state.app.wants_cards_printed { Console.print(cards.all(state.app.review)) }
+
   // The work is saved however it ended, even if the terminal has gone.
   state.file.save(path, state.app.editor.layout) catch e {
     Console.print(plan_file.encode(state.app.editor.layout))
@@ -71,5 +78,12 @@ fn main() -> u8 {
   options = cli.read<Options>("camplan") catch e { return cli.report(e) }
   path: Path = if options.file is some(named) { named.path() } else { "plan.json" }
   file = PlanFile.load(path) catch e { return io.report(1, "camplan: can't read the plan: {e}") }
-  edit_plan(path, file)
+  if not options.cards { return edit_plan(path, file) }
+
+  if file.is_missing() {
+    return io.report(1, "camplan: can't read the plan: {io.error(path, :missing)}")
+  }
+
+  Console.print(cards.all(Review.of(file.saved)))
+  0
 }

@@ -102,3 +102,19 @@ test "any plan reads back as it was saved" (seed: u64) {
   file.save("plan.json", random_plan(seed))
   expect PlanFile.load("plan.json").saved == random_plan(seed)
 }
+
+test "--cards prints the cards with no terminal, but not for a missing file" {
+  Terminal.attached = false
+  Env.arguments = ["kitchen.json", "--cards"]
+  expect main() == 1 and Stdout.out.is_empty()
+
+  Fs.files["kitchen.json"] = plan_file.encode(kitchen()).into_bytes()
+  expect main() == 0 and Stdout.out == "{cards.all(Review.of(kitchen()))}\n"
+}
+
+test "the cards can be printed from the screen, and the plan is still saved" {
+  run_as_written()
+  Stdin.after(1s, "pcvp")
+  expect main() == 0 and saved_names() == "Person 1, Camera 1"
+  expect Stdout.out.ends_with("{cards.all(Review.of(PlanFile.load("plan.json").saved))}\n")
+}

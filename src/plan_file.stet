@@ -12,6 +12,8 @@ pub fn PlanFile.load(path: Path) -> PlanFile {
   PlanFile { saved, contents }
 }
 
+pub fn PlanFile.is_missing(self) -> Bool { @contents.bytes is none }
+
 // Fails, and leaves the file alone, if another program has changed it.
 pub fn PlanFile.save(edit self, path: Path, layout: Plan) {
   if layout == @saved { return }

@@ -8,7 +8,7 @@ import ./review { Review }
 import ./shots { Shot }
 import ./sketch
 import ./strip
-import ./wording { meters }
+import ./wording
 
 pub fn show(edit state: App) {
   ui.intercept_keys(_ => {
@@ -33,6 +33,7 @@ pub fn show(edit state: App) {
     :arranging => keys.handle(edit state)
     :naming => name_dialog(edit state)
     :sizing_room => room_dialog(edit state)
+    :reading_cards(lines) => cards_dialog(edit state, lines)
     :reading_help => help_dialog(edit state)
   }
 }
@@ -107,11 +108,7 @@ fn status_line(state: App) {
   item = state.editor.selected_item()
     else return ui.label("The room is empty. Type p p c c for two speakers and two cameras.")
 
-  place = "{meters(item.at.x)} east, {meters(item.at.y)} south"
-  facing = "facing {wording.bearing(item.heading)}"
-  ui.label("{item.name}: {wording.kind(item.kind)} · {place} · {facing}", style: Style {
-    bold: true,
-  })
+  ui.label(wording.summary(item), style: Style { bold: true })
 }
 
 fn name_dialog(edit state: App) {
@@ -139,6 +136,19 @@ fn help_dialog(edit state: App) {
     })
 
     if is_dismissed('?') { state.mode = :arranging }
+  })
+}
+
+fn cards_dialog(edit state: App, lines: [Text]) {
+  title = "Setup cards (↑ ↓ scroll, p print and quit, Esc back)"
+  ui.dialog("cards", title, width: :fixed(78), height: :fill, () => {
+    ui.scroll_list("lines", lines.size, index => ui.label(lines[index]))
+    if ui.is_pressed(:char('p')) {
+      state.wants_cards_printed = true
+      ui.quit()
+    }
+
+    if is_dismissed('v') { state.mode = :arranging }
   })
 }
 

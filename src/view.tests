@@ -72,8 +72,14 @@ test "the shots scroll to the selected camera, or by the page" {
   expect not screen_after("cccccccc\t\x1b[6~").contains("┌ Camera 1")
 }
 
+test "the cards can be read to their end, and closed" {
+  expect screen_after("v", kitchen()).contains("Room, 5.00 m × 4.00 m")
+  expect screen_after("v\x1b[F", kitchen()).contains("- ✗ Camera 2 + Camera 3 cross Ann–Ben")
+  expect not screen_after("vv", kitchen()).contains("Setup cards")
+}
+
 test "no keys crash it, on a screen of any size" (picks: [u8; 30], columns: u8, rows: u8) {
-  choices = "p c l s m w , > f + - t n x u U r ? \t \r {up} {shift_right}"
+  choices = "p c l s m w , > f + - t n x u U r v ? \t \r {up} {shift_right}"
   pool = choices.split(' ').list()
   _ = screen_after(
     picks.map(pick => pool[pick % pool.size]).join(""),

@@ -1,4 +1,4 @@
-// The phrases that describe a plan.
+// The phrases that describe a plan, which the screen and the cards share.
 import ./cuts { Cut }
 import ./geometry { Heading }
 import ./framing { field_of_view }
@@ -21,7 +21,7 @@ pub fn room_size(room: Room) -> Text { "{meters(room.width)} × {meters(room.dep
 
 pub fn lens(length: plan.Lens) -> Text { "{length} mm, {field_of_view(length)}° wide" }
 
-pub fn kind(of: Kind) -> Text {
+fn kind(of: Kind) -> Text {
   match of {
     :speaker => "speaker"
     :bystander => "silent"
@@ -31,6 +31,12 @@ pub fn kind(of: Kind) -> Text {
     :mirror(length) => "{meters(length)} mirror"
     :wall(length) => "{meters(length)} wall"
   }
+}
+
+pub fn place(item: Item) -> Text { "{meters(item.at.x)} east, {meters(item.at.y)} south" }
+
+pub fn summary(item: Item) -> Text {
+  "{item.name}: {kind(item.kind)} · {place(item)} · facing {bearing(item.heading)}"
 }
 
 pub fn sighting(items: [Item], seen: Sighting) -> Text {

@@ -1,0 +1,93 @@
+// The setup cards: one for the room, and one for each camera's operator.
+import extra/tui
+import ./geometry { rounded }
+import ./plan { Item, Plan }
+import ./review { Review }
+import ./shots { Shot }
+import ./wording { meters }
+
+const text_width = 68
+
+// What wraps is lined up after the lead.
+data Line { lead: Text = "", text: Text = "" }
+
+pub fn all(found: Review) -> Text {
+  var cards: List<Text> = [room_card(found.layout)]
+  cards.append(found.shots.map(shot => camera_card(found, shot)))
+  cards.join("\n")
+}
+
+fn room_card(layout: Plan) -> Text {
+  var lines: List<Line> = [
+    Line {
+      text: "North is the top of the sketch. Measure from the north-west corner to the middle of each thing. Angles go clockwise from north.",
+    },
+  ]
+  lines += section("People", marks(layout, kind => kind.is_person()))
+  lines += section("Equipment", marks(layout, kind => kind.is_equipment()))
+  lines += section("Mirrors and walls", marks(layout, kind => kind is :mirror(_) | :wall(_)))
+  boxed("Room, {wording.room_size(layout.room)}", lines)
+}
+
+fn marks(layout: Plan, is_wanted: fn(plan.Kind) -> Bool) -> List<Text> {
+  layout.items.filter(item => is_wanted(item.kind)).map(item => wording.summary(item))
+}
+
+fn camera_card(found: Review, shot: Shot) -> Text {
+  items = found.layout.items
+  camera = items[shot.camera]
+  var lines: List<Line> = [
+    Line { lead: "Place  ", text: "{wording.place(camera)} of the north-west corner" },
+    Line { lead: "Aim    ", text: wording.bearing(camera.heading) },
+    Line { lead: "Lens   ", text: "{wording.lens(shot.lens)} on full frame" },
+  ]
+  lines += section("Subjects, left to right", shot.subjects.map(seen => subject(items, shot, seen)))
+  lines += section(
+    "Equipment in the shot",
+    shot.equipment.map(seen => wording.sighting(items, seen)),
+  )
+
+  own_cuts =
+    found.cuts.filter(cut => cut.cameras.first == shot.camera or cut.cameras.second == shot.camera)
+  lines += section(
+    "Cuts (crossing two speakers' line reverses their gaze)",
+    own_cuts.map(cut => wording.verdict(items, cut)),
+  )
+
+  warnings = found.warnings_for(shot)
+  if not warnings.is_empty() { lines += section("Watch out", warnings) }
+  boxed(camera.name, lines)
+}
+
+// The distance is the one to focus at, which for a reflection is by way of the mirror.
+fn subject(items: [Item], shot: Shot, seen: shots.Sighting) -> Text {
+  distance = meters(rounded(shot.sight_line(items, seen).length()))
+  "{wording.sighting(items, seen)}, {distance} away, {shot.gaze(items, seen).words}"
+}
+
+fn section(heading: Str, entries: [Text]) -> List<Line> {
+  var lines: List<Line> = [Line {}, Line { text: heading }]
+  if entries.is_empty() { lines.push(Line { lead: "  ", text: "None" }) }
+  lines + entries.map(text => Line { lead: "- ", text })
+}
+
+fn boxed(title: Str, lines: [Line]) -> Text {
+  rule = "─".repeat(text_width + 2)
+  "┌{rule}┐\n{rows(Line { text: title })}├{rule}┤\n{lines.map(line => rows(line)).join("")}└{rule}┘\n"
+}
+
+fn rows(line: Line) -> Text {
+  width = text_width - line.lead.size
+  var wrapped = tui.wrap([tui.Run { text: line.text }], width)
+  if wrapped.is_empty() { wrapped.push([]) }
+
+  var printed = ""
+  for index, edit runs in wrapped {
+    tui.trim_row_end(edit runs)
+    lead = if index == 0 { line.lead } else { " ".repeat(line.lead.size) }
+    padding = " ".repeat(width - tui.row_width(runs))
+    printed.add("│ {lead}{runs.map(run => run.text).join("")}{padding} │\n")
+  }
+
+  printed
+}

@@ -1,0 +1,48 @@
+import ./sets { item, kitchen, plan_of, random_plan }
+
+test "a camera's card has all that its operator needs" {
+  found = Review.of(kitchen())
+  expect camera_card(found, found.shots[0]).trim_end() == """
+    ┌──────────────────────────────────────────────────────────────────────┐
+    │ Camera 1                                                             │
+    ├──────────────────────────────────────────────────────────────────────┤
+    │ Place  2.50 m east, 3.80 m south of the north-west corner            │
+    │ Aim    N 0°                                                          │
+    │ Lens   28 mm, 65° wide on full frame                                 │
+    │                                                                      │
+    │ Subjects, left to right                                              │
+    │ - Ann, 2.40 m away, looks right                                      │
+    │ - Ben, 2.40 m away, looks left                                       │
+    │                                                                      │
+    │ Equipment in the shot                                                │
+    │ - Camera 3                                                           │
+    │ - Camera 1 in Mirror 1                                               │
+    │ - Lamp 1 in Mirror 1                                                 │
+    │                                                                      │
+    │ Cuts (crossing two speakers' line reverses their gaze)               │
+    │ - ✗ Camera 1 + Camera 3 cross Ann–Ben                                │
+    │ - ✓ Camera 1 + Camera 2 cut together                                 │
+    └──────────────────────────────────────────────────────────────────────┘
+    """
+}
+
+test "the room's card gives everything a mark" {
+  card = room_card(kitchen())
+  expect kitchen().items.all(placed => card.contains("- {placed.name}: "))
+  expect card.contains("Lamp 1: lamp · 3.30 m east, 3.20 m south · facing NW 315°")
+}
+
+test "long and wide names stay inside the card" {
+  name = each("田中 さん", "田".repeat(90), "Ann".repeat(40))
+  printed = all(Review.of(plan_of([
+    item("Wide", :camera(18), 2500, 3800),
+    item(name, :speaker, 2500, 1000),
+  ])))
+  expect printed.lines().all(line => line.is_empty() or tui.display_width(line) == 72)
+}
+
+test "any plan has a card for the room, and one for each camera" (seed: u64) {
+  layout = random_plan(seed)
+  expect all(Review.of(layout)).count("┌")
+    == 1 + layout.items.count(placed => placed.kind is :camera(_))
+}
