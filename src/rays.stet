@@ -3,6 +3,8 @@
 import ./geometry { Edge, Point }
 import ./scene { Barrier, Body, Scene }
 
+part proofs/rays
+
 type Step = Int where -1_000_000 <= it <= 1_000_000
 
 pub data Aim { x: Step, y: Step }
@@ -19,7 +21,52 @@ data Stop { barrier: Barrier, reach: Reach }
 // starts on an outer wall and leaves the room.
 pub data Leg { items: List<Size>, barrier: Barrier? }
 
-pub fn direct(shapes: Scene, eye: Point, aim: Aim) -> Leg { Ray.new(eye, aim).follow(shapes) }
+// Positive if the path through the three points bends to the right.
+spec fn turn(a: Point, b: Point, c: Point) -> Int {
+  (b.x - a.x) * (c.y - a.y) - (b.y - a.y) * (c.x - a.x)
+}
+
+// The point is between the wall's left and right ends as the eye sees them, and not on its near
+// side.
+spec fn is_in_shadow(eye: Point, left: Point, right: Point, point: Point) -> Bool {
+  turn(eye, left, right) > 0
+    and turn(eye, left, point) >= 0
+    and turn(eye, point, right) >= 0
+    and turn(left, right, point) <= 0
+}
+
+spec fn is_behind(eye: Point, wall: Edge, point: Point) -> Bool {
+  is_in_shadow(eye, wall.from, wall.to, point) or is_in_shadow(eye, wall.to, wall.from, point)
+}
+
+// Whether every corner of the body is behind one wall or mirror.
+spec fn is_hidden(eye: Point, body: Body, barriers: [Barrier]) -> Bool {
+  any barrier in barriers {
+    every edge in body.outline {
+      is_behind(eye, barrier.edge, edge.from) and is_behind(eye, barrier.edge, edge.to)
+    }
+  }
+}
+
+pub spec fn is_exposed(shapes: Scene, eye: Point, item: Size) -> Bool {
+  any body in shapes.bodies {
+    body.item == item and not is_hidden(eye, body, shapes.barriers)
+  }
+}
+
+pub fn direct(shapes: Scene, eye: Point, aim: Aim) -> Leg {
+  // Wherever it's aimed, a ray never finds something that's wholly behind a wall.
+  claim every item in result.items { is_exposed(shapes, eye, item) }
+
+  ray = Ray.new(eye, aim)
+  prove every body in shapes.bodies {
+    if reaches(ray, body, shapes.barriers) { not is_hidden(eye, body, shapes.barriers) }
+  } by {
+    reached_is_not_hidden(ray, eye, body, shapes.barriers)
+  }
+
+  ray.follow(shapes)
+}
 
 // Follows the same line of sight onward from `mirror`, which is where `direct` said that it ends.
 pub fn reflected(shapes: Scene, eye: Point, aim: Aim, mirror: Edge) -> Leg {
@@ -45,19 +92,37 @@ fn Ray.new(eye: Point, aim: Aim) -> Ray {
 }
 
 fn Ray.follow(self, shapes: Scene) -> Leg {
+  claim every item in result.items {
+    any body in shapes.bodies { body.item == item and reaches(self, body, shapes.barriers) }
+  }
+
   stop = @first_stop(shapes.barriers)
   var items = List<Size>()
   for body in shapes.bodies {
-    if @passes_through(body, stop?.reach) { items.push(body.item) }
+    if @passes_through(body, stop?.reach) {
+      prove every edge in body.outline {
+        if meets_before(self, edge, stop?.reach) { is_clear_to(self, edge, shapes.barriers) }
+      } by {
+        open_is_clear(self, edge, stop?.reach, shapes.barriers)
+      }
+
+      prove reaches(self, body, shapes.barriers)
+      items.push(body.item)
+    }
   }
 
   Leg { items, barrier: stop?.barrier }
 }
 
 fn Ray.first_stop(self, barriers: [Barrier]) -> Stop? {
+  claim is_open_until(self, result?.reach, barriers)
+
   var nearest: Stop? = none
-  for barrier in barriers {
+  for at, barrier in barriers {
+    invariant is_open_until(self, nearest?.reach, barriers[..at])
+
     if @reach_of(barrier.edge) is some(reach) and reach.is_within(nearest?.reach) {
+      proof nearer_is_open(self, reach, nearest?.reach, barriers[..at])
       nearest = Stop { barrier, reach }
     }
   }
@@ -66,11 +131,20 @@ fn Ray.first_stop(self, barriers: [Barrier]) -> Stop? {
 }
 
 fn Ray.passes_through(self, body: Body, limit: Reach?) -> Bool {
+  claim if result {
+    any edge in body.outline { meets_before(self, edge, limit) }
+  }
+
   body.outline.any(edge => @reach_of(edge) is some(reach) and reach.is_within(limit))
 }
 
 // Returns where the ray crosses the edge, whose ends count. One that's seen end-on is missed.
 fn Ray.reach_of(self, edge: Edge) -> Reach? {
+  claim (result is not none) == meets(self, edge)
+  claim if result is some(found) {
+    found.over == top(self, edge) and found.under == bottom(self, edge)
+  }
+
   (from_x, from_y) = (edge.from.x * @scale - @x, edge.from.y * @scale - @y)
   (to_x, to_y) = (edge.to.x * @scale - @x, edge.to.y * @scale - @y)
   from_side = cross(@dx, @dy, from_x, from_y)
@@ -89,9 +163,13 @@ fn Ray.reach_of(self, edge: Edge) -> Reach? {
 fn Reach.is_before(self, other: Reach) -> Bool {
   claim result == (@over * other.under < other.over * @under)
 
-  // After a reflection in a large room, those products don't fit in 128 bits.
-  scaled = @over.mul_div(other.under, @under, :floor) else return @over < 0
-  scaled < other.over
+  // After a reflection in a large room, those products don't fit in 128 bits. So this scales down
+  // the fraction that has the larger denominator.
+  if other.under <= @under {
+    (@over.mul_div(other.under, @under, :floor) else panic("it only shrinks")) < other.over
+  } else {
+    @over < (other.over.mul_div(@under, other.under, :ceiling) else panic("it only shrinks"))
+  }
 }
 
 fn Reach.is_within(self, limit: Reach?) -> Bool {
