@@ -11,42 +11,105 @@ pub data Cut { cameras: Pair, crossed: List<Pair> }
 
 pub fn Cut.is_flagged(self) -> Bool { not @crossed.is_empty() }
 
+// Whether a camera at `eye` has to pan right to get from one point to the other.
+spec fn pans_right(eye: Point, from: Point, to: Point) -> Bool {
+  opaque
+  (from.x - eye.x) * (to.y - eye.y) > (from.y - eye.y) * (to.x - eye.x)
+}
+
+// The harm: the speaker is on the partner's left for one camera, and on their right for the other.
+spec fn swaps_sides(speaker: Point, partner: Point, camera: Point, other: Point) -> Bool {
+  pans_right(camera, speaker, partner) and pans_right(other, partner, speaker)
+    or pans_right(camera, partner, speaker) and pans_right(other, speaker, partner)
+}
+
+spec fn are_speakers(items: [Item], pair: Pair) -> Bool {
+  pair.first < pair.second < items.size
+    and items[pair.first].kind is :speaker
+    and items[pair.second].kind is :speaker
+}
+
+spec fn are_cameras(items: [Item], pair: Pair) -> Bool {
+  pair.first < pair.second < items.size
+    and items[pair.first].kind is :camera(_)
+    and items[pair.second].kind is :camera(_)
+}
+
 fn crosses_line(speaker: Point, partner: Point, camera: Point, other: Point) -> Bool {
-  // It's true just when one camera has the speaker on the partner's left and the other on the
-  // right.
-  claim result
-    == (sweep(camera, speaker, partner) > 0 and sweep(other, partner, speaker) > 0
-      or sweep(camera, partner, speaker) > 0 and sweep(other, speaker, partner) > 0)
+  claim result == swaps_sides(speaker, partner, camera, other)
 
   Edge { from: speaker, to: partner }.separates(camera, other)
 }
 
-fn pairs(items: [Item], is_wanted: fn(Kind) -> Bool) -> List<Pair> {
+fn pairs(is_wanted: [Bool]) -> List<Pair> {
+  claim every pair: Pair { result.has(pair) == is_wanted_pair(is_wanted, pair) }
+
   var found = List<Pair>()
-  for first in 0..items.size {
-    if not is_wanted(items[first].kind) { continue }
-    for second in first + 1..items.size {
-      if is_wanted(items[second].kind) { found.push(Pair { first, second }) }
+  for first in 0..is_wanted.size {
+    invariant every pair: Pair {
+      found.has(pair) == (is_wanted_pair(is_wanted, pair) and pair.first < first)
+    }
+
+    for second in first + 1..is_wanted.size {
+      invariant every pair: Pair {
+        found.has(pair)
+          == (is_wanted_pair(is_wanted, pair)
+            and (pair.first < first or pair.first == first and pair.second < second))
+      }
+
+      if is_wanted[first] and is_wanted[second] { found.push(Pair { first, second }) }
     }
   }
 
   found
 }
 
-pub fn speaker_pairs(items: [Item]) -> List<Pair> { pairs(items, kind => kind is :speaker) }
+spec fn is_wanted_pair(is_wanted: [Bool], pair: Pair) -> Bool {
+  pair.first < pair.second < is_wanted.size and is_wanted[pair.first] and is_wanted[pair.second]
+}
 
-// Returns a cut for every two cameras.
+pub fn speaker_pairs(items: [Item]) -> List<Pair> {
+  claim every pair: Pair { result.has(pair) == are_speakers(items, pair) }
+
+  pairs(items.map(item => item.kind is :speaker))
+}
+
+fn crossed_lines(items: [Item], lines: [Pair], camera: Point, other: Point) -> List<Pair> {
+  proved require every pair: Pair { lines.has(pair) == are_speakers(items, pair) }
+  claim every pair: Pair {
+    result.has(pair)
+      == (are_speakers(items, pair)
+        and swaps_sides(items[pair.first].at, items[pair.second].at, camera, other))
+  }
+
+  lines.filter(line => crosses_line(items[line.first].at, items[line.second].at, camera, other))
+}
+
 pub fn all(items: [Item]) -> List<Cut> {
+  // Every two cameras are judged.
+  claim every pair: Pair {
+    if are_cameras(items, pair) {
+      any cut in result { cut.cameras == pair }
+    }
+  }
+
+  // A cut names exactly the speakers whose sides it would swap.
+  claim every cut in result {
+    are_cameras(items, cut.cameras) and every pair: Pair {
+      cut.crossed.has(pair)
+        == (are_speakers(items, pair)
+          and swaps_sides(
+            items[pair.first].at,
+            items[pair.second].at,
+            items[cut.cameras.first].at,
+            items[cut.cameras.second].at,
+          ))
+    }
+  }
+
   lines = speaker_pairs(items)
-  pairs(items, kind => kind is :camera(_)).map(cameras => Cut {
+  pairs(items.map(item => item.kind is :camera(_))).map(cameras => Cut {
     cameras,
-    crossed: lines.filter(
-      line => crosses_line(
-        items[line.first].at,
-        items[line.second].at,
-        items[cameras.first].at,
-        items[cameras.second].at,
-      )
-    ),
+    crossed: crossed_lines(items, lines, items[cameras.first].at, items[cameras.second].at),
   })
 }

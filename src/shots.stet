@@ -63,24 +63,82 @@ pub fn Shot.gaze(self, items: [Item], seen: Sighting) -> Gaze {
 }
 
 pub fn all(layout: Plan) -> List<Shot> {
+  claim every shot in result { hides_what_walls_hide(layout.items, Scene.of(layout), shot) }
+  claim every shot in result {
+    is_each_once(shot.subjects) and is_left_to_right(shot.subjects)
+  }
+
   shapes = Scene.of(layout)
   landmarks = shapes.landmarks()
   var found = List<Shot>()
   for camera, item in layout.items {
-    :camera(lens) = item.kind else continue
-    frame = Framing.new(item.at, item.heading, lens)
-    pieces =
-      spans_between(shapes, frame, landmarks).map(span => piece_at(shapes, camera, frame, span))
-    found.push(Shot {
-      camera,
-      lens,
-      subjects: subjects(layout.items, pieces),
-      equipment: equipment(layout.items, pieces),
-      pieces,
-    })
+    if item.kind is :camera(lens) {
+      found.push(shoot(layout.items, shapes, landmarks, camera, lens))
+    }
   }
 
   found
+}
+
+// Nothing that's listed as in direct view is wholly behind a wall.
+spec fn hides_what_walls_hide(items: [Item], shapes: Scene, shot: Shot) -> Bool {
+  shot.camera < items.size and every seen in shot.subjects + shot.equipment {
+    if seen.mirror is none { rays.is_exposed(shapes, items[shot.camera].at, seen.item) }
+  }
+}
+
+spec fn is_in_piece(piece: Piece, item: Size, mirror: Size?) -> Bool {
+  if mirror is none {
+    piece.direct.has(item)
+  } else {
+    piece.reflection is some(image) and mirror == image.mirror and image.items.has(item)
+  }
+}
+
+spec fn is_pictured(pieces: [Piece], item: Size, mirror: Size?) -> Bool {
+  any piece in pieces { is_in_piece(piece, item, mirror) }
+}
+
+spec fn is_listed(found: [Sighting], item: Size, mirror: Size?) -> Bool {
+  any seen in found { seen.item == item and seen.mirror == mirror }
+}
+
+spec fn is_each_once(found: [Sighting]) -> Bool {
+  every i in 0..found.size {
+    every j in 0..i { found[j].item != found[i].item }
+  }
+}
+
+// By the middle of what shows of each.
+spec fn is_left_to_right(found: [Sighting]) -> Bool {
+  every i in 1..found.size {
+    found[i - 1].span.left + found[i - 1].span.right <= found[i].span.left + found[i].span.right
+  }
+}
+
+fn shoot(items: [Item], shapes: Scene, landmarks: [Vector], camera: Size, lens: Lens) -> Shot {
+  require camera < items.size
+
+  claim hides_what_walls_hide(items, shapes, result)
+  claim is_each_once(result.subjects) and is_left_to_right(result.subjects)
+
+  frame = Framing.new(items[camera].at, items[camera].heading, lens)
+  var pieces = List<Piece>()
+  for span in spans_between(shapes, frame, landmarks) {
+    invariant every piece in pieces {
+      every item in piece.direct { rays.is_exposed(shapes, frame.eye, item) }
+    }
+
+    pieces.push(piece_at(shapes, camera, frame, span))
+  }
+
+  Shot {
+    camera,
+    lens,
+    subjects: subjects(items, pieces),
+    equipment: equipment(items, pieces),
+    pieces,
+  }
 }
 
 fn spans_between(shapes: Scene, frame: Framing, landmarks: [Vector]) -> List<Span> {
@@ -110,6 +168,8 @@ fn is_toward(eye: Point, mirror: Edge, point: Vector) -> Bool {
 }
 
 fn piece_at(shapes: Scene, camera: Size, frame: Framing, span: Span) -> Piece {
+  claim every item in result.direct { rays.is_exposed(shapes, frame.eye, item) }
+
   aim = frame.aim(span)
   leg = rays.direct(shapes, frame.eye, aim)
   Piece {
@@ -128,9 +188,32 @@ fn reflection_in(shapes: Scene, eye: Point, aim: rays.Aim, backdrop: Barrier?) -
 }
 
 fn subjects(items: [Item], pieces: [Piece]) -> List<Sighting> {
+  claim is_each_once(result) and is_left_to_right(result)
+  claim every seen in result { is_pictured(pieces, seen.item, seen.mirror) }
+
+  // Nobody who's in the picture is left out.
+  claim every index in 0..items.size {
+    every mirror: Size? {
+      if items[index].kind is :speaker | :bystander and is_pictured(pieces, index, mirror) {
+        any seen in result { seen.item == index }
+      }
+    }
+  }
+
   all_seen = sightings(pieces)
   var found = List<Sighting>()
   for index, item in items {
+    invariant is_each_once(found)
+    invariant every seen in found {
+      seen.item < index and is_pictured(pieces, seen.item, seen.mirror)
+    }
+
+    invariant every other in all_seen {
+      if other.item < index and items[other.item].kind.is_person() {
+        any seen in found { seen.item == other.item }
+      }
+    }
+
     if item.kind.is_person() and main_sighting(all_seen, index) is some(seen) { found.push(seen) }
   }
 
@@ -148,27 +231,63 @@ fn main_sighting(found: [Sighting], item: Size) -> Sighting? {
 }
 
 fn equipment(items: [Item], pieces: [Piece]) -> List<Sighting> {
+  claim every seen in result { is_pictured(pieces, seen.item, seen.mirror) }
+
+  // It's listed for each way that it shows, with the mirror if there is one.
+  claim every index in 0..items.size {
+    every mirror: Size? {
+      if items[index].kind is :camera(_) | :lamp | :stand and is_pictured(pieces, index, mirror) {
+        is_listed(result, index, mirror)
+      }
+    }
+  }
+
   left_to_right(sightings(pieces).filter(seen => items[seen.item].kind.is_equipment()))
 }
 
 fn sightings(pieces: [Piece]) -> List<Sighting> {
+  claim every item: Size, mirror: Size? {
+    is_listed(result, item, mirror) == is_pictured(pieces, item, mirror)
+  }
+
   var found = List<Sighting>()
-  for piece in pieces {
-    for item in piece.direct {
-      widen(edit found, Sighting { item, mirror: none, span: piece.span })
+  for at, piece in pieces {
+    invariant every item: Size, mirror: Size? {
+      is_listed(found, item, mirror) == is_pictured(pieces[..at], item, mirror)
     }
 
-    reflection = piece.reflection else continue
-    for item in reflection.items {
-      widen(edit found, Sighting { item, mirror: reflection.mirror, span: piece.span })
+    widen_all(edit found, piece.direct, none, piece.span)
+    if piece.reflection is some(image) {
+      widen_all(edit found, image.items, image.mirror, piece.span)
     }
   }
 
   found
 }
 
+fn widen_all(edit found: List<Sighting>, items: [Size], via: Size?, span: Span) {
+  claim every item: Size, mirror: Size? {
+    is_listed(found, item, mirror)
+      == (is_listed(old found, item, mirror) or mirror == via and items.has(item))
+  }
+
+  for at, next in items {
+    invariant every item: Size, mirror: Size? {
+      is_listed(found, item, mirror)
+        == (is_listed(old found, item, mirror) or mirror == via and items[..at].has(item))
+    }
+
+    widen(edit found, Sighting { item: next, mirror: via, span })
+  }
+}
+
 // Joins `next` to the sighting that it continues, if there is one.
 fn widen(edit found: List<Sighting>, next: Sighting) {
+  claim every item: Size, mirror: Size? {
+    is_listed(found, item, mirror)
+      == (is_listed(old found, item, mirror) or item == next.item and mirror == next.mirror)
+  }
+
   if found.find_where(seen => seen.item == next.item and seen.mirror == next.mirror) is some(at) {
     found[at].span.right = next.span.right
   } else {
