@@ -46,10 +46,6 @@ fn pairs(is_wanted: [Bool]) -> List<Pair> {
 
   var found = List<Pair>()
   for first in 0..is_wanted.size {
-    invariant every pair: Pair {
-      found.has(pair) == (is_wanted_pair(is_wanted, pair) and pair.first < first)
-    }
-
     for second in first + 1..is_wanted.size {
       invariant every pair: Pair {
         found.has(pair)

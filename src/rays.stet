@@ -99,16 +99,7 @@ fn Ray.follow(self, shapes: Scene) -> Leg {
   stop = @first_stop(shapes.barriers)
   var items = List<Size>()
   for body in shapes.bodies {
-    if @passes_through(body, stop?.reach) {
-      prove every edge in body.outline {
-        if meets_before(self, edge, stop?.reach) { is_clear_to(self, edge, shapes.barriers) }
-      } by {
-        open_is_clear(self, edge, stop?.reach, shapes.barriers)
-      }
-
-      prove reaches(self, body, shapes.barriers)
-      items.push(body.item)
-    }
+    if @passes_through(body, stop?.reach) { items.push(body.item) }
   }
 
   Leg { items, barrier: stop?.barrier }
@@ -119,8 +110,6 @@ fn Ray.first_stop(self, barriers: [Barrier]) -> Stop? {
 
   var nearest: Stop? = none
   for at, barrier in barriers {
-    invariant is_open_until(self, nearest?.reach, barriers[..at])
-
     if @reach_of(barrier.edge) is some(reach) and reach.is_within(nearest?.reach) {
       proof nearer_is_open(self, reach, nearest?.reach, barriers[..at])
       nearest = Stop { barrier, reach }

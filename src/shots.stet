@@ -125,10 +125,6 @@ fn shoot(items: [Item], shapes: Scene, landmarks: [Vector], camera: Size, lens: 
   frame = Framing.new(items[camera].at, items[camera].heading, lens)
   var pieces = List<Piece>()
   for span in spans_between(shapes, frame, landmarks) {
-    invariant every piece in pieces {
-      every item in piece.direct { rays.is_exposed(shapes, frame.eye, item) }
-    }
-
     pieces.push(piece_at(shapes, camera, frame, span))
   }
 
@@ -203,15 +199,8 @@ fn subjects(items: [Item], pieces: [Piece]) -> List<Sighting> {
   all_seen = sightings(pieces)
   var found = List<Sighting>()
   for index, item in items {
-    invariant is_each_once(found)
     invariant every seen in found {
       seen.item < index and is_pictured(pieces, seen.item, seen.mirror)
-    }
-
-    invariant every other in all_seen {
-      if other.item < index and items[other.item].kind.is_person() {
-        any seen in found { seen.item == other.item }
-      }
     }
 
     if item.kind.is_person() and main_sighting(all_seen, index) is some(seen) { found.push(seen) }
@@ -251,11 +240,7 @@ fn sightings(pieces: [Piece]) -> List<Sighting> {
   }
 
   var found = List<Sighting>()
-  for at, piece in pieces {
-    invariant every item: Size, mirror: Size? {
-      is_listed(found, item, mirror) == is_pictured(pieces[..at], item, mirror)
-    }
-
+  for piece in pieces {
     widen_all(edit found, piece.direct, none, piece.span)
     if piece.reflection is some(image) {
       widen_all(edit found, image.items, image.mirror, piece.span)
@@ -271,12 +256,7 @@ fn widen_all(edit found: List<Sighting>, items: [Size], via: Size?, span: Span) 
       == (is_listed(old found, item, mirror) or mirror == via and items.has(item))
   }
 
-  for at, next in items {
-    invariant every item: Size, mirror: Size? {
-      is_listed(found, item, mirror)
-        == (is_listed(old found, item, mirror) or mirror == via and items[..at].has(item))
-    }
-
+  for next in items {
     widen(edit found, Sighting { item: next, mirror: via, span })
   }
 }

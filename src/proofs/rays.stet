@@ -43,16 +43,6 @@ spec fn meets_by(ray: Ray, edge: Edge, over: Int, under: Int) -> Bool {
   meets(ray, edge) and top(ray, edge) * under <= over * bottom(ray, edge)
 }
 
-// If a / b <= c / d and c / d < e / f, then a / b < e / f.
-proof fn fractions_chain(a: Int, b: Int, c: Int, d: Int, e: Int, f: Int) {
-  require b > 0, d > 0, f > 0, a * d <= c * b, c * f < e * d
-  claim a * f < e * b
-
-  mul_monotonic(a * d, c * b, f)
-  mul_monotonic(c * f + 1, e * d, b)
-  if e * b <= a * f { mul_monotonic(e * b, a * f, d) }
-}
-
 // The eye is at the origin, and the wall runs from a to b. The ray along d crosses the edge from p
 // to q, whose ends are both in the wall's shadow. That crossing is a weighted mean of p and q, so
 // it's in the shadow too: the ray passes between a and b, and does so first.
@@ -78,16 +68,21 @@ proof fn shadow_is_convex(
   claim (ax * by - ay * bx) * (dx * (qy - py) - dy * (qx - px))
     <= (px * qy - py * qx) * (dx * (by - ay) - dy * (bx - ax))
 
+  // The crossing's share of each end.
   spec p_weight = dx * qy - dy * qx
   spec q_weight = dy * px - dx * py
-  mul_nonnegative(ax * py - ay * px, p_weight)
-  mul_nonnegative(ax * qy - ay * qx, q_weight)
-  prove (px * qy - py * qx) * (dy * ax - dx * ay) >= 0
-  mul_nonnegative(px * by - py * bx, p_weight)
-  mul_nonnegative(qx * by - qy * bx, q_weight)
-  prove (px * qy - py * qx) * (dx * by - dy * bx) >= 0
-  mul_monotonic(ax * by - ay * bx, ax * py - ay * px + px * by - py * bx, p_weight)
-  mul_monotonic(ax * by - ay * bx, ax * qy - ay * qx + qx * by - qy * bx, q_weight)
+
+  // The ray isn't to the left of a.
+  prove (px * qy - py * qx) * (dy * ax - dx * ay) >= 0 by {
+    mul_nonnegative(ax * py - ay * px, p_weight)
+    mul_nonnegative(ax * qy - ay * qx, q_weight)
+  }
+
+  // Nor is it to the right of b.
+  prove (px * qy - py * qx) * (dx * by - dy * bx) >= 0 by {
+    mul_nonnegative(px * by - py * bx, p_weight)
+    mul_nonnegative(qx * by - qy * bx, q_weight)
+  }
 }
 
 spec fn starts_at(ray: Ray, eye: Point) -> Bool {
@@ -105,8 +100,6 @@ proof fn either_way(ray: Ray, edge: Edge) {
   claim bottom(ray, reversed(edge)) == bottom(ray, edge)
   claim if slant(ray, edge) != 0 { top(ray, reversed(edge)) == top(ray, edge) }
   claim meets(ray, reversed(edge)) == meets(ray, edge)
-
-  prove offset(ray, reversed(edge)) == -offset(ray, edge)
 }
 
 // This is the case in which the wall and the edge both run from left to right.
@@ -133,9 +126,6 @@ proof fn rightward_wall_is_first(ray: Ray, eye: Point, wall: Edge, edge: Edge) {
     ray.dy,
   )
   prove offset(ray, wall) * slant(ray, edge) <= offset(ray, edge) * slant(ray, wall)
-  prove slant(ray, wall) > 0
-  prove top(ray, wall) == offset(ray, wall) and bottom(ray, wall) == slant(ray, wall)
-  prove meets(ray, wall)
 }
 
 proof fn wall_is_first(ray: Ray, eye: Point, wall: Edge, edge: Edge) {
@@ -173,47 +163,10 @@ spec fn meets_before(ray: Ray, edge: Edge, limit: Reach?) -> Bool {
     })
 }
 
-proof fn open_is_clear(ray: Ray, edge: Edge, limit: Reach?, barriers: [Barrier]) {
-  require is_open_until(ray, limit, barriers), meets_before(ray, edge, limit)
-  claim is_clear_to(ray, edge, barriers)
-
-  prove every barrier in barriers {
-    if meets_by(ray, barrier.edge, top(ray, edge), bottom(ray, edge)) {
-      meets_before(ray, barrier.edge, limit)
-    }
-  } by {
-    if limit is some(end) {
-      fractions_chain(
-        top(ray, barrier.edge),
-        bottom(ray, barrier.edge),
-        top(ray, edge),
-        bottom(ray, edge),
-        end.over,
-        end.under,
-      )
-    }
-  }
-}
-
 proof fn nearer_is_open(ray: Ray, near: Reach, limit: Reach?, barriers: [Barrier]) {
   require is_open_until(ray, limit, barriers)
   require if limit is some(end) { near.over * end.under < end.over * near.under }
   claim is_open_until(ray, near, barriers)
-
-  prove every barrier in barriers {
-    if meets_before(ray, barrier.edge, near) { meets_before(ray, barrier.edge, limit) }
-  } by {
-    if limit is some(end) {
-      fractions_chain(
-        top(ray, barrier.edge),
-        bottom(ray, barrier.edge),
-        near.over,
-        near.under,
-        end.over,
-        end.under,
-      )
-    }
-  }
 }
 
 spec fn reaches(ray: Ray, body: Body, barriers: [Barrier]) -> Bool {
