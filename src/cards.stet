@@ -30,7 +30,9 @@ fn room_card(layout: Plan) -> Text {
 }
 
 fn marks(layout: Plan, is_wanted: fn(plan.Kind) -> Bool) -> List<Text> {
-  layout.items.filter(item => is_wanted(item.kind)).map(item => wording.summary(item))
+  layout.items
+    .filter(item => is_wanted(item.kind))
+    .map(item => "{wording.title(item)}\n{wording.mark(item)}")
 }
 
 fn camera_card(found: Review, shot: Shot) -> Text {

@@ -29,7 +29,9 @@ test "a camera's card has all that its operator needs" {
 test "the room's card gives everything a mark" {
   card = room_card(kitchen())
   expect kitchen().items.all(placed => card.contains("- {placed.name}: "))
-  expect card.contains("Lamp 1: lamp · 3.30 m east, 3.20 m south · facing NW 315°")
+  expect card.contains(
+    "{"- Lamp 1: lamp".pad_end(68)} │\n│   3.30 m east, 3.20 m south · facing NW 315°"
+  )
 }
 
 test "long and wide names stay inside the card" {

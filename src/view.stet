@@ -108,7 +108,7 @@ fn status_line(state: App) {
   item = state.editor.selected_item()
     else return ui.label("The room is empty. Type p p c c for two speakers and two cameras.")
 
-  ui.label(wording.summary(item), style: Style { bold: true })
+  ui.label("{wording.title(item)} · {wording.mark(item)}", style: Style { bold: true })
 }
 
 fn name_dialog(edit state: App) {
@@ -141,7 +141,7 @@ fn help_dialog(edit state: App) {
 
 fn cards_dialog(edit state: App, lines: [Text]) {
   title = "Setup cards (↑ ↓ scroll, p print and quit, Esc back)"
-  ui.dialog("cards", title, width: :fixed(78), height: :fill, () => {
+  ui.dialog("cards", title, width: :fixed(80), height: :fill, () => {
     ui.scroll_list("lines", lines.size, index => ui.label(lines[index]))
     if ui.is_pressed(:char('p')) {
       state.wants_cards_printed = true

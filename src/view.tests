@@ -66,6 +66,14 @@ test "a flag comes when a camera is moved over the line, and goes when that's un
   expect screen_after("ppcc{up.repeat(21)}u").contains("✓ Camera 1 + Camera 2")
 }
 
+test "if the cuts don't all fit, the flagged ones come first and are all counted" {
+  screen = screen_after("ppcccc{up.repeat(30)}")
+  expect screen.contains("3 of 6 would reverse")
+    and screen.contains("✗")
+    and not screen.contains("✓")
+  expect screen.lines()[19].contains("…")
+}
+
 test "the shots scroll to the selected camera, or by the page" {
   expect screen_after("cccccccc").contains("┌ Camera 8")
   expect screen_after("cccccccc\t").contains("┌ Camera 1")

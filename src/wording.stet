@@ -35,9 +35,8 @@ fn kind(of: Kind) -> Text {
 
 pub fn place(item: Item) -> Text { "{meters(item.at.x)} east, {meters(item.at.y)} south" }
 
-pub fn summary(item: Item) -> Text {
-  "{item.name}: {kind(item.kind)} · {place(item)} · facing {bearing(item.heading)}"
-}
+pub fn title(item: Item) -> Text { "{item.name}: {kind(item.kind)}" }
+pub fn mark(item: Item) -> Text { "{place(item)} · facing {bearing(item.heading)}" }
 
 pub fn sighting(items: [Item], seen: Sighting) -> Text {
   mirror = seen.mirror else return items[seen.item].name
