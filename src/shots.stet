@@ -64,6 +64,8 @@ pub fn Shot.gaze(self, items: [Item], seen: Sighting) -> Gaze {
 
 pub fn all(layout: Plan) -> List<Shot> {
   claim every shot in result { hides_what_walls_hide(layout.items, Scene.of(layout), shot) }
+  claim every shot in result { has_everyone(layout.items, shot.pieces, shot.subjects) }
+  claim every shot in result { has_all_equipment(layout.items, shot.pieces, shot.equipment) }
   claim every shot in result {
     is_each_once(shot.subjects) and is_left_to_right(shot.subjects)
   }
@@ -103,6 +105,28 @@ spec fn is_listed(found: [Sighting], item: Size, mirror: Size?) -> Bool {
   any seen in found { seen.item == item and seen.mirror == mirror }
 }
 
+// Nobody who's in the picture is left out.
+spec fn has_everyone(items: [Item], pieces: [Piece], found: [Sighting]) -> Bool {
+  every index in 0..items.size {
+    every mirror: Size? {
+      if items[index].kind is :speaker | :bystander and is_pictured(pieces, index, mirror) {
+        any seen in found { seen.item == index }
+      }
+    }
+  }
+}
+
+// Equipment is listed for each way that it shows, with the mirror if there is one.
+spec fn has_all_equipment(items: [Item], pieces: [Piece], found: [Sighting]) -> Bool {
+  every index in 0..items.size {
+    every mirror: Size? {
+      if items[index].kind is :camera(_) | :lamp | :stand and is_pictured(pieces, index, mirror) {
+        is_listed(found, index, mirror)
+      }
+    }
+  }
+}
+
 spec fn is_each_once(found: [Sighting]) -> Bool {
   every i in 0..found.size {
     every j in 0..i { found[j].item != found[i].item }
@@ -121,6 +145,8 @@ fn shoot(items: [Item], shapes: Scene, landmarks: [Vector], camera: Size, lens: 
 
   claim hides_what_walls_hide(items, shapes, result)
   claim is_each_once(result.subjects) and is_left_to_right(result.subjects)
+  claim has_everyone(items, result.pieces, result.subjects)
+  claim has_all_equipment(items, result.pieces, result.equipment)
 
   frame = Framing.new(items[camera].at, items[camera].heading, lens)
   var pieces = List<Piece>()
@@ -187,14 +213,7 @@ fn subjects(items: [Item], pieces: [Piece]) -> List<Sighting> {
   claim is_each_once(result) and is_left_to_right(result)
   claim every seen in result { is_pictured(pieces, seen.item, seen.mirror) }
 
-  // Nobody who's in the picture is left out.
-  claim every index in 0..items.size {
-    every mirror: Size? {
-      if items[index].kind is :speaker | :bystander and is_pictured(pieces, index, mirror) {
-        any seen in result { seen.item == index }
-      }
-    }
-  }
+  claim has_everyone(items, pieces, result)
 
   all_seen = sightings(pieces)
   var found = List<Sighting>()
@@ -222,14 +241,7 @@ fn main_sighting(found: [Sighting], item: Size) -> Sighting? {
 fn equipment(items: [Item], pieces: [Piece]) -> List<Sighting> {
   claim every seen in result { is_pictured(pieces, seen.item, seen.mirror) }
 
-  // It's listed for each way that it shows, with the mirror if there is one.
-  claim every index in 0..items.size {
-    every mirror: Size? {
-      if items[index].kind is :camera(_) | :lamp | :stand and is_pictured(pieces, index, mirror) {
-        is_listed(result, index, mirror)
-      }
-    }
-  }
+  claim has_all_equipment(items, pieces, result)
 
   left_to_right(sightings(pieces).filter(seen => items[seen.item].kind.is_equipment()))
 }
