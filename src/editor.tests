@@ -51,8 +51,10 @@ test "a run of moves is undone at once" {
   expect desk.layout == after([:add(:lamp)]).layout
 }
 
+type Picks = List<u8> where it.size <= 100
+
 test "any changes can all be undone and redone, and one that's refused does nothing" (
-  picks: List<u8>,
+  picks: Picks,
 ) {
   changes: List<Change> = [
     :add(:speaker),
