@@ -1,4 +1,4 @@
-import ./sets { item, kitchen, plan_of, random_plan }
+import ./sets { interview, item, kitchen, plan_of, random_plan, side_and_mirror }
 
 test "a camera's card has all that its operator needs" {
   found = Review.of(kitchen())
@@ -47,4 +47,37 @@ test "any plan has a card for the room, and one for each camera" (seed: u64) {
   layout = random_plan(seed)
   expect all(Review.of(layout)).count("┌")
     == 1 + layout.items.count(placed => placed.kind is :camera(_))
+}
+
+// Expects the verdict on both cameras' cards, and no other.
+fn check_verdict(layout: Plan, verdict: Str) {
+  found = Review.of(layout)
+  expect found.shots.size == 2
+  for shot in found.shots {
+    expect camera_card(found, shot).lines().filter(line => line.contains("Wide + Side"))
+      == ["│ - {verdict.pad_end(66)} │"]
+  }
+}
+
+test "a mirror reverses the speakers whom both shots list" {
+  check_verdict(interview(side_and_mirror()), "! Wide + Side: a mirror reverses Ann, Ben")
+  check_verdict(interview(side_and_mirror(135, 167)), "! Wide + Side: a mirror reverses Ann")
+}
+
+fn north_mirror() -> Item { item("Mirror", :mirror(2000), 2500, 0, 180) }
+
+test "a mirror that keeps two speakers' gazes but swaps their order reverses both" {
+  layout = interview([item("Side", :camera(70), 4500, 3000, 324), north_mirror()])
+  check_verdict(layout, "! Wide + Side: a mirror reverses Ann, Ben")
+}
+
+test "a mirror that keeps the gazes and the order reverses nobody" {
+  layout = interview([item("Side", :camera(50), 2500, 1700, 0), north_mirror()])
+  check_verdict(layout, "✓ Wide + Side cut together")
+}
+
+test "silent people are never reversed" {
+  others = side_and_mirror()
+  check_verdict(interview(others, ben: :bystander), "! Wide + Side: a mirror reverses Ann")
+  check_verdict(interview(others, :bystander, :bystander), "✓ Wide + Side cut together")
 }

@@ -33,6 +33,23 @@ pub fn kitchen() -> Plan {
   ])
 }
 
+// Ann and Ben face each other, and Wide sees both directly: Ann looking right, and then Ben looking
+// left.
+pub fn interview(others: [Item], ann: Kind = :speaker, ben: Kind = :speaker) -> Plan {
+  var items: List<Item> = [
+    item("Ann", ann, 1800, 1500, 90),
+    item("Ben", ben, 3200, 1500, 270),
+    item("Wide", :camera(28), 2500, 3800, 0),
+  ]
+  items.extend(others)
+  plan_of(items)
+}
+
+// Side is on Wide's side of the line, but has its back to the speakers and films them in a mirror.
+pub fn side_and_mirror(lens: plan.Lens = 35, heading: Heading = 165) -> List<Item> {
+  [item("Side", :camera(lens), 1000, 3000, heading), item("Mirror", :mirror(2000), 1500, 4000, 0)]
+}
+
 // Returns a cluttered room. Half of them are laid out on a coarse grid, where things line up,
 // touch and coincide.
 pub fn random_plan(seed: u64) -> Plan {

@@ -1,5 +1,5 @@
 import ./plan { Plan }
-import ./sets { kitchen }
+import ./sets { interview, item, kitchen, side_and_mirror }
 
 // Returns the text on the screen after these keys are typed.
 fn screen_after(typed: Str, layout: Plan = Plan.new(), size: (Int, Int) = (80, 24)) -> Text {
@@ -64,6 +64,24 @@ test "a flag comes when a camera is moved over the line, and goes when that's un
   expect screen_after("ppcc{up.repeat(20)}").contains("✓ Camera 1 + Camera 2")
   expect screen_after("ppcc{up.repeat(21)}").contains("✗ Camera 1 + Camera 2")
   expect screen_after("ppcc{up.repeat(21)}u").contains("✓ Camera 1 + Camera 2")
+}
+
+test "a reversal goes when the mirror is removed, and comes back when that's undone" {
+  layout = interview(side_and_mirror())
+  reversal = "! Wide + Side: a mirror reverses Ann, Ben"
+  expect screen_after("", layout).contains(reversal)
+  expect screen_after("{shift_tab}x", layout).contains("✓ Wide + Side cut together")
+  expect screen_after("{shift_tab}xu", layout).contains(reversal)
+}
+
+test "crossed lines are listed before reversals, and both are counted" {
+  layout = interview(side_and_mirror() + [item("Far", :camera(35), 500, 700, 107)])
+  lines = screen_after("", layout).lines().map(line => "{line}")
+  top = lines.find_where(line => line.contains("Cuts")) else panic("the cuts are shown")
+  expect lines[top].contains("3 of 3")
+  expect lines[top + 1].contains("✗ Wide + Far cross Ann–Ben")
+  expect lines[top + 2].contains("✗ Side + Far cross Ann–Ben")
+  expect lines[top + 3].contains("! Wide + Side: a mirror reverses Ann, Ben")
 }
 
 test "if the cuts don't all fit, the flagged ones come first and are all counted" {
