@@ -1,25 +1,37 @@
 # Notes
 
 ## Open questions
-- **Does a camera that shows neither speaker still cross their line?** SPEC.md speaks only of sides,
-  so it's flagged wherever it points. With three or more speakers, every two of them have a line. A
-  person can be marked as silent, and then has none.
-- **Does a person hide the lamp behind them?** A sketch has no heights, and a lamp usually shows
-  over a head. So only walls and mirrors hide things, and both reach from floor to ceiling.
-- **Is a person who shows only in a mirror a subject?** Yes, and the mirror is named. A person who
-  shows both ways is listed once, where they're seen directly.
+- **Should a reversal with no mirror in it be reported?** Two cameras that cross no line can still
+  list a speaker as looking opposite ways, if the speaker faces between them. They can also list two
+  speakers in opposite orders, if the two overlap in the picture. When all of those listings are
+  direct, the tick stays.
 
 ## Rules that must always hold
 1. Nothing that's wholly behind a wall is in a camera's direct view.
 2. Equipment that a camera sees is reported. If it's seen through one reflection, so is the mirror
    that's responsible.
 3. A shot lists everyone in it once each, from left to right.
-4. Two cameras are flagged exactly when they're on opposite sides of the line between two speakers.
-   Shots that are said to cut together never swap two speakers' sides.
-5. A setup card says what the screen says, and puts each thing where the sketch has it.
-6. The crew's plan is never lost silently, and a file that isn't that plan is never overwritten.
+4. Two cameras get ✗ exactly when they're on opposite sides of the line between two speakers,
+   whatever mirrors there are. So shots that are said to cut together are never taken from places
+   that swap two speakers' sides.
+5. Two shots are never said to cut together if a mirror reverses a speaker between them. A speaker
+   whom both shots list is reversed if either of these is so:
+   - They look left in one and right in the other, and at least one of the two listings is in a
+     mirror. Looking into the lens, or being seen from behind, is neither left nor right.
+   - Both shots list another speaker too, the two come in opposite orders, and at least one of the
+     four listings is in a mirror.
+6. A setup card says what the screen says, and puts each thing where the sketch has it.
+7. The crew's plan is never lost silently, and a file that isn't that plan is never overwritten.
 
 ## Other rules
+- Two cameras get one verdict: ✗ if they cross a line, or else ! if a mirror reverses anyone, or else
+  ✓. Verdicts are listed in that order, and the count over the screen's cuts is of ✗ and ! together.
+- A ! names each reversed speaker once, in the order in which they were added.
+- Every two speakers have a line, and a camera crosses it wherever it points. A silent person has no
+  line, and is never reversed.
+- Only walls and mirrors hide things, and both reach from floor to ceiling.
+- Someone who shows only in a mirror is a subject, and the mirror is named. Someone who shows both
+  ways is listed once, where they're seen directly.
 - A camera that's exactly on the speakers' line cuts with both sides. The line goes on past both of
   them, and two speakers on one spot have none.
 - A person is 44 cm across, a camera or a lamp 30 cm, and a stand 16 cm. Any part in frame counts.

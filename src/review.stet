@@ -1,6 +1,7 @@
 // Everything that's worked out from a plan.
 import ./cuts { Cut }
 import ./plan { Plan }
+import ./reversals
 import ./scene { Scene }
 import ./shots { Shot }
 import ./warnings { Overlap }
@@ -14,6 +15,21 @@ pub type Review {
 
 // Flagged cuts come first.
 pub fn Review.of(layout: Plan) -> Review {
+  // Two shots are never said to cut together if a mirror reverses a speaker between them.
+  claim every cut in result.cuts {
+    every shot in result.shots {
+      every other in result.shots {
+        if cut.cameras.first == shot.camera
+            and cut.cameras.second == other.camera
+            and not cut.is_flagged() {
+          every speaker: Size {
+            not reversals.is_reversed(layout.items, shot, other, speaker)
+          }
+        }
+      }
+    }
+  }
+
   Review {
     layout,
     shots: shots.all(layout),
