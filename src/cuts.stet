@@ -1,15 +1,26 @@
-// The 180-degree rule: a cut between cameras on opposite sides of the line through two speakers
-// reverses the way that they look.
+// Judges the cut between each two cameras. By the 180-degree rule, one between opposite sides of
+// the line through two speakers reverses the way that they look. A mirror can spoil any other.
 import ./geometry { Edge, Point, sweep }
 import ./plan { Item, Kind }
+import ./reversals
+import ./shots { Shot }
 
 // Two indexes into a plan's items. `first` is the lower.
 pub data Pair { first: Size, second: Size }
 
-// `crossed` has each two speakers whose line runs between the cameras.
-pub data Cut { cameras: Pair, crossed: List<Pair> }
+// `crossed` has each two speakers whose line runs between the cameras. If there are none,
+// `reversed` has each speaker whom a mirror reverses.
+pub data Cut { cameras: Pair, crossed: List<Pair>, reversed: List<Size> }
 
-pub fn Cut.is_flagged(self) -> Bool { not @crossed.is_empty() }
+// In the order in which cuts are listed.
+pub type Verdict = crosses_line | reversed_by_mirror | cuts_together
+
+pub fn Cut.verdict(self) -> Verdict {
+  if not @crossed.is_empty() { return :crosses_line }
+  if @reversed.is_empty() { :cuts_together } else { :reversed_by_mirror }
+}
+
+pub fn Cut.is_flagged(self) -> Bool { @verdict() is not :cuts_together }
 
 // Whether a camera at `eye` has to pan right to get from one point to the other.
 spec fn pans_right(eye: Point, from: Point, to: Point) -> Bool {
@@ -81,7 +92,12 @@ fn crossed_lines(items: [Item], lines: [Pair], camera: Point, other: Point) -> L
   lines.filter(line => crosses_line(items[line.first].at, items[line.second].at, camera, other))
 }
 
-pub fn all(items: [Item]) -> List<Cut> {
+pub fn all(items: [Item], taken: [Shot]) -> List<Cut> {
+  proved require every shot in taken { shots.is_each_once(shot.subjects) }
+  proved require every i in 0..taken.size {
+    every j in 0..i { taken[j].camera < taken[i].camera }
+  }
+
   // Every two cameras are judged.
   claim every pair: Pair {
     if are_cameras(items, pair) {
@@ -103,9 +119,32 @@ pub fn all(items: [Item]) -> List<Cut> {
     }
   }
 
+  // Any other names exactly the speakers whom a mirror reverses between its two shots.
+  claim every cut in result { names_reversals(items, taken, cut) }
+
   lines = speaker_pairs(items)
-  pairs(items.map(item => item.kind is :camera(_))).map(cameras => Cut {
-    cameras,
-    crossed: crossed_lines(items, lines, items[cameras.first].at, items[cameras.second].at),
+  pairs(items.map(item => item.kind is :camera(_))).map(cameras => {
+    crossed = crossed_lines(items, lines, items[cameras.first].at, items[cameras.second].at)
+    if not crossed.is_empty() { return Cut { cameras, crossed, reversed: [] } }
+
+    (shot, other) = (shot_by(taken, cameras.first), shot_by(taken, cameras.second))
+    Cut { cameras, crossed, reversed: reversals.between(items, shot, other) }
   })
+}
+
+spec fn names_reversals(items: [Item], taken: [Shot], cut: Cut) -> Bool {
+  every shot in taken {
+    every other in taken {
+      if shot.camera == cut.cameras.first and other.camera == cut.cameras.second {
+        every speaker: Size {
+          cut.reversed.has(speaker)
+            == (cut.crossed.is_empty() and reversals.is_reversed(items, shot, other, speaker))
+        }
+      }
+    }
+  }
+}
+
+fn shot_by(taken: [Shot], camera: Size) -> read Shot {
+  taken.first_where(shot => shot.camera == camera) else panic("every camera has a shot")
 }

@@ -1,13 +1,17 @@
-import ./sets { item }
+import ./sets { item, plan_of }
+
+fn judged(items: [Item]) -> List<Cut> { all(items, shots.all(plan_of(items))) }
 
 // Ann and Ben sit on the line y = 200.
 fn flags(others: [Item]) -> List<Bool> {
   var items: List<Item> = [item("Ann", :speaker, 2000, 2000), item("Ben", :speaker, 3000, 2000)]
   items.extend(others)
-  all(items).map(cut => cut.is_flagged())
+  judged(items).map(cut => cut.is_flagged())
 }
 
-fn camera(x: geometry.Coordinate, y: geometry.Coordinate) -> Item { item("C", :camera(35), x, y) }
+fn camera(x: geometry.Coordinate, y: geometry.Coordinate) -> Item {
+  item("C {x} {y}", :camera(35), x, y)
+}
 
 test "only cameras on opposite sides are flagged" {
   expect flags([camera(1000, 3000), camera(4000, 3000), camera(2500, 1000)]) == [false, true, true]
@@ -33,8 +37,13 @@ test "a third speaker has a line with each of the others, and a bystander has no
     camera(1000, 3000),
     camera(2500, 3000),
   ]
-  expect all(items)
-    == [Cut { cameras: Pair { first: 3, second: 4 }, crossed: [Pair { first: 0, second: 2 }] }]
+  expect judged(items) == [
+    Cut {
+      cameras: Pair { first: 3, second: 4 },
+      crossed: [Pair { first: 0, second: 2 }],
+      reversed: [],
+    },
+  ]
 }
 
 test "two speakers on one spot have no line" {
@@ -44,5 +53,5 @@ test "two speakers on one spot have no line" {
     camera(0, 0),
     camera(4000, 4000),
   ]
-  expect not all(items)[0].is_flagged()
+  expect not judged(items)[0].is_flagged()
 }

@@ -1,6 +1,79 @@
 // A mirror can turn a speaker round between two shots, wherever the cameras stand.
 import ./plan { Item }
-import ./shots { Gaze, Shot }
+import ./shots { Shot }
+
+// A speaker whom both shots list, with their place among the subjects of each.
+data Match { speaker: Size, here: Size, there: Size, is_mirrored: Bool }
+
+// Returns the speakers whom a mirror reverses, in the order in which they were added.
+pub fn between(items: [Item], shot: Shot, other: Shot) -> List<Size> {
+  proved require shots.is_each_once(shot.subjects) and shots.is_each_once(other.subjects)
+  claim every speaker: Size {
+    result.has(speaker) == is_reversed(items, shot, other, speaker)
+  }
+
+  claim every i in 1..result.size { result[i - 1] < result[i] }
+
+  shared = matches(items, shot, other)
+  var reversed = List<Size>()
+  for at, found in shared {
+    invariant every speaker: Size {
+      reversed.has(speaker) == any done in shared[..at] {
+        done.speaker == speaker
+          and (turns_round(items, shot, other, done.here, done.there)
+            or changes_sides(items, shot, other, done.here, done.there))
+      }
+    }
+
+    is_swapped = shared.any(partner => found.is_swapped_with(partner))
+    prove is_swapped == changes_sides(items, shot, other, found.here, found.there)
+    if is_swapped or found.is_mirrored and looks_both_ways(items, shot, other, found) {
+      reversed.push(found.speaker)
+    }
+  }
+
+  reversed
+}
+
+fn matches(items: [Item], shot: Shot, other: Shot) -> List<Match> {
+  proved require shots.is_each_once(shot.subjects) and shots.is_each_once(other.subjects)
+  claim every found in result {
+    is_same_speaker(items, shot, other, found.here, found.there)
+      and found.speaker == shot.subjects[found.here].item
+      and found.is_mirrored == is_mirrored(shot, other, found.here, found.there)
+  }
+
+  claim every here: Size, there: Size {
+    if is_same_speaker(items, shot, other, here, there) {
+      any found in result { found.here == here and found.there == there }
+    }
+  }
+
+  claim every i in 0..result.size {
+    every j in 0..i { result[j].speaker < result[i].speaker }
+  }
+
+  var shared = List<Match>()
+  for speaker, item in items {
+    if item.kind is not :speaker { continue }
+    here = shot.subjects.find_where(seen => seen.item == speaker) else continue
+    there = other.subjects.find_where(seen => seen.item == speaker) else continue
+    in_mirror = shot.subjects[here].mirror is not none or other.subjects[there].mirror is not none
+    shared.push(Match { speaker, here, there, is_mirrored: in_mirror })
+  }
+
+  shared
+}
+
+fn looks_both_ways(items: [Item], shot: Shot, other: Shot, found: Match) -> Bool {
+  gaze = shot.gaze(items, shot.subjects[found.here])
+  other_gaze = other.gaze(items, other.subjects[found.there])
+  gaze is :left and other_gaze is :right or gaze is :right and other_gaze is :left
+}
+
+fn Match.is_swapped_with(self, partner: Match) -> Bool {
+  (@is_mirrored or partner.is_mirrored) and (@here < partner.here) != (@there < partner.there)
+}
 
 // The harm: between two shots, a mirror changes the way that a speaker looks, or which side of
 // another speaker they're on.
@@ -29,8 +102,10 @@ spec fn is_mirrored(shot: Shot, other: Shot, here: Size, there: Size) -> Bool {
 
 spec fn turns_round(items: [Item], shot: Shot, other: Shot, here: Size, there: Size) -> Bool {
   is_mirrored(shot, other, here, there)
-    and (shot.gaze(items, shot.subjects[here]), other.gaze(items, other.subjects[there]))
-      is (:left, :right) | (:right, :left)
+    and (shot.gaze(items, shot.subjects[here]), other.gaze(items, other.subjects[there])) is (
+      :left,
+      :right,
+    ) | (:right, :left)
 }
 
 spec fn changes_sides(items: [Item], shot: Shot, other: Shot, here: Size, there: Size) -> Bool {

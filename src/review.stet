@@ -13,7 +13,7 @@ pub type Review {
   overlaps: List<Overlap>,
 }
 
-// Flagged cuts come first.
+// Cuts are in the order of their verdicts.
 pub fn Review.of(layout: Plan) -> Review {
   // Two shots are never said to cut together if a mirror reverses a speaker between them.
   claim every cut in result.cuts {
@@ -30,10 +30,11 @@ pub fn Review.of(layout: Plan) -> Review {
     }
   }
 
+  taken = shots.all(layout)
   Review {
     layout,
-    shots: shots.all(layout),
-    cuts: cuts.all(layout.items).sorted_by(cut => not cut.is_flagged()),
+    cuts: cuts.all(layout.items, taken).sorted_by(cut => Int(cut.verdict())),
+    shots: taken,
     overlaps: warnings.overlaps(Scene.of(layout)),
   }
 }

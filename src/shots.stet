@@ -70,10 +70,17 @@ pub fn all(layout: Plan) -> List<Shot> {
     is_each_once(shot.subjects) and is_left_to_right(shot.subjects)
   }
 
+  // No camera has two shots.
+  claim every i in 0..result.size {
+    every j in 0..i { result[j].camera < result[i].camera }
+  }
+
   shapes = Scene.of(layout)
   landmarks = shapes.landmarks()
   var found = List<Shot>()
   for camera, item in layout.items {
+    invariant every shot in found { shot.camera < camera }
+
     if item.kind is :camera(lens) {
       found.push(shoot(layout.items, shapes, landmarks, camera, lens))
     }
@@ -127,7 +134,7 @@ spec fn has_all_equipment(items: [Item], pieces: [Piece], found: [Sighting]) -> 
   }
 }
 
-spec fn is_each_once(found: [Sighting]) -> Bool {
+pub spec fn is_each_once(found: [Sighting]) -> Bool {
   every i in 0..found.size {
     every j in 0..i { found[j].item != found[i].item }
   }
@@ -143,6 +150,7 @@ spec fn is_left_to_right(found: [Sighting]) -> Bool {
 fn shoot(items: [Item], shapes: Scene, landmarks: [Vector], camera: Size, lens: Lens) -> Shot {
   require camera < items.size
 
+  claim result.camera == camera
   claim hides_what_walls_hide(items, shapes, result)
   claim is_each_once(result.subjects) and is_left_to_right(result.subjects)
   claim has_everyone(items, result.pieces, result.subjects)

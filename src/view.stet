@@ -50,7 +50,7 @@ fn cuts_panel(found: Review) {
   title = if flagged == 0 {
     "Cuts"
   } else {
-    "Cuts: {flagged} of {found.cuts.size} would reverse a gaze"
+    "Cuts: {flagged} of {found.cuts.size} won't cut together"
   }
 
   ui.panel(title, height: :percent(25), () => {

@@ -57,7 +57,7 @@ test "each shot lists its subjects and its equipment, and the cuts are judged" {
   expect screen.contains("Gear: Camera 3, Camera 1 in Mirror 1, Lamp 1 in Mirror 1")
   expect screen.contains("✓ Camera 1 + Camera 2 cut together")
   expect screen.contains("✗ Camera 1 + Camera 3 cross Ann–Ben")
-  expect screen.contains("2 of 3 would reverse a gaze")
+  expect screen.contains("2 of 3 won't cut together")
 }
 
 test "a flag comes when a camera is moved over the line, and goes when that's undone" {
@@ -78,7 +78,7 @@ test "crossed lines are listed before reversals, and both are counted" {
   layout = interview(side_and_mirror() + [item("Far", :camera(35), 500, 700, 107)])
   lines = screen_after("", layout).lines().map(line => "{line}")
   top = lines.find_where(line => line.contains("Cuts")) else panic("the cuts are shown")
-  expect lines[top].contains("3 of 3")
+  expect lines[top].contains("3 of 3 won't cut together")
   expect lines[top + 1].contains("✗ Wide + Far cross Ann–Ben")
   expect lines[top + 2].contains("✗ Side + Far cross Ann–Ben")
   expect lines[top + 3].contains("! Wide + Side: a mirror reverses Ann, Ben")
@@ -86,7 +86,7 @@ test "crossed lines are listed before reversals, and both are counted" {
 
 test "if the cuts don't all fit, the flagged ones come first and are all counted" {
   screen = screen_after("ppcccc{up.repeat(30)}")
-  expect screen.contains("3 of 6 would reverse")
+  expect screen.contains("3 of 6 won't cut together")
     and screen.contains("✗")
     and not screen.contains("✓")
   expect screen.lines()[19].contains("…")

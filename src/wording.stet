@@ -45,10 +45,17 @@ pub fn sighting(items: [Item], seen: Sighting) -> Text {
 
 pub fn verdict(items: [Item], cut: Cut) -> Text {
   cameras = "{items[cut.cameras.first].name} + {items[cut.cameras.second].name}"
-  if not cut.is_flagged() { return "✓ {cameras} cut together" }
-
-  lines = cut.crossed.map(line => "{items[line.first].name}–{items[line.second].name}")
-  "✗ {cameras} cross {lines.join(", ")}"
+  match cut.verdict() {
+    :crosses_line => {
+      lines = cut.crossed.map(line => "{items[line.first].name}–{items[line.second].name}")
+      "✗ {cameras} cross {lines.join(", ")}"
+    }
+    :reversed_by_mirror => {
+      names = cut.reversed.map(speaker => items[speaker].name)
+      "! {cameras}: a mirror reverses {names.join(", ")}"
+    }
+    :cuts_together => "✓ {cameras} cut together"
+  }
 }
 
 expect meters(0) == "0.00 m" and meters(1050) == "1.05 m" and meters(1995) == "2.00 m"
