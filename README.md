@@ -10,8 +10,14 @@ A strip shows each camera's view from left to right, with any equipment that a m
      Ann →, Ben ←
      Gear: Camera 3, Camera 1 in Mirror 1, Lamp 1 in Mirror 1
 
-Two cameras on opposite sides of the line between two speakers are flagged, and there's a setup card
-to print for the room and for each camera.
+Every two cameras get a verdict. They may be on opposite sides of the line between two speakers, or
+else a mirror may reverse the way that a speaker looks, or the order of two speakers:
+
+    ✗ Wide + Far cross Ann–Ben
+    ! Wide + Side: a mirror reverses Ann, Ben
+    ✓ Wide + Close cut together
+
+There's a setup card to print for the room and for each camera.
 
 ## Running it
 
@@ -45,7 +51,10 @@ It's meant for a UTF-8 terminal of 80 by 24 or more. The plan is saved as it cha
 - Every person that a traced line of sight finds is listed. So is every piece of equipment, for each
   way that it was found: directly, or with the mirror.
 - Every two cameras are judged, and a cut names exactly those pairs of speakers who would swap left
-  and right between the two cameras' positions.
+  and right between the two cameras' positions, whatever mirrors there are.
+- A cut that crosses no line names exactly the speakers whom a mirror reverses, going by the order,
+  the mirrors and the gazes that its two shots list. If there are any, it's flagged. Working out
+  which way someone looks is only tested.
 
 ## What's only tested
 
@@ -53,6 +62,9 @@ That the traced lines find everything in view, and find it in the right place, t
 the right way, and that several walls together hide what none hides alone. These are compared with a
 separate model of bouncing light, in thousands of random rooms. Something that shows for less than
 about 1/10,000 of the picture's width may be missed.
+
+The verdicts' marks, words and order are compared with a model in random rooms that are full of
+mirrors.
 
 Turning items into outlines, gazes, warnings, the screen, undo, the cards and saving are tested with
 examples and generated inputs. A plan's file is checked when it's read, and arithmetic is checked
