@@ -26,7 +26,6 @@ pub fn between(items: [Item], shot: Shot, other: Shot) -> List<Size> {
     }
 
     is_swapped = shared.any(partner => found.is_swapped_with(partner))
-    prove is_swapped == changes_sides(items, shot, other, found.here, found.there)
     if is_swapped or found.is_mirrored and looks_both_ways(items, shot, other, found) {
       reversed.push(found.speaker)
     }

@@ -75,6 +75,8 @@ proof fn shadow_is_convex(
   // The ray isn't to the left of a.
   prove (px * qy - py * qx) * (dy * ax - dx * ay) >= 0 by {
     mul_nonnegative(ax * py - ay * px, p_weight)
+
+    // The same goes for q as for p.
     mul_nonnegative(ax * qy - ay * qx, q_weight)
   }
 
