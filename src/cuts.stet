@@ -54,6 +54,7 @@ fn crosses_line(speaker: Point, partner: Point, camera: Point, other: Point) -> 
 
 fn pairs(is_wanted: [Bool]) -> List<Pair> {
   claim every pair: Pair { result.has(pair) == is_wanted_pair(is_wanted, pair) }
+  claim result.all_distinct(pair => pair)
 
   var found = List<Pair>()
   for first in 0..is_wanted.size {
@@ -94,32 +95,9 @@ fn crossed_lines(items: [Item], lines: [Pair], camera: Point, other: Point) -> L
 
 pub fn all(items: [Item], taken: [Shot]) -> List<Cut> {
   proved require every shot in taken { shots.is_each_once(shot.subjects) }
-  proved require every i in 0..taken.size {
-    every j in 0..i { taken[j].camera < taken[i].camera }
-  }
-
-  // Every two cameras are judged.
-  claim every pair: Pair {
-    if are_cameras(items, pair) {
-      any cut in result { cut.cameras == pair }
-    }
-  }
-
-  // A cut names exactly the speakers whose sides it would swap.
-  claim every cut in result {
-    are_cameras(items, cut.cameras) and every pair: Pair {
-      cut.crossed.has(pair)
-        == (are_speakers(items, pair)
-          and swaps_sides(
-            items[pair.first].at,
-            items[pair.second].at,
-            items[cut.cameras.first].at,
-            items[cut.cameras.second].at,
-          ))
-    }
-  }
-
-  // Any other names exactly the speakers whom a mirror reverses between its two shots.
+  proved require shots.is_one_per_camera(items, taken)
+  claim judges_each_pair_once(items, result)
+  claim every cut in result { names_crossed_lines(items, cut) }
   claim every cut in result { names_reversals(items, taken, cut) }
 
   lines = speaker_pairs(items)
@@ -132,7 +110,32 @@ pub fn all(items: [Item], taken: [Shot]) -> List<Cut> {
   })
 }
 
-spec fn names_reversals(items: [Item], taken: [Shot], cut: Cut) -> Bool {
+// Every two cameras have a cut, and no two cuts are for the same cameras.
+pub spec fn judges_each_pair_once(items: [Item], judged: [Cut]) -> Bool {
+  judged.all_distinct(cut => cut.cameras) and every pair: Pair {
+    if are_cameras(items, pair) {
+      any cut in judged { cut.cameras == pair }
+    }
+  }
+}
+
+// A cut is between two cameras, and names exactly the speakers whose sides it would swap. Its mark
+// is ✗ exactly if it names any, as `wording.verdict` claims.
+pub spec fn names_crossed_lines(items: [Item], cut: Cut) -> Bool {
+  are_cameras(items, cut.cameras) and every pair: Pair {
+    cut.crossed.has(pair)
+      == (are_speakers(items, pair)
+        and swaps_sides(
+          items[pair.first].at,
+          items[pair.second].at,
+          items[cut.cameras.first].at,
+          items[cut.cameras.second].at,
+        ))
+  }
+}
+
+// A cut that crosses no line names exactly the speakers whom a mirror reverses between its shots.
+pub spec fn names_reversals(items: [Item], taken: [Shot], cut: Cut) -> Bool {
   every shot in taken {
     every other in taken {
       if shot.camera == cut.cameras.first and other.camera == cut.cameras.second {

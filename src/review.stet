@@ -13,8 +13,18 @@ pub type Review {
   overlaps: List<Overlap>,
 }
 
-// Cuts are in the order of their verdicts.
 pub fn Review.of(layout: Plan) -> Review {
+  claim result.layout == layout and result.shots == shots.all(layout)
+  claim shots.is_one_per_camera(layout.items, result.shots)
+  claim cuts.judges_each_pair_once(layout.items, result.cuts)
+  claim every cut in result.cuts { cuts.names_crossed_lines(layout.items, cut) }
+  claim every cut in result.cuts { cuts.names_reversals(layout.items, result.shots, cut) }
+
+  // Cuts are in the order of their verdicts, so a tick never pushes a flag off the screen.
+  claim every i in 1..result.cuts.size {
+    Int(result.cuts[i - 1].verdict()) <= Int(result.cuts[i].verdict())
+  }
+
   // Two shots are never said to cut together if a mirror reverses a speaker between them.
   claim every cut in result.cuts {
     every shot in result.shots {

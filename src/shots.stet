@@ -70,10 +70,7 @@ pub fn all(layout: Plan) -> List<Shot> {
     is_each_once(shot.subjects) and is_left_to_right(shot.subjects)
   }
 
-  // No camera has two shots.
-  claim every i in 0..result.size {
-    every j in 0..i { result[j].camera < result[i].camera }
-  }
+  claim is_one_per_camera(layout.items, result)
 
   shapes = Scene.of(layout)
   landmarks = shapes.landmarks()
@@ -87,6 +84,19 @@ pub fn all(layout: Plan) -> List<Shot> {
   }
 
   found
+}
+
+// Every camera has exactly one shot, which is taken with its lens, and nothing else has any.
+pub spec fn is_one_per_camera(items: [Item], taken: [Shot]) -> Bool {
+  (every shot in taken { items.get(shot.camera)?.kind == :camera(shot.lens) })
+    and (every index in 0..items.size {
+      if items[index].kind is :camera(_) {
+        any shot in taken { shot.camera == index }
+      }
+    })
+    and every i in 0..taken.size {
+      every j in 0..i { taken[j].camera < taken[i].camera }
+    }
 }
 
 // Nothing that's listed as in direct view is wholly behind a wall.
@@ -150,7 +160,7 @@ spec fn is_left_to_right(found: [Sighting]) -> Bool {
 fn shoot(items: [Item], shapes: Scene, landmarks: [Vector], camera: Size, lens: Lens) -> Shot {
   require camera < items.size
 
-  claim result.camera == camera
+  claim result.camera == camera and result.lens == lens
   claim hides_what_walls_hide(items, shapes, result)
   claim is_each_once(result.subjects) and is_left_to_right(result.subjects)
   claim has_everyone(items, result.pieces, result.subjects)

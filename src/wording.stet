@@ -44,6 +44,10 @@ pub fn sighting(items: [Item], seen: Sighting) -> Text {
 }
 
 pub fn verdict(items: [Item], cut: Cut) -> Text {
+  claim result.starts_with("✗") == not cut.crossed.is_empty()
+  claim result.starts_with("!") == (cut.crossed.is_empty() and not cut.reversed.is_empty())
+  claim result.starts_with("✓") == (cut.crossed.is_empty() and cut.reversed.is_empty())
+
   cameras = "{items[cut.cameras.first].name} + {items[cut.cameras.second].name}"
   match cut.verdict() {
     :crosses_line => {
