@@ -8,7 +8,7 @@ pub type Mode = arranging | naming | sizing_room | reading_cards(lines: List<Tex
 
 pub type App {
   pub readonly editor: Editor,
-  // Kept up to date with the editor's plan, since the screen is drawn several times for each key.
+  // This is kept because the screen is drawn several times for each key.
   pub readonly review: Frozen<Review>,
   pub mode: Mode = :arranging,
   pub typed_name: Text = "",
@@ -17,6 +17,8 @@ pub type App {
   pub save_problem: Text = "",
   pub wants_cards_printed: Bool = false,
 }
+  // The screen and the cards never describe an earlier version of the plan.
+  claim @review.layout == @editor.layout
 
 pub fn App.new(layout: Plan) -> App {
   App { editor: Editor.new(layout), review: Frozen.of(Review.of(layout)) }
