@@ -3,7 +3,7 @@
 import ./geometry { Edge, Point }
 import ./scene { Barrier, Body, Scene }
 
-part proofs/rays
+part light, proofs/rays, proofs/light
 
 type Step = Int where -1_000_000 <= it <= 1_000_000
 
@@ -58,6 +58,10 @@ pub fn direct(shapes: Scene, eye: Point, aim: Aim) -> Leg {
   // Wherever it's aimed, a ray never finds something that's wholly behind a wall.
   claim every item in result.items { is_exposed(shapes, eye, item) }
 
+  // It finds all that's in view along it, and nothing else, however many walls there are.
+  claim every item: Size { result.items.has(item) == sees(shapes, eye, aim, item) }
+  claim sight_ends_on(shapes, eye, aim, result.barrier)
+
   ray = Ray.new(eye, aim)
   prove every body in shapes.bodies {
     if reaches(ray, body, shapes.barriers) { not is_hidden(eye, body, shapes.barriers) }
@@ -92,13 +96,19 @@ fn Ray.new(eye: Point, aim: Aim) -> Ray {
 }
 
 fn Ray.follow(self, shapes: Scene) -> Leg {
+  proved require @scale > 0
   claim every item in result.items {
     any body in shapes.bodies { body.item == item and reaches(self, body, shapes.barriers) }
   }
 
+  claim every item: Size { result.items.has(item) == finds(shapes, self, item) }
+  claim ends_on(shapes, self, result.barrier)
+
   stop = @first_stop(shapes.barriers)
+  proof first_stop_is_end(self, stop, shapes)
   var items = List<Size>()
   for body in shapes.bodies {
+    proof before_stop_is_clear(self, stop, shapes.barriers, body)
     if @passes_through(body, stop?.reach) { items.push(body.item) }
   }
 
@@ -106,7 +116,7 @@ fn Ray.follow(self, shapes: Scene) -> Leg {
 }
 
 fn Ray.first_stop(self, barriers: [Barrier]) -> Stop? {
-  claim is_open_until(self, result?.reach, barriers)
+  claim is_first_stop(self, result, barriers)
 
   var nearest: Stop? = none
   for at, barrier in barriers {
@@ -120,9 +130,7 @@ fn Ray.first_stop(self, barriers: [Barrier]) -> Stop? {
 }
 
 fn Ray.passes_through(self, body: Body, limit: Reach?) -> Bool {
-  claim if result {
-    any edge in body.outline { meets_before(self, edge, limit) }
-  }
+  claim result == any edge in body.outline { meets_before(self, edge, limit) }
 
   body.outline.any(edge => @reach_of(edge) is some(reach) and reach.is_within(limit))
 }
