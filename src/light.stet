@@ -90,3 +90,37 @@ pub spec fn sight_ends_on(shapes: Scene, eye: Point, aim: Aim, end: Barrier?) ->
   opaque
   ends_on(shapes, line_of_sight(eye, aim), end)
 }
+
+spec fn is_same_spot(spot: Spot, other: Spot) -> Bool {
+  spot.x * other.scale == other.x * spot.scale and spot.y * other.scale == other.y * spot.scale
+}
+
+// The law of reflection: `onward` starts where the ray hits the mirror. It goes along the glass as
+// fast as the ray did, and away from it as fast as the ray came.
+spec fn is_bounce(ray: Ray, mirror: Edge, onward: Ray) -> Bool {
+  opaque
+  (x, y) = (mirror.to.x - mirror.from.x, mirror.to.y - mirror.from.y)
+  onward.scale > 0
+    and hits(ray, mirror, start_of(onward))
+    and is_same_spot(spot_at(ray, start_of(onward)), spot_at(onward, start_of(onward)))
+    and (onward.dx * x + onward.dy * y) * ray.scale == (ray.dx * x + ray.dy * y) * onward.scale
+    and (onward.dx * y - onward.dy * x) * ray.scale == (ray.dy * x - ray.dx * y) * onward.scale
+}
+
+// These are exactly the items that the line of sight finds once it has bounced off the mirror.
+pub spec fn are_reflected(
+  shapes: Scene,
+  eye: Point,
+  aim: Aim,
+  mirror: Edge,
+  items: [Size],
+) -> Bool {
+  opaque
+  any onward: Ray {
+    is_bounce(line_of_sight(eye, aim), mirror, onward)
+      and every item: Size { items.has(item) == finds(shapes, onward, item) }
+  }
+}
+
+// The eye is on the side that reflects.
+pub spec fn is_in_front(eye: Point, mirror: Edge) -> Bool { turn(mirror.from, mirror.to, eye) < 0 }

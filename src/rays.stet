@@ -74,6 +74,8 @@ pub fn direct(shapes: Scene, eye: Point, aim: Aim) -> Leg {
 
 // Follows the same line of sight onward from `mirror`, which is where `direct` said that it ends.
 pub fn reflected(shapes: Scene, eye: Point, aim: Aim, mirror: Edge) -> Leg {
+  claim are_reflected(shapes, eye, aim, mirror, result.items)
+
   start = Ray.new(eye, aim).reach_of(mirror) else panic("the ray reaches the mirror")
 
   // It's a ray from the eye's image, which counts only once it has come out through the glass.
@@ -82,6 +84,7 @@ pub fn reflected(shapes: Scene, eye: Point, aim: Aim, mirror: Edge) -> Leg {
   (x, y) = flipped(eye.x - mirror.from.x, eye.y - mirror.from.y, along_x, along_y)
   (dx, dy) = flipped(aim.x, aim.y, along_x, along_y)
   ray = Ray { x: mirror.from.x * scale + x, y: mirror.from.y * scale + y, dx, dy, scale, start }
+  proof image_ray_is_bounce(eye, aim, mirror, ray)
   ray.follow(shapes)
 }
 

@@ -183,3 +183,35 @@ proof fn before_stop_is_clear(ray: Ray, stop: Stop?, barriers: [Barrier], body: 
     before_stop_is_sooner(ray, stop?.reach, edge, barrier.edge)
   }
 }
+
+proof fn image_ray_is_bounce(eye: Point, aim: Aim, mirror: Edge, onward: Ray) {
+  spec ray = line_of_sight(eye, aim)
+  spec mx = mirror.to.x - mirror.from.x
+  spec my = mirror.to.y - mirror.from.y
+  spec ex = eye.x - mirror.from.x
+  spec ey = eye.y - mirror.from.y
+  spec straight = mx * mx - my * my
+  spec across = 2 * mx * my
+
+  require meets(ray, mirror), start_of(onward) == crossing(ray, mirror)
+  require onward.scale == mx * mx + my * my
+  require onward.x == mirror.from.x * onward.scale + straight * ex + across * ey
+  require onward.y == mirror.from.y * onward.scale + across * ex - straight * ey
+  require onward.dx == straight * aim.x + across * aim.y
+  require onward.dy == across * aim.x - straight * aim.y
+
+  claim onward.scale > 0 and is_bounce(ray, mirror, onward)
+
+  spec t = start_of(onward)
+  hit_is_crossing(ray, mirror, t)
+  unfold hits(ray, mirror, t)
+  length_is_positive(mx, my)
+
+  // A point and its image differ by a multiple of its distance from the glass, which here is 0.
+  spec off_glass = (ex * t.under + aim.x * t.over) * my - (ey * t.under + aim.y * t.over) * mx
+  prove off_glass == 0
+  prove spot_at(onward, t).x == spot_at(ray, t).x * onward.scale - 2 * my * off_glass
+  prove spot_at(onward, t).y == spot_at(ray, t).y * onward.scale + 2 * mx * off_glass
+  prove is_same_spot(spot_at(ray, t), spot_at(onward, t))
+  unfold is_bounce(ray, mirror, onward)
+}
