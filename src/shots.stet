@@ -5,7 +5,7 @@
 import ./framing { Column, Framing, Span, frame_width }
 import ./geometry { Edge, Point, Vector }
 import ./plan { Item, Lens, Plan }
-import ./rays
+import ./rays { Aim }
 import ./scene { Barrier, Scene, Surface }
 
 // A piece of the picture, the items in it, and what's behind them.
@@ -71,6 +71,7 @@ pub fn all(layout: Plan) -> List<Shot> {
   }
 
   claim is_one_per_camera(layout.items, result)
+  claim every shot in result { is_true_picture(layout.items, Scene.of(layout), shot) }
 
   shapes = Scene.of(layout)
   landmarks = shapes.landmarks()
@@ -97,6 +98,60 @@ pub spec fn is_one_per_camera(items: [Item], taken: [Shot]) -> Bool {
     and every i in 0..taken.size {
       every j in 0..i { taken[j].camera < taken[i].camera }
     }
+}
+
+// The pieces fill the picture, and each has exactly what the camera sees along its middle.
+spec fn is_true_picture(items: [Item], shapes: Scene, shot: Shot) -> Bool {
+  opaque
+  camera = items.get(shot.camera) else return false
+  fill_frame(shot.pieces.map(piece => piece.span)) and every piece in shot.pieces {
+    is_true_piece(
+      shapes,
+      shot.camera,
+      camera.at,
+      Framing.new(camera.at, camera.heading, shot.lens).aim(piece.span),
+      piece,
+    )
+  }
+}
+
+// The spans run from one edge of the picture to the other, with no gap and no overlap.
+spec fn fill_frame(spans: [Span]) -> Bool {
+  spans.size > 0
+    and spans[0].left == 0
+    and spans[spans.size - 1].right == frame_width
+    and (every span in spans { span.left < span.right })
+    and every i in 1..spans.size { spans[i - 1].right == spans[i].left }
+}
+
+spec fn is_true_piece(shapes: Scene, camera: Size, eye: Point, aim: Aim, piece: Piece) -> Bool {
+  opaque
+  (every item: Size {
+    piece.direct.has(item) == (item != camera and rays.sees(shapes, eye, aim, item))
+  })
+    and any end: Barrier? {
+      rays.sight_ends_on(shapes, eye, aim, end)
+        and piece.backdrop == end?.surface
+        and is_true_reflection(shapes, eye, aim, end, piece.reflection)
+    }
+}
+
+// There's a reflection exactly if the line of sight ends on the front of a mirror, and it names
+// that mirror.
+spec fn is_true_reflection(
+  shapes: Scene,
+  eye: Point,
+  aim: Aim,
+  end: Barrier?,
+  reflection: Reflection?,
+) -> Bool {
+  if end is some(glass) and glass.surface is :mirror(mirror) and rays.is_in_front(eye, glass.edge) {
+    reflection is some(image)
+      and image.mirror == mirror
+      and rays.are_reflected(shapes, eye, aim, glass.edge, image.items)
+  } else {
+    reflection is none
+  }
 }
 
 // Nothing that's listed as in direct view is wholly behind a wall.
@@ -165,13 +220,12 @@ fn shoot(items: [Item], shapes: Scene, landmarks: [Vector], camera: Size, lens: 
   claim is_each_once(result.subjects) and is_left_to_right(result.subjects)
   claim has_everyone(items, result.pieces, result.subjects)
   claim has_all_equipment(items, result.pieces, result.equipment)
+  claim is_true_picture(items, shapes, result)
 
   frame = Framing.new(items[camera].at, items[camera].heading, lens)
-  var pieces = List<Piece>()
-  for span in spans_between(shapes, frame, landmarks) {
-    pieces.push(piece_at(shapes, camera, frame, span))
-  }
-
+  spans = spans_between(shapes, frame, landmarks)
+  pieces = spans.map(span => piece_at(shapes, camera, frame, span))
+  prove pieces.map(piece => piece.span) == spans
   Shot {
     camera,
     lens,
@@ -182,6 +236,8 @@ fn shoot(items: [Item], shapes: Scene, landmarks: [Vector], camera: Size, lens: 
 }
 
 fn spans_between(shapes: Scene, frame: Framing, landmarks: [Vector]) -> List<Span> {
+  claim fill_frame(result)
+
   var columns: List<Column> = [0, frame_width]
   columns.append(landmarks.filter_map(point => frame.column_of(point)))
   for barrier in shapes.barriers {
@@ -209,6 +265,8 @@ fn is_toward(eye: Point, mirror: Edge, point: Vector) -> Bool {
 
 fn piece_at(shapes: Scene, camera: Size, frame: Framing, span: Span) -> Piece {
   claim every item in result.direct { rays.is_exposed(shapes, frame.eye, item) }
+  claim result.span == span
+  claim is_true_piece(shapes, camera, frame.eye, frame.aim(span), result)
 
   aim = frame.aim(span)
   leg = rays.direct(shapes, frame.eye, aim)
@@ -221,7 +279,9 @@ fn piece_at(shapes: Scene, camera: Size, frame: Framing, span: Span) -> Piece {
   }
 }
 
-fn reflection_in(shapes: Scene, eye: Point, aim: rays.Aim, backdrop: Barrier?) -> Reflection? {
+fn reflection_in(shapes: Scene, eye: Point, aim: Aim, backdrop: Barrier?) -> Reflection? {
+  claim is_true_reflection(shapes, eye, aim, backdrop, result)
+
   barrier = try backdrop
   mirror = try barrier.mirror_facing(eye)
   Reflection { mirror, items: rays.reflected(shapes, eye, aim, barrier.edge).items }
