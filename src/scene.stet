@@ -30,6 +30,14 @@ pub fn Barrier.mirror_facing(self, eye: Point) -> Size? {
 }
 
 pub fn Scene.of(layout: Plan) -> Scene {
+  // Nothing in the plan is left out.
+  claim every index, item in layout.items { has_shape(result.barriers, result.bodies, index, item) }
+  claim every wall in outer_walls(layout.room) { result.barriers.has(wall) }
+
+  // Each shape bears the number of the item that it was made from.
+  claim every barrier in result.barriers { is_barrier_of(layout, barrier) }
+  claim every body in result.bodies { is_body_of(layout, body) }
+
   var walls = outer_walls(layout.room), mirrors = List<Barrier>(), bodies = List<Body>()
   for index, item in layout.items {
     if item.kind is :wall(length) {
@@ -44,6 +52,32 @@ pub fn Scene.of(layout: Plan) -> Scene {
   // Where two barriers meet, the earlier one stops a ray. Walls are first so that no reflection
   // can slip through the joint.
   Scene { barriers: walls + mirrors, bodies }
+}
+
+spec fn has_shape(barriers: [Barrier], bodies: [Body], index: Size, item: Item) -> Bool {
+  match item.kind {
+    :wall(_) => any barrier in barriers { barrier.surface == :wall(index) }
+    :mirror(_) => any barrier in barriers { barrier.surface == :mirror(index) }
+    :speaker | :bystander | :camera(_) | :lamp | :stand => any body in bodies { body.item == index }
+  }
+}
+
+spec fn is_barrier_of(layout: Plan, barrier: Barrier) -> Bool {
+  match barrier.surface {
+    :outer_wall => outer_walls(layout.room).has(barrier)
+    :wall(index) => layout.items.get(index) is some(item)
+      and item.kind is :wall(length)
+      and barrier.edge == face(item, length, 0.0)
+    :mirror(index) => layout.items.get(index) is some(item)
+      and item.kind is :mirror(length)
+      and barrier.edge == glass(item, length)
+  }
+}
+
+spec fn is_body_of(layout: Plan, body: Body) -> Bool {
+  layout.items.get(body.item) is some(item)
+    and radius(item.kind) is some(size)
+    and body.outline == octagon(item.at, size)
 }
 
 // Returns every corner, and every point where a barrier cuts through something. As a ray sweeps
