@@ -66,6 +66,8 @@ pub fn all(layout: Plan) -> List<Shot> {
   claim every shot in result { hides_what_walls_hide(layout.items, Scene.of(layout), shot) }
   claim every shot in result { has_everyone(layout.items, shot.pieces, shot.subjects) }
   claim every shot in result { has_all_equipment(layout.items, shot.pieces, shot.equipment) }
+  claim every shot in result { are_true_subjects(layout.items, shot.pieces, shot.subjects) }
+  claim every shot in result { is_true_equipment(layout.items, shot.pieces, shot.equipment) }
   claim every shot in result {
     is_each_once(shot.subjects) and is_left_to_right(shot.subjects)
   }
@@ -199,6 +201,37 @@ spec fn has_all_equipment(items: [Item], pieces: [Piece], found: [Sighting]) -> 
   }
 }
 
+// The sighting runs from the first piece that shows it to the last.
+spec fn is_in_place(pieces: [Piece], seen: Sighting) -> Bool {
+  extent(pieces, seen.item, seen.mirror) == seen.span
+}
+
+spec fn extent(pieces: [Piece], item: Size, mirror: Size?) -> Span? {
+  piece = pieces.last() else return none
+  before = extent(pieces[..pieces.size - 1], item, mirror)
+  if is_in_piece(piece, item, mirror) { joined(before, piece.span) } else { before }
+}
+
+spec fn joined(before: Span?, next: Span) -> Span {
+  Span { left: before?.left else next.left, right: next.right }
+}
+
+// Only people are subjects, and none is listed in a mirror if they're also seen directly.
+spec fn are_true_subjects(items: [Item], pieces: [Piece], found: [Sighting]) -> Bool {
+  every seen in found {
+    items.get(seen.item)?.kind is some(:speaker | :bystander)
+      and is_in_place(pieces, seen)
+      and (seen.mirror is none or not is_pictured(pieces, seen.item, none))
+  }
+}
+
+// Only equipment is listed, and no mirror is blamed for something that it doesn't show.
+spec fn is_true_equipment(items: [Item], pieces: [Piece], found: [Sighting]) -> Bool {
+  every seen in found {
+    items.get(seen.item)?.kind is some(:camera(_) | :lamp | :stand) and is_in_place(pieces, seen)
+  }
+}
+
 pub spec fn is_each_once(found: [Sighting]) -> Bool {
   every i in 0..found.size {
     every j in 0..i { found[j].item != found[i].item }
@@ -220,6 +253,8 @@ fn shoot(items: [Item], shapes: Scene, landmarks: [Vector], camera: Size, lens: 
   claim is_each_once(result.subjects) and is_left_to_right(result.subjects)
   claim has_everyone(items, result.pieces, result.subjects)
   claim has_all_equipment(items, result.pieces, result.equipment)
+  claim are_true_subjects(items, result.pieces, result.subjects)
+  claim is_true_equipment(items, result.pieces, result.equipment)
   claim is_true_picture(items, shapes, result)
 
   frame = Framing.new(items[camera].at, items[camera].heading, lens)
@@ -292,6 +327,7 @@ fn subjects(items: [Item], pieces: [Piece]) -> List<Sighting> {
   claim every seen in result { is_pictured(pieces, seen.item, seen.mirror) }
 
   claim has_everyone(items, pieces, result)
+  claim are_true_subjects(items, pieces, result)
 
   all_seen = sightings(pieces)
   var found = List<Sighting>()
@@ -320,8 +356,21 @@ fn equipment(items: [Item], pieces: [Piece]) -> List<Sighting> {
   claim every seen in result { is_pictured(pieces, seen.item, seen.mirror) }
 
   claim has_all_equipment(items, pieces, result)
+  claim is_true_equipment(items, pieces, result)
 
   left_to_right(sightings(pieces).filter(seen => items[seen.item].kind.is_equipment()))
+}
+
+spec fn listed_span(found: [Sighting], item: Size, mirror: Size?) -> Span? {
+  found.first_where(seen => seen.item == item and seen.mirror == mirror)?.span
+}
+
+spec fn has_no_repeats(found: [Sighting]) -> Bool {
+  every i in 0..found.size {
+    every j in 0..i {
+      found[j].item != found[i].item or found[j].mirror != found[i].mirror
+    }
+  }
 }
 
 fn sightings(pieces: [Piece]) -> List<Sighting> {
@@ -329,8 +378,15 @@ fn sightings(pieces: [Piece]) -> List<Sighting> {
     is_listed(result, item, mirror) == is_pictured(pieces, item, mirror)
   }
 
+  claim every seen in result { is_in_place(pieces, seen) }
+
   var found = List<Sighting>()
-  for piece in pieces {
+  for at, piece in pieces {
+    invariant has_no_repeats(found)
+    invariant every item: Size, mirror: Size? {
+      listed_span(found, item, mirror) == extent(pieces[..at], item, mirror)
+    }
+
     widen_all(edit found, piece.direct, none, piece.span)
     if piece.reflection is some(image) {
       widen_all(edit found, image.items, image.mirror, piece.span)
@@ -341,6 +397,17 @@ fn sightings(pieces: [Piece]) -> List<Sighting> {
 }
 
 fn widen_all(edit found: List<Sighting>, items: [Size], via: Size?, span: Span) {
+  proved require has_no_repeats(found)
+  claim has_no_repeats(found)
+  claim every item: Size, mirror: Size? {
+    listed_span(found, item, mirror)
+      == if mirror == via and items.has(item) {
+        joined(listed_span(old found, item, mirror), span)
+      } else {
+        listed_span(old found, item, mirror)
+      }
+  }
+
   claim every item: Size, mirror: Size? {
     is_listed(found, item, mirror)
       == (is_listed(old found, item, mirror) or mirror == via and items.has(item))
@@ -353,6 +420,17 @@ fn widen_all(edit found: List<Sighting>, items: [Size], via: Size?, span: Span) 
 
 // Joins `next` to the sighting that it continues, if there is one.
 fn widen(edit found: List<Sighting>, next: Sighting) {
+  proved require has_no_repeats(found)
+  claim has_no_repeats(found)
+  claim every item: Size, mirror: Size? {
+    listed_span(found, item, mirror)
+      == if item == next.item and mirror == next.mirror {
+        joined(listed_span(old found, item, mirror), next.span)
+      } else {
+        listed_span(old found, item, mirror)
+      }
+  }
+
   claim every item: Size, mirror: Size? {
     is_listed(found, item, mirror)
       == (is_listed(old found, item, mirror) or item == next.item and mirror == next.mirror)
