@@ -37,28 +37,32 @@ pub fn Model.of(layout: Plan) -> Model {
   Model { items: layout.items, obstacles: walls + mirrors, figures }
 }
 
-// The place that's this far in front of the item's middle, and this far to its right.
-fn beside(item: Item, ahead: F64, right: F64) -> Place {
-  angle = F64(item.heading).to_radians()
-  middle(item)
-    + vec2(ahead * angle.sin() + right * angle.cos(), right * angle.sin() - ahead * angle.cos())
+// A step forward from the item's middle, and to its right.
+fn step(item: Item, ahead: F64, right: F64) -> Place {
+  front = F64(item.heading).to_radians()
+  side = F64((item.heading + 90) % 360).to_radians()
+  vec2(front.sin(), -front.cos()).scale(ahead) + vec2(side.sin(), -side.cos()).scale(right)
 }
 
 fn middle(item: Item) -> Place { vec2(F64(item.at.x), F64(item.at.y)) }
-fn to_millimeter(place: Place) -> Place { vec2(place.x.round(), place.y.round()) }
+
+// A corner is a whole number of millimeters from its item's middle, and a half rounds outward.
+fn corner(item: Item, offset: Place) -> Place {
+  middle(item) + vec2(offset.x.round(), offset.y.round())
+}
 
 fn panel(item: Item, length: Int, ahead: F64) -> Segment {
   half = F64(length) / 2.0
   Segment {
-    from: to_millimeter(beside(item, ahead, half)),
-    to: to_millimeter(beside(item, ahead, -half)),
+    from: corner(item, step(item, ahead, half)),
+    to: corner(item, step(item, ahead, -half)),
   }
 }
 
 fn outline(item: Item, across: F64) -> List<Segment> {
   compass = [(1, 0), (1, 1), (0, 1), (-1, 1), (-1, 0), (-1, -1), (0, -1), (1, -1)]
   ring(compass.map(((x, y)) => {
-    to_millimeter(middle(item) + vec2(F64(x), F64(y)).normalize_or_zero().scale(across / 2.0))
+    corner(item, vec2(F64(x), F64(y)).normalize_or_zero().scale(across / 2.0))
   }))
 }
 
@@ -95,7 +99,7 @@ fn Model.shine(self, from: Place, toward: Place, via: Size?) -> List<Seen> {
 
   if via is none and nearest is some(obstacle) and obstacle.mirror is some(mirror) {
     normal = obstacle.segment.normal()
-    facing = beside(@items[mirror], 1.0, 0.0) - middle(@items[mirror])
+    facing = step(@items[mirror], 1.0, 0.0)
     if toward.dot(normal) * facing.dot(normal) < 0.0 {
       bounced = toward - normal.scale(2.0 * toward.dot(normal))
       found.append(@shine(from + toward.scale(limit), bounced, mirror))
@@ -112,8 +116,36 @@ fn focal_length(camera: Item) -> F64 {
 
 // A column is a micrometer of the sensor, which is 36 mm wide.
 pub fn Model.seen_at(self, camera: Size, column: Int) -> List<Seen> {
-  eye = middle(@items[camera])
-  pictured = beside(@items[camera], focal_length(@items[camera]), F64(column - 18_000))
-  found = @shine(eye, (pictured - eye).normalize_or_zero(), none)
+  sight = step(@items[camera], focal_length(@items[camera]), F64(column - 18_000))
+  found = @shine(middle(@items[camera]), sight.normalize_or_zero(), none)
   found.filter(((item, mirror)) => item != camera or mirror is not none)
+}
+
+// Where something at this place appears to be.
+fn Model.apparent(self, place: Place, mirror: Size?) -> Place {
+  if mirror is none { return place }
+  glass = @obstacles.first_where(obstacle => obstacle.mirror == mirror) else panic("it's a mirror")
+  normal = glass.segment.normal()
+  place - normal.scale(2.0 * (place - glass.segment.from).dot(normal))
+}
+
+// The column in which the item's middle would be if nothing hid it, or none if that's out of frame.
+pub fn Model.column_of(self, camera: Size, seen: Seen) -> Int? {
+  sight = @apparent(middle(@items[seen.0]), seen.1) - middle(@items[camera])
+  angle = sight.x.atan2(-sight.y) - F64(@items[camera].heading).to_radians()
+  if angle.cos() <= 0.0 { return none }
+  (18_000.0 + focal_length(@items[camera]) * angle.tan()).round().to_int(0, 36_000)
+}
+
+// Each person and piece of equipment, directly and in each mirror.
+pub fn Model.ways_to_be_seen(self) -> List<Seen> {
+  var ways = List<Seen>()
+  for figure in @figures {
+    ways.push((figure.item, none))
+    for obstacle in @obstacles {
+      if obstacle.mirror is not none { ways.push((figure.item, obstacle.mirror)) }
+    }
+  }
+
+  ways
 }

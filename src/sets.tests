@@ -7,9 +7,8 @@ pub fn item(name: Str, kind: Kind, x: Coordinate, y: Coordinate, heading: Headin
   Item { name, kind, at: Point { x, y }, heading }
 }
 
-// The room is 5 m wide and 4 m deep.
-pub fn plan_of(items: [Item]) -> Plan {
-  var built = Plan.new()
+pub fn plan_of(items: [Item], room: plan.Room = plan.Room { width: 5000, depth: 4000 }) -> Plan {
+  var built = Plan.new(room)
   for next in items {
     built.add(next) catch e { panic("{e.message}") }
   }
@@ -74,4 +73,49 @@ pub fn random_plan(seed: u64) -> Plan {
   }
 
   plan_of(items)
+}
+
+// Returns a room of any size, with any lenses and lengths. Left to chance, a large room or a long
+// lens would show next to nothing, so things are often put close together, and turned to another.
+pub fn any_size_plan(seed: u64) -> Plan {
+  var rng = random.new(seed)
+  room = plan.Room { width: spread(edit rng, 1000, 50_000), depth: spread(edit rng, 1000, 50_000) }
+  var items = List<Item>()
+  for number in 0..rng.between(5, 12) {
+    length: plan.Length = spread(edit rng, 200, max(room.width, room.depth))
+    kinds: List<Kind> = [
+      :camera(spread(edit rng, 8, 400)),
+      :speaker,
+      :speaker,
+      :bystander,
+      :lamp,
+      :stand,
+      :mirror(length),
+      :mirror(length),
+      :wall(length),
+    ]
+    var (x, y) = (rng.between(0, room.width), rng.between(0, room.depth))
+    if rng.chance(0.3) and rng.choice(items) is some(neighbor) {
+      x = (neighbor.at.x + rng.between(-900, 900)).clamp(0, room.width)
+      y = (neighbor.at.y + rng.between(-900, 900)).clamp(0, room.depth)
+    }
+
+    kind = kinds[if number < 2 { 0 } else { rng.below(kinds.size) }]
+    items.push(item("Item {number}", kind, x, y, rng.below(360)))
+  }
+
+  for index in 0..items.size {
+    target = items[rng.below(items.size)].at
+    if items[index].at.heading_to(target) is some(heading) {
+      items[index].heading = geometry.turned(heading, rng.between(-2, 2))
+    }
+  }
+
+  plan_of(items, room)
+}
+
+// Each order of magnitude is as likely as the next, and both limits come up often.
+fn spread(edit rng: random.Rng, low: Int, high: Int) -> Int {
+  share = (rng.float() * 1.4 - 0.1).clamp(0.0, 1.0)
+  geometry.rounded(F64(low) * (F64(high) / F64(low)).pow(share))
 }

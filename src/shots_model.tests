@@ -1,8 +1,8 @@
 // Compares shots with a slow model that bounces a ray of light for each sampled column.
 import ./geometry { Vector }
 import ./model { Model, Seen }
-import ./plan { Item }
-import ./sets { random_plan }
+import ./plan { Item, Plan }
+import ./sets { any_size_plan, random_plan }
 import ./shots { Shot }
 
 fn check_shot(items: [Item], room: Model, shot: Shot) {
@@ -35,15 +35,92 @@ fn check_shot(items: [Item], room: Model, shot: Shot) {
     everything.keys().map(seen => seen.0).filter(item => items[item].kind is :speaker | :bystander)
   )
   expect shot.subjects.map(seen => seen.item).sorted() == people.keys().sorted()
+
+  // `everything` is in the order in which things first show, from the left.
+  for listed in shot.subjects {
+    ways = everything.keys().filter(seen => seen.0 == listed.item).map(seen => seen.1)
+    expect listed.mirror == if ways.has(none) { none } else { ways[0] }
+  }
+
+  expect shot.subjects.map(seen => (seen.span.left + seen.span.right, seen.item)).is_sorted()
+  expect shot.equipment.map(seen => seen.span.left + seen.span.right).is_sorted()
+}
+
+// Something far away can fall between the sampled columns, so this looks straight at each thing.
+fn check_nothing_is_missed(items: [Item], room: Model, shot: Shot) {
+  for seen in room.ways_to_be_seen() {
+    column = room.column_of(shot.camera, seen) else continue
+    if not [-2, -1, 0, 1, 2].all(step => room.seen_at(shot.camera, column + step).has(seen)) {
+      continue
+    }
+
+    if items[seen.0].kind is :speaker | :bystander {
+      expect shot.subjects.any(listed => listed.item == seen.0)
+    } else {
+      expect shot.equipment.any(
+        listed => (listed.item, listed.mirror) == seen
+          and listed.span.left <= column <= listed.span.right
+      )
+    }
+  }
+}
+
+fn check_shots(layout: Plan) {
+  room = Model.of(layout)
+  for shot in shots.all(layout) {
+    check_shot(layout.items, room, shot)
+    check_nothing_is_missed(layout.items, room, shot)
+  }
 }
 
 test "every shot agrees with a model that bounces light" (seed: u64) {
-  layout = random_plan(seed)
-  for shot in shots.all(layout) { check_shot(layout.items, Model.of(layout), shot) }
+  check_shots(random_plan(seed))
+}
+
+test "they agree in a room of any size, through any lens" (seed: u64) {
+  check_shots(any_size_plan(seed))
+}
+
+test "they agree on the end of a wall that falls on half a millimeter" {
+  check_shots(sets.plan_of([
+    sets.item("Camera", :camera(400), 500, 2408, 90),
+    sets.item("Wall", :wall(465), 3000, 2641, 270),
+    sets.item("Lamp", :lamp, 4000, 2408),
+  ]))
+}
+
+test "the rooms of any size reach the limits, with something to see in a mirror" {
+  var reached = Set<(Int, Int)>()
+  for seed in 0..300 {
+    layout = any_size_plan(u64(seed))
+    for shot in shots.all(layout) {
+      if shot.equipment.any(seen => seen.mirror is not none) {
+        reached.extend([(layout.room.width, shot.lens), (layout.room.depth, shot.lens)])
+      }
+    }
+  }
+
+  expect reached.has_all(Set.of([(1000, 8), (1000, 400), (50_000, 8), (50_000, 400)]))
+}
+
+test "the smallest thing is found in a mirror, twice across the largest room" {
+  hall = sets.plan_of(
+    [
+      sets.item("Camera", :camera(each(8, 400)), 500, 49_500, 45),
+      sets.item("Stand", :stand, 200, 49_200),
+      sets.item("Mirror", :mirror(600), 49_500, 500, 225),
+    ],
+    plan.Room { width: 50_000, depth: 50_000 },
+  )
+  expect shots.all(hall)[0].equipment.map(seen => (seen.item, seen.mirror)) == [(1, 2), (0, 2)]
+  check_shots(hall)
 }
 
 test "of two subjects in plain view, the one who's listed first stands to the left" (seed: u64) {
-  layout = random_plan(seed)
+  for layout in [random_plan(seed), any_size_plan(seed)] { check_order(layout) }
+}
+
+fn check_order(layout: Plan) {
   for shot in shots.all(layout) {
     eye = layout.items[shot.camera].at
     plain = shot.subjects.filter(
@@ -54,7 +131,7 @@ test "of two subjects in plain view, the one who's listed first stands to the le
       second = layout.items[plain[i].item].at.vector() - eye.vector()
 
       // If they overlap in the picture, it depends on which parts of them show.
-      overlap = (221.0 / first.length()).asin() + (221.0 / second.length()).asin()
+      overlap = half_width(first) + half_width(second)
       ahead = geometry.direction(layout.items[shot.camera].heading)
       expect bearing(ahead, first) < bearing(ahead, second) + overlap
     }
@@ -62,3 +139,10 @@ test "of two subjects in plain view, the one who's listed first stands to the le
 }
 
 fn bearing(ahead: Vector, toward: Vector) -> F64 { ahead.cross(toward).atan2(ahead.dot(toward)) }
+
+// The angle from a person's middle to their edge. It's a right angle if they touch the lens.
+fn half_width(toward: Vector) -> F64 { min(221.0 / toward.length(), 1.0).asin() }
+
+test "someone who touches the lens is in order too" {
+  check_order(sets.interview([sets.item("Cy", :speaker, 2656, 3644)]))
+}
