@@ -37,6 +37,8 @@
 - A person is 44 cm across, a camera or a lamp 30 cm, and a stand 16 cm. Any part in frame counts.
 - Left to right goes by the middle of what shows. Ties keep the order in which people were added.
 - Someone who shows only in several mirrors is listed in the one that's furthest to the left.
+- Someone looks left or right if they face 3° or more off the camera's line of sight to them. Someone
+  on the camera's own spot is seen from behind.
 - Cameras are equipment too, and a camera can see itself in a mirror.
 - A mirror reflects on the side that it faces, and its back is opaque. One that's put exactly on a
   wall hangs on that side. A second reflection isn't followed.

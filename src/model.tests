@@ -149,3 +149,18 @@ pub fn Model.ways_to_be_seen(self) -> List<Seen> {
 
   ways
 }
+
+// The mark for the way that someone looks, which is the way that they'd move in the picture if they
+// walked forward. It's the person that's reflected here, where the program reflects the camera.
+pub fn Model.gaze(self, camera: Size, seen: Seen) -> Char {
+  person = @items[seen.0]
+  here = @apparent(middle(person), seen.1)
+  walk = @apparent(middle(person) + step(person, 1000.0, 0.0), seen.1) - here
+  sight = (here - middle(@items[camera])).normalize_or_zero()
+  rightward = walk.dot(vec2(-sight.y, sight.x))
+  if rightward.abs() < 1000.0 * F64(3).to_radians().sin() - tie {
+    return if walk.dot(sight) < 0.0 { '•' } else { '↑' }
+  }
+
+  if rightward > 0.0 { '→' } else { '←' }
+}

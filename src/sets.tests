@@ -119,3 +119,27 @@ fn spread(edit rng: random.Rng, low: Int, high: Int) -> Int {
   share = (rng.float() * 1.4 - 0.1).clamp(0.0, 1.0)
   geometry.rounded(F64(low) * (F64(high) / F64(low)).pow(share))
 }
+
+// A plan in which several cameras see the same few people, often in mirrors. In half of them,
+// everyone sits in a row at the north end, so that no line runs between the cameras.
+pub fn mirrored_plan(seed: u64) -> Plan {
+  var rng = random.new(seed), items = List<Item>()
+  is_in_row = rng.chance(0.5)
+  for number in 0..rng.between(5, 11) {
+    name = "Item {number}"
+    (x, y, heading) = (rng.between(0, 5000), rng.between(1200, 4000), rng.below(360))
+    items.push(
+      if rng.chance(0.5) {
+        item(name, :camera(rng.between(8, 35)), x, y, heading)
+      } else {
+        kind: plan.Kind = if rng.chance(0.8) { :speaker } else { :bystander }
+        item(name, kind, x, if is_in_row { 1000 } else { y }, heading)
+      }
+    )
+  }
+
+  items.push(item("North", :mirror(rng.between(1000, 5000)), 2500, 0, 180))
+  items.push(item("South", :mirror(rng.between(1000, 5000)), 2500, 4000, 0))
+  items.push(item("West", :mirror(rng.between(1000, 4000)), 0, 2000, 90))
+  plan_of(items)
+}

@@ -36,8 +36,9 @@ pub table Gaze | words: Str            | mark: Str {
   away         | "is seen from behind" | "↑"
 }
 
-// Someone who faces within this many degrees of the line of sight looks to neither side.
-const straight_gaze = 3.0
+// Someone who faces less than 3° off the line of sight looks to neither side. This is a hair under
+// that, so that rounding doesn't decide for a turn of exactly 3°.
+const straight_gaze = 3.0 - 1e-9
 
 pub fn Piece.shows(self, seen: Sighting) -> Bool {
   mirror = seen.mirror else return @direct.has(seen.item)
@@ -56,6 +57,8 @@ pub fn Shot.sight_line(self, items: [Item], seen: Sighting) -> Vector {
 
 pub fn Shot.gaze(self, items: [Item], seen: Sighting) -> Gaze {
   (sight, facing) = (@sight_line(items, seen), geometry.direction(items[seen.item].heading))
+  if sight.length_squared() == 0.0 { return :away }
+
   degrees = sight.cross(facing).atan2(sight.dot(facing)).to_degrees()
   if degrees.abs() < straight_gaze { return :away }
   if degrees.abs() > 180.0 - straight_gaze { return :at_lens }

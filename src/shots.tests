@@ -155,3 +155,24 @@ test "crossing the line reverses a gaze, and so does a mirror at the side" {
   gazes = all(layout).map(shot => shot.gaze(layout.items, shot.subjects[0]))
   expect gazes == [:right, :left, :at_lens, :away, :left]
 }
+
+test "a turn of 3° is a look to the side, whichever way the camera faces" {
+  (x, y, heading): (geometry.Coordinate, geometry.Coordinate, geometry.Heading) =
+    each((2000, 3000, 0), (1000, 3000, 45), (1000, 2000, 90), (2000, 1000, 180), (3000, 2000, 270))
+  gazes = [-3, -2, 2, 3, 177, 178, 182, 183].map(turn => {
+    layout = plan_of([
+      item("Close", :camera(50), x, y, heading),
+      item("Ann", :speaker, 2000, 2000, geometry.turned(heading, turn)),
+    ])
+    taken = all(layout)
+    taken[0].gaze(layout.items, taken[0].subjects[0])
+  })
+
+  expect gazes == [:left, :away, :away, :right, :right, :at_lens, :at_lens, :left]
+}
+
+test "someone on the camera's own spot faces away from it" {
+  layout = filmed([item("Ann", :speaker, 2500, 3800, each(0..8) * 45)])
+  taken = all(layout)
+  expect taken[0].gaze(layout.items, taken[0].subjects[0]) == :away
+}
