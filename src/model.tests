@@ -164,3 +164,7 @@ pub fn Model.gaze(self, camera: Size, seen: Seen) -> Char {
 
   if rightward > 0.0 { '→' } else { '←' }
 }
+
+pub fn Model.distance(self, camera: Size, seen: Seen) -> F64 {
+  (@apparent(middle(@items[seen.0]), seen.1) - middle(@items[camera])).length()
+}
