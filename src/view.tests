@@ -9,6 +9,8 @@ fn screen_after(typed: Str, layout: Plan = Plan.new(), size: (Int, Int) = (80, 2
 }
 
 const up = "\x1b[A"
+const down = "\x1b[B"
+const left = "\x1b[D"
 const right = "\x1b[C"
 const shift_right = "\x1b[1;2C"
 const shift_tab = "\x1b[Z"
@@ -18,6 +20,16 @@ test "an empty room says how to start" { expect screen_after("").contains("Type 
 test "a camera is moved, turned and given a lens" {
   screen = screen_after("c{up}{shift_right}..,>+")
   expect screen.contains("Camera 1: 40 mm, 48° wide · 1.50 m east, 3.40 m south · facing NE 54°")
+}
+
+test "each arrow moves a thing its own way" {
+  (key, place) = each(
+    (up, "0.50 m east, 2.40"),
+    (down, "0.50 m east, 2.60"),
+    (left, "0.40 m east, 2.50"),
+    (right, "0.60 m east, 2.50"),
+  )
+  expect screen_after("l{key}").contains("Lamp 1: lamp · {place} m south")
 }
 
 test "Tab goes round everything" {
