@@ -1,6 +1,7 @@
 // These tests run the real main on a fake terminal. Time is simulated, so waiting takes no time.
 import sockets { FakeSignals }
 import system { FakeDisk, FakeEnv, FakeLog, FakeStdin, FakeStdout }
+import tasks
 import unix { FakeTerminal }
 import ./sets { kitchen, random_plan }
 
@@ -57,6 +58,67 @@ test "the plan is saved at SIGTERM" {
   Signals.after(1100ms, :term)
   _ = main()
   expect saved_names() == "Mirror 1"
+}
+
+// Returns the names that are in the file after a wait.
+fn saved_after(wait: Duration) -> Text {
+  _ = tasks.sleep(wait)
+  saved_names()
+}
+
+test "a change is saved in about half a second, even while the keys keep coming" {
+  run_as_written()
+  Stdin.after(1s, "l")
+  for step in 1..20 { Stdin.after(1s + 100ms * step, ".") }
+  Stdin.after(5s, "q")
+  expect tasks.all(() => main(), () => saved_after(1650ms)) == (0, "Lamp 1")
+}
+
+test "a save that failed is tried again, with no key pressed" {
+  run_as_written()
+  Fs.free_bytes = 0
+  Stdin.after(1s, "l")
+  Stdin.after(9s, "q")
+  (code, names) = tasks.all(
+    () => main(),
+    () => {
+      before = saved_after(3s)
+      Fs.free_bytes = 1_000_000
+      (before, saved_after(650ms))
+    },
+  )
+
+  expect code == 0 and names == ("", "Lamp 1")
+}
+
+test "if another run saves while this one is open, neither plan is lost" {
+  run_as_written()
+  Stdin.after(1s, "l")
+  Stdin.after(3s, "s")
+  Stdin.after(5s, "q")
+  (code, _) = tasks.all(
+    () => main(),
+    () => {
+      _ = tasks.sleep(2s)
+      var other = PlanFile.load("plan.json")
+      other.save("plan.json", kitchen())
+    },
+  )
+
+  expect code == 1 and PlanFile.load("plan.json").saved == kitchen()
+  expect Stdout.out.contains("Not saved") and Stdout.out.contains(`"name": "Stand 1"`)
+}
+
+test "of three runs that save at once, exactly one succeeds, and the file has its plan" {
+  loaded = PlanFile.load("plan.json")
+  seeds: [u64; 3] = [1, 2, 3]
+  saved = simulate(only: [], () => tasks.map(seeds, seed => {
+    var file = copy loaded
+    file.save("plan.json", random_plan(seed)) catch io.Error { reason: :changed, .. } {}
+    file.saved
+  }))
+
+  expect saved.filter(layout => layout != loaded.saved) == [PlanFile.load("plan.json").saved]
 }
 
 test "looking without changing anything makes no file" {
