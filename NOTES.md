@@ -34,14 +34,16 @@
   ways is listed once, where they're seen directly.
 - A camera that's exactly on the speakers' line cuts with both sides. The line goes on past both of
   them, and two speakers on one spot have none.
-- A person is 44 cm across, a camera or a lamp 30 cm, and a stand 16 cm. Any part in frame counts.
+- A person is 44 cm across, a camera or a lamp 30 cm, and a stand 16 cm. Each is an octagon, measured
+  from corner to corner. Any part in frame counts.
 - Left to right goes by the middle of what shows. Ties keep the order in which people were added.
 - Someone who shows only in several mirrors is listed in the one that's furthest to the left.
 - Someone looks left or right if they face 3° or more off the camera's line of sight to them. Someone
   on the camera's own spot is seen from behind.
 - Cameras are equipment too, and a camera can see itself in a mirror.
 - A mirror reflects on the side that it faces, and its back is opaque. One that's put exactly on a
-  wall hangs on that side. A second reflection isn't followed.
+  wall hangs on that side, since its glass is 1 cm in front of its place. A second reflection
+  isn't followed.
 - Things may overlap, so that they can be moved past each other. A shot warns if its camera, or
   something in it, pokes through an inner wall or a mirror, or if one person covers another's middle.
 - A room is a rectangle with sides from 1 m to 50 m, which is what exact tracing has room for. It

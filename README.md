@@ -45,27 +45,50 @@ It's meant for a UTF-8 terminal of 80 by 24 or more. The plan is saved as it cha
 
 ## What's proved
 
-- Nothing is listed as in direct view if its whole outline is behind one wall or mirror.
-- No shot lists a subject twice, and subjects are in order of the middles of their places in the
-  picture.
-- Every person that a traced line of sight finds is listed. So is every piece of equipment, for each
-  way that it was found: directly, or with the mirror.
-- Every two cameras are judged, and a cut names exactly those pairs of speakers who would swap left
-  and right between the two cameras' positions, whatever mirrors there are.
+**Along one line of sight.** These are exact, and `src/light.stet` says what seeing means.
+- A line finds just those things whose outline it reaches before it touches any wall or mirror,
+  however many there are. A camera is left out of its own direct view.
+- It's reflected exactly when it ends on the front of a mirror, with no wall or mirror nearer, and
+  that's the mirror that's named. It leaves the glass where it hit it, at the same angle, and finds
+  just what's in view from there.
+- Every item of the plan has a shape, and each shape stands for the item that it was made from.
+
+**In a shot.** Every camera has exactly one. Its picture is cut into pieces that leave no gap, and
+one line is traced for each.
+- Every person that a traced line finds is listed. So is every piece of equipment, for each way that
+  it was found: directly, or with the mirror. Nothing else is listed.
+- Nothing is listed as in direct view if its whole outline is behind one wall or mirror, or if no
+  traced line reaches it past several.
+- No subject is listed twice, or in a mirror if they were also found directly. Subjects are in order
+  of their middles, between the first piece that shows them and the last.
+
+**In the list of cuts** that the screen and the cards draw on.
+- Every two cameras are judged exactly once, and the list is in order of the verdicts.
+- A cut names exactly those pairs of speakers who would swap left and right between the two cameras'
+  positions, whatever mirrors there are. It's marked ✗ exactly if there are any.
 - A cut that crosses no line names exactly the speakers whom a mirror reverses, going by the order,
-  the mirrors and the gazes that its two shots list. If there are any, it's flagged. Working out
-  which way someone looks is only tested.
+  the mirrors and the gazes that its two shots list. It's marked ! if there are any, and else ✓.
+- The shots and the cuts are always those of the plan as it now stands.
+
+**In a save.** A changed plan counts as saved only once it has been written. A save writes only by
+the library's call that refuses a changed file, and gives it what this run last knew to be there.
 
 ## What's only tested
 
-That the traced lines find everything in view, and find it in the right place, that reflections go
-the right way, and that several walls together hide what none hides alone. These are compared with a
-separate model of bouncing light, in thousands of random rooms. Something that shows for less than
-about 1/10,000 of the picture's width may be missed.
+The proofs stop where floating point begins. These are compared with a model of bouncing light, which
+starts from the plan and calls none of the program's geometry. Its random rooms are from 1 m to 50 m,
+with lenses from 8 mm to 400 mm.
+- That each shape has the right size and place, and that a mirror faces the right way.
+- That each line is aimed at its piece of the picture, and that one line a piece is enough to find
+  everything in view. Something that shows for less than about 1/10,000 of the picture's width may
+  be missed.
+- Which way someone looks, and how far away they are.
+- The order of ties and of equipment, and the choice among several mirrors.
+- The verdicts' words, and that their order is ✗, !, ✓.
 
-The verdicts' marks, words and order are compared with a model in random rooms that are full of
-mirrors.
+In the same rooms, the printed cards are read back. Their subjects, gear, warnings, cuts and marks are
+compared with the text on the screen, and their marks with the plan and the sketch.
 
-Turning items into outlines, gazes, warnings, the screen, undo, the cards and saving are tested with
-examples and generated inputs. A plan's file is checked when it's read, and arithmetic is checked
-for overflow as it runs.
+What the warnings say, the strip, the keys, undo, and when the plan is saved are tested with examples
+and generated inputs. A plan's file is checked when it's read, and arithmetic is checked for overflow
+as it runs. The proofs are about work that finishes, so that nothing crashes is only tested.
