@@ -108,7 +108,6 @@ fn Ray.follow(self, shapes: Scene) -> Leg {
   claim ends_on(shapes, self, result.barrier)
 
   stop = @first_stop(shapes.barriers)
-  proof first_stop_is_end(self, stop, shapes)
   var items = List<Size>()
   for body in shapes.bodies {
     proof before_stop_is_clear(self, stop, shapes.barriers, body)

@@ -30,8 +30,6 @@ proof fn past_by_side(px: Int, py: Int, mx: Int, my: Int, dx: Int, dy: Int, t: F
   claim (past == 0) == (aside == 0)
   claim (past > 0) == if across > 0 { aside > 0 } else { aside < 0 }
 
-  length_is_positive(mx, my)
-  prove t.over * across * (dx * mx + dy * my) == t.under * (px * my - py * mx) * (dx * mx + dy * my)
   signs_agree(past, across, aside, t.under * (mx * mx + my * my))
 }
 
@@ -80,10 +78,6 @@ proof fn hit_is_crossing(ray: Ray, edge: Edge, t: Fraction) {
   require ray.scale > 0
   claim hits(ray, edge, t) == (meets(ray, edge) and is_same(t, crossing(ray, edge)))
 
-  unfold hits(ray, edge, t)
-  unfold meets(ray, edge)
-  unfold top(ray, edge)
-  unfold bottom(ray, edge)
   if slant(ray, edge) != 0 {
     on_edge_by_sides(ray, edge, t)
     signs_agree(side(ray, edge.to) - side(ray, edge.from), 1, slant(ray, edge), ray.scale)
@@ -99,12 +93,7 @@ proof fn ever_hits_if_meets(ray: Ray, edge: Edge) {
   about ever_hits(ray, edge)
   claim ever_hits(ray, edge) == meets(ray, edge)
 
-  unfold ever_hits(ray, edge)
-  if meets(ray, edge) {
-    hit_is_crossing(ray, edge, crossing(ray, edge))
-  } else {
-    prove every t: Fraction { not hits(ray, edge, t) } by { hit_is_crossing(ray, edge, t) }
-  }
+  if meets(ray, edge) { hit_is_crossing(ray, edge, crossing(ray, edge)) }
 }
 
 spec fn meets_sooner(ray: Ray, edge: Edge, other: Edge) -> Bool {
@@ -119,23 +108,12 @@ proof fn sooner_by_crossings(ray: Ray, edge: Edge, other: Edge) {
 
   unfold hits_sooner(ray, edge, other)
   if meets_sooner(ray, edge, other) {
-    hit_is_crossing(ray, edge, crossing(ray, edge))
     prove every later: Fraction {
       if hits(ray, other, later) { is_less(crossing(ray, edge), later) }
     } by {
       hit_is_crossing(ray, other, later)
       order_is_transitive(crossing(ray, edge), later, crossing(ray, other))
     }
-  } else if meets(ray, edge) {
-    hit_is_crossing(ray, other, crossing(ray, other))
-    prove every t: Fraction {
-      if hits(ray, edge, t) { not is_less(t, crossing(ray, other)) }
-    } by {
-      hit_is_crossing(ray, edge, t)
-      order_is_transitive(t, crossing(ray, edge), crossing(ray, other))
-    }
-  } else {
-    prove every t: Fraction { not hits(ray, edge, t) } by { hit_is_crossing(ray, edge, t) }
   }
 }
 
@@ -151,21 +129,9 @@ spec fn is_first_stop(ray: Ray, stop: Stop?, barriers: [Barrier]) -> Bool {
     }
 }
 
-proof fn first_stop_is_end(ray: Ray, stop: Stop?, shapes: Scene) {
-  require ray.scale > 0, is_first_stop(ray, stop, shapes.barriers)
-  claim ends_on(shapes, ray, stop?.barrier)
-}
-
 proof fn before_stop_is_sooner(ray: Ray, limit: Reach?, edge: Edge, wall: Edge) {
   require ray.scale > 0, meets_before(ray, edge, limit), not meets_before(ray, wall, limit)
   claim hits_sooner(ray, edge, wall)
-
-  if limit is some(end) and meets(ray, wall) {
-    order_is_transitive(crossing(ray, edge), crossing(ray, wall), Fraction {
-      over: end.over,
-      under: end.under,
-    })
-  }
 }
 
 proof fn before_stop_is_clear(ray: Ray, stop: Stop?, barriers: [Barrier], body: Body) {
@@ -174,7 +140,6 @@ proof fn before_stop_is_clear(ray: Ray, stop: Stop?, barriers: [Barrier], body: 
     == any edge in body.outline { meets_before(ray, edge, stop?.reach) }
   claim if falls_on(ray, body, barriers) { reaches(ray, body, barriers) }
 
-  unfold falls_on(ray, body, barriers)
   prove every edge in body.outline {
     every barrier in barriers {
       if meets_before(ray, edge, stop?.reach) { hits_sooner(ray, edge, barrier.edge) }
@@ -204,14 +169,14 @@ proof fn image_ray_is_bounce(eye: Point, aim: Aim, mirror: Edge, onward: Ray) {
 
   spec t = start_of(onward)
   hit_is_crossing(ray, mirror, t)
-  unfold hits(ray, mirror, t)
   length_is_positive(mx, my)
 
   // A point and its image differ by a multiple of its distance from the glass, which here is 0.
   spec off_glass = (ex * t.under + aim.x * t.over) * my - (ey * t.under + aim.y * t.over) * mx
   prove off_glass == 0
+
+  // So the ray from the eye's image is at the same spot as the ray from the eye.
   prove spot_at(onward, t).x == spot_at(ray, t).x * onward.scale - 2 * my * off_glass
-  prove spot_at(onward, t).y == spot_at(ray, t).y * onward.scale + 2 * mx * off_glass
+    and spot_at(onward, t).y == spot_at(ray, t).y * onward.scale + 2 * mx * off_glass
   prove is_same_spot(spot_at(ray, t), spot_at(onward, t))
-  unfold is_bounce(ray, mirror, onward)
 }

@@ -74,6 +74,7 @@ proof fn shadow_is_convex(
 
   // The ray isn't to the left of a.
   prove (px * qy - py * qx) * (dy * ax - dx * ay) >= 0 by {
+    // p isn't, and its share isn't negative.
     mul_nonnegative(ax * py - ay * px, p_weight)
 
     // The same goes for q as for p.
