@@ -57,8 +57,8 @@ It's meant for a UTF-8 terminal of 80 by 24 or more. The plan is saved as it cha
 one line is traced for each.
 - Every person that a traced line finds is listed. So is every piece of equipment, for each way that
   it was found: directly, or with the mirror. Nothing else is listed.
-- Nothing is listed as in direct view if its whole outline is behind one wall or mirror, or if no
-  traced line reaches it past several.
+- Nothing is listed as in direct view if its whole outline is behind a wall or a mirror, or behind
+  several together.
 - No subject is listed twice, or in a mirror if they were also found directly. Subjects are in order
   of their middles, between the first piece that shows them and the last.
 

@@ -18,11 +18,15 @@ pub fn PlanFile.is_missing(self) -> Bool { @contents.bytes is none }
 pub fn PlanFile.save(edit self, path: Path, layout: Plan) {
   // A plan counts as saved only once it has been written, so a save that failed is tried again.
   claim if fails { self == old self } else { @saved == layout }
-  claim if succeeds and layout != old @saved { Snapshot.replace_if_unchanged returned _ }
+  claim if succeeds and layout != old @saved {
+    Snapshot.replace_if_unchanged returned _ and @contents.bytes == encode(layout).bytes
+  }
 
   // The file is only written on the condition that it holds what this program last saw there.
   claim never uses files except [Snapshot.replace_if_unchanged]
-  claim before Snapshot.replace_if_unchanged(expected, _, _, _) { expected == old @contents }
+  claim before Snapshot.replace_if_unchanged(expected, _, written, _) {
+    expected == old @contents and written == encode(layout).bytes
+  }
 
   if layout == @saved { return }
 
