@@ -59,6 +59,17 @@ test "two walls that meet hide what neither would alone" {
   expect subjects_of(layout) == ""
 }
 
+test "a camera that stands against the room's wall doesn't see round a partition" {
+  layout = plan_of([
+    item("Camera", :camera(35), 1000, 4000, 90),
+    item("Partition", :wall(4000), 2500, 2000, 90),
+    item("Ann", :speaker, 4000, 3800),
+    item("Key", :lamp, 3500, 3900),
+    item("Glass", :mirror(1000), 4500, 4000, 270),
+  ])
+  expect subjects_of(layout) == "" and equipment_of(layout) == ""
+}
+
 test "a lamp is found through a gap of one centimeter" {
   layout = filmed([
     item("Left", :wall(1000), 2000, 600),
