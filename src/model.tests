@@ -13,7 +13,7 @@ data Segment { from: Place, to: Place }
 data Obstacle { segment: Segment, mirror: Size? = none }
 data Figure { item: Size, sides: List<Segment> }
 
-pub type Model { items: List<Item>, obstacles: List<Obstacle>, figures: List<Figure> }
+pub type Model { size: Place, items: List<Item>, obstacles: List<Obstacle>, figures: List<Figure> }
 
 // Distances that differ by less than this many millimeters are a tie.
 const tie = 0.000_001
@@ -34,7 +34,7 @@ pub fn Model.of(layout: Plan) -> Model {
     }
   }
 
-  Model { items: layout.items, obstacles: walls + mirrors, figures }
+  Model { size: vec2(width, depth), items: layout.items, obstacles: walls + mirrors, figures }
 }
 
 // A step forward from the item's middle, and to its right.
@@ -82,6 +82,10 @@ fn Segment.distance(self, from: Place, toward: Place) -> F64? {
   if distance > tie and 0.0 <= share <= 1.0 { distance } else { none }
 }
 
+fn Model.is_indoors(self, place: Place) -> Bool {
+  0.0 < place.x < @size.x and 0.0 < place.y < @size.y
+}
+
 fn Model.shine(self, from: Place, toward: Place, via: Size?) -> List<Seen> {
   var limit = F64.infinity(), nearest: Obstacle? = none
   for obstacle in @obstacles {
@@ -89,6 +93,10 @@ fn Model.shine(self, from: Place, toward: Place, via: Size?) -> List<Seen> {
       (limit, nearest) = (distance, obstacle)
     }
   }
+
+  // Nothing is lit outside the room.
+  end = from + toward.scale(limit)
+  if not @is_indoors((from + end).scale(0.5)) { return [] }
 
   var found = List<Seen>()
   for figure in @figures {
@@ -102,7 +110,7 @@ fn Model.shine(self, from: Place, toward: Place, via: Size?) -> List<Seen> {
     facing = step(@items[mirror], 1.0, 0.0)
     if toward.dot(normal) * facing.dot(normal) < 0.0 {
       bounced = toward - normal.scale(2.0 * toward.dot(normal))
-      found.append(@shine(from + toward.scale(limit), bounced, mirror))
+      found.append(@shine(end, bounced, mirror))
     }
   }
 

@@ -1,4 +1,5 @@
 // Compares shots with a slow model that bounces a ray of light for each sampled column.
+import random
 import ./geometry { Vector }
 import ./model { Model, Seen }
 import ./plan { Item, Plan }
@@ -145,4 +146,36 @@ fn half_width(toward: Vector) -> F64 { min(221.0 / toward.length(), 1.0).asin() 
 
 test "someone who touches the lens is in order too" {
   check_order(sets.interview([sets.item("Cy", :speaker, 2656, 3644)]))
+}
+
+// Puts a partition right across the room, and backs many things up to the outer walls.
+fn divided(layout: Plan, edit rng: random.Rng, is_across_x: Bool) -> Plan {
+  room = layout.room
+  var items = layout.items
+  for edit item in items {
+    if rng.chance(0.2) { item.at.x = rng.below(2) * room.width }
+    if rng.chance(0.2) { item.at.y = rng.below(2) * room.depth }
+    if rng.chance(0.7) {
+      if is_across_x { item.at.y = room.depth } else { item.at.x = 0 }
+    }
+  }
+
+  (length, heading) = if is_across_x { (room.depth, 90) } else { (room.width, 0) }
+  items.push(sets.item("Partition", :wall(length), room.width / 2, room.depth / 2, heading))
+  sets.plan_of(items, room)
+}
+
+test "a partition across the room hides all that's beyond it, wherever the camera is" (seed: u64) {
+  var rng = random.new(seed)
+  is_across_x = rng.chance(0.5)
+  layout = divided(random_plan(seed), edit rng, is_across_x)
+  beyond = layout.items.map(item => if is_across_x { item.at.x - 2500 } else { item.at.y - 2000 })
+  for shot in shots.all(layout) {
+    for seen in shot.subjects + shot.equipment {
+      // Nothing reaches more than 220 mm from its middle.
+      expect beyond[seen.item] * beyond[shot.camera].sign() > -220
+    }
+  }
+
+  check_shots(layout)
 }
