@@ -30,6 +30,7 @@
 - Every two speakers have a line, and a camera crosses it wherever it points. A silent person has no
   line, and is never reversed.
 - Only walls and mirrors hide things, and both reach from floor to ceiling.
+- A camera that stands on an outer wall sees only into the room. The rest of its picture is that wall.
 - Someone who shows only in a mirror is a subject, and the mirror is named. Someone who shows both
   ways is listed once, where they're seen directly.
 - A camera that's exactly on the speakers' line cuts with both sides. The line goes on past both of

@@ -47,7 +47,8 @@ It's meant for a UTF-8 terminal of 80 by 24 or more. The plan is saved as it cha
 
 **Along one line of sight.** These are exact, and `src/light.stet` says what seeing means.
 - A line finds just those things whose outline it reaches before it touches any wall or mirror,
-  however many there are. A camera is left out of its own direct view.
+  however many there are. From an outer wall, it finds nothing unless it points into the room. A
+  camera is left out of its own direct view.
 - It's reflected exactly when it ends on the front of a mirror, with no wall or mirror nearer, and
   that's the mirror that's named. It leaves the glass where it hit it, at the same angle, and finds
   just what's in view from there.

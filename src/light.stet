@@ -81,14 +81,27 @@ spec fn line_of_sight(eye: Point, aim: Aim) -> Ray {
   Ray { x: eye.x, y: eye.y, dx: aim.x, dy: aim.y, scale: 1, start: Reach { over: 0, under: 1 } }
 }
 
+spec fn is_inside(room: Room, spot: Spot) -> Bool {
+  0 < spot.x < room.width * spot.scale and 0 < spot.y < room.depth * spot.scale
+}
+
+// One that starts on an outer wall may point out of the room, or along that wall.
+spec fn enters(room: Room, ray: Ray) -> Bool {
+  opaque
+  any t: Fraction {
+    is_less(start_of(ray), t) and is_inside(room, spot_at(ray, t))
+  }
+}
+
 pub spec fn sees(shapes: Scene, eye: Point, aim: Aim, item: Size) -> Bool {
   opaque
-  finds(shapes, line_of_sight(eye, aim), item)
+  enters(shapes.room, line_of_sight(eye, aim)) and finds(shapes, line_of_sight(eye, aim), item)
 }
 
 pub spec fn sight_ends_on(shapes: Scene, eye: Point, aim: Aim, end: Barrier?) -> Bool {
   opaque
-  ends_on(shapes, line_of_sight(eye, aim), end)
+  ray = line_of_sight(eye, aim)
+  if enters(shapes.room, ray) { ends_on(shapes, ray, end) } else { end is none }
 }
 
 spec fn is_same_spot(spot: Spot, other: Spot) -> Bool {

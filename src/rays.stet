@@ -1,6 +1,7 @@
 // Follows one line of sight through a scene. The arithmetic is exact, so that no rounding lets a
 // ray through a wall or through the joint of two.
 import ./geometry { Edge, Point }
+import ./plan { Room }
 import ./scene { Barrier, Body, Scene }
 
 part light, proofs/rays, proofs/light
@@ -17,8 +18,8 @@ data Ray { x: Int, y: Int, dx: Int, dy: Int, scale: Int, start: Reach }
 
 data Stop { barrier: Barrier, reach: Reach }
 
-// The items that a ray passes through, and the barrier that ends it. There's no barrier if it
-// starts on an outer wall and leaves the room.
+// The items that a ray passes through, and the barrier that ends it. There are neither if it starts
+// on an outer wall, and doesn't go into the room.
 pub data Leg { items: List<Size>, barrier: Barrier? }
 
 // Positive if the path through the three points bends to the right.
@@ -55,12 +56,17 @@ pub spec fn is_exposed(shapes: Scene, eye: Point, item: Size) -> Bool {
 }
 
 pub fn direct(shapes: Scene, eye: Point, aim: Aim) -> Leg {
+  require shapes.room.holds(eye)
+
   // Wherever it's aimed, a ray never finds something that's wholly behind a wall.
   claim every item in result.items { is_exposed(shapes, eye, item) }
 
   // It finds all that's in view along it, and nothing else, however many walls there are.
   claim every item: Size { result.items.has(item) == sees(shapes, eye, aim, item) }
   claim sight_ends_on(shapes, eye, aim, result.barrier)
+
+  // A wall that the eye is on can't stop a ray, which would go round the ends of the inner walls.
+  if not points_inward(shapes.room, eye, aim) { return Leg { items: [], barrier: none } }
 
   ray = Ray.new(eye, aim)
   prove every body in shapes.bodies {
@@ -70,6 +76,16 @@ pub fn direct(shapes: Scene, eye: Point, aim: Aim) -> Leg {
   }
 
   ray.follow(shapes)
+}
+
+// Whether a step of half a millimeter that way ends clear of the outer walls.
+fn points_inward(room: Room, eye: Point, aim: Aim) -> Bool {
+  require room.holds(eye)
+  claim result == enters(room, line_of_sight(eye, aim))
+
+  // That much of even the longest aim is at most half a millimeter.
+  proof enters_at(room, line_of_sight(eye, aim), Fraction { over: 1, under: 2_000_000 })
+  0 < 2 * eye.x + aim.x.sign() < 2 * room.width and 0 < 2 * eye.y + aim.y.sign() < 2 * room.depth
 }
 
 // Follows the same line of sight onward from `mirror`, which is where `direct` said that it ends.

@@ -15,7 +15,7 @@ pub data Barrier { surface: Surface, edge: Edge }
 // A person or a piece of equipment. It hides nothing, since a sketch doesn't say how tall it is.
 pub data Body { item: Size, outline: List<Edge> }
 
-pub data Scene { barriers: List<Barrier>, bodies: List<Body> }
+pub data Scene { room: Room, barriers: List<Barrier>, bodies: List<Body> }
 
 pub table radius(kind: Kind) -> Int? {
   :speaker or :bystander => 220
@@ -31,6 +31,7 @@ pub fn Barrier.mirror_facing(self, eye: Point) -> Size? {
 
 pub fn Scene.of(layout: Plan) -> Scene {
   // Nothing in the plan is left out.
+  claim result.room == layout.room
   claim every index, item in layout.items { has_shape(result.barriers, result.bodies, index, item) }
   claim every wall in outer_walls(layout.room) { result.barriers.has(wall) }
 
@@ -51,7 +52,7 @@ pub fn Scene.of(layout: Plan) -> Scene {
 
   // Where two barriers meet, the earlier one stops a ray. Walls are first so that no reflection
   // can slip through the joint.
-  Scene { barriers: walls + mirrors, bodies }
+  Scene { room: layout.room, barriers: walls + mirrors, bodies }
 }
 
 spec fn has_shape(barriers: [Barrier], bodies: [Body], index: Size, item: Item) -> Bool {

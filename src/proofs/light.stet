@@ -180,3 +180,7 @@ proof fn image_ray_is_bounce(eye: Point, aim: Aim, mirror: Edge, onward: Ray) {
     and spot_at(onward, t).y == spot_at(ray, t).y * onward.scale + 2 * mx * off_glass
   prove is_same_spot(spot_at(ray, t), spot_at(onward, t))
 }
+
+proof fn enters_at(room: Room, ray: Ray, t: Fraction) {
+  claim if is_less(start_of(ray), t) and is_inside(room, spot_at(ray, t)) { enters(room, ray) }
+}
