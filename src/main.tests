@@ -3,6 +3,7 @@ import sockets { FakeSignals }
 import system { FakeDisk, FakeEnv, FakeLog, FakeStdin, FakeStdout }
 import tasks
 import unix { FakeTerminal }
+import ./plan { Plan }
 import ./sets { kitchen, random_plan }
 
 with Env = FakeEnv.new(),
@@ -107,6 +108,22 @@ test "if another run saves while this one is open, neither plan is lost" {
 
   expect code == 1 and PlanFile.load("plan.json").saved == kitchen()
   expect Stdout.out.contains("Not saved") and Stdout.out.contains(`"name": "Stand 1"`)
+}
+
+test "a plan whose file is replaced after its last change isn't lost" {
+  run_as_written()
+  Stdin.after(1s, "l")
+  Stdin.after(5s, "q")
+  (code, _) = tasks.all(
+    () => main(),
+    () => {
+      _ = tasks.sleep(2s)
+      Fs.files["plan.json"] = plan_file.encode(Plan.new()).into_bytes()
+    },
+  )
+
+  expect code == 1 and saved_names() == ""
+  expect Stdout.out.contains("Not saved") and Stdout.out.contains(`"name": "Lamp 1"`)
 }
 
 test "of three runs that save at once, exactly one succeeds, and the file has its plan" {
