@@ -3,6 +3,7 @@ import sockets { FakeSignals }
 import system { FakeDisk, FakeEnv, FakeLog, FakeStdin, FakeStdout }
 import tasks
 import unix { FakeTerminal }
+import ./editor
 import ./plan { Plan }
 import ./sets { kitchen, random_plan }
 
@@ -124,6 +125,49 @@ test "a plan whose file is replaced after its last change isn't lost" {
 
   expect code == 1 and saved_names() == ""
   expect Stdout.out.contains("Not saved") and Stdout.out.contains(`"name": "Lamp 1"`)
+}
+
+type Happening = add_lamp | undo | file_replaced | file_emptied | file_removed
+type Happenings = List<Happening> where it.size <= 6
+
+test "whatever happens to the file, a run ends with its plan there or else printed" (
+  happenings: Happenings,
+) {
+  run_as_written()
+  Fs.files["plan.json"] = plan_file.encode(kitchen()).into_bytes()
+  var desk = editor.Editor.new(kitchen())
+  for second, next in happenings {
+    if next is :add_lamp {
+      Stdin.after(1s * (second + 1), "l")
+      desk.apply(:add(:lamp))
+    } else if next is :undo {
+      Stdin.after(1s * (second + 1), "u")
+      desk.undo() catch :nothing_to_undo {}
+    }
+  }
+
+  Stdin.after(8s, "q")
+  (code, _) = tasks.all(
+    () => main(),
+    () => {
+      for next in happenings {
+        _ = tasks.sleep(1s)
+        match next {
+          :add_lamp | :undo => {}
+          :file_replaced => Fs.files["plan.json"] = plan_file.encode(Plan.new()).into_bytes()
+          :file_emptied => Fs.files["plan.json"] = []
+          :file_removed => _ = Fs.files.swap_remove("plan.json")
+        }
+      }
+    },
+  )
+
+  text = plan_file.encode(desk.layout)
+  is_disturbed = happenings.any(next => next is not :add_lamp | :undo)
+  expect (Fs.files.get("plan.json") == text.bytes) == not is_disturbed
+  expect code == if is_disturbed { 1 } else { 0 }
+  expect Stdout.out.contains("Not saved") == is_disturbed
+  expect Stdout.out.contains(text) == is_disturbed
 }
 
 test "of three runs that save at once, exactly one succeeds, and the file has its plan" {

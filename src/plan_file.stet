@@ -22,6 +22,12 @@ pub fn PlanFile.save(edit self, path: Path, layout: Plan) {
     Snapshot.replace_if_unchanged returned _ and @contents.bytes == encode(layout).bytes
   }
 
+  // Even with nothing new to write, it doesn't take for granted that the file still has the plan.
+  claim if succeeds {
+    Snapshot.replace_if_unchanged returned _
+      or any file_changes.snapshot returned found { found == @contents }
+  }
+
   // The file is only written on the condition that it holds what this program last saw there.
   claim never uses files except [Snapshot.replace_if_unchanged]
   claim before Snapshot.replace_if_unchanged(expected, _, written, _) {
