@@ -51,6 +51,7 @@
   can't shrink past the middle of something that's in it. Lenses are 8 to 400 mm, on full frame.
 - No two things have the same name.
 - The file is JSON, in millimeters and degrees. It's saved within about half a second of a change,
-  and on the way out. If that fails, or another program has changed the file, the screen says so,
-  and at the end the plan is printed and the exit code is 1.
+  and on the way out. If that fails, or another program has changed or removed the file, the screen
+  says so, and at the end the plan is printed and the exit code is 1. That's so even if the plan
+  hasn't changed since.
 - `--cards` refuses a file that's missing.

@@ -73,6 +73,7 @@ one line is traced for each.
 
 **In a save.** A changed plan counts as saved only once it has been written. A save writes only by
 the library's call that refuses a changed file, and gives it what this run last knew to be there.
+With nothing new to write, it succeeds only if it has read the file and found it unchanged.
 
 ## What's only tested
 

@@ -26,9 +26,9 @@ const save_interval = 500ms
 
 type State { app: App, file: PlanFile }
 
-// Planning goes on after a failure, and the save is tried again.
+// This runs even if the plan hasn't changed, since its file may have. Planning goes on after a
+// failure, and the save is tried again.
 fn autosave(path: Path, edit state: State) {
-  if state.app.editor.layout == state.file.saved and state.app.save_problem.is_empty() { return }
   if ui.every("save", save_interval) {
     state.app.save_problem.clear()
     state.file.save(path, state.app.editor.layout) catch e {

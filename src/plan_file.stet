@@ -1,5 +1,6 @@
 // Loads a plan from its file, and saves it there.
 import file_changes { Snapshot }
+import io
 import json
 import ./plan { Plan }
 
@@ -29,12 +30,15 @@ pub fn PlanFile.save(edit self, path: Path, layout: Plan) {
   }
 
   // The file is only written on the condition that it holds what this program last saw there.
-  claim never uses files except [Snapshot.replace_if_unchanged]
+  claim never uses files except [Snapshot.replace_if_unchanged, file_changes.snapshot]
   claim before Snapshot.replace_if_unchanged(expected, _, written, _) {
     expected == old @contents and written == encode(layout).bytes
   }
 
-  if layout == @saved { return }
+  if layout == @saved {
+    if file_changes.snapshot(path) != @contents { fail io.error(path, :changed) }
+    return
+  }
 
   text = encode(layout)
   @contents.replace_if_unchanged(path, text)
