@@ -11,6 +11,20 @@ test "a person who covers another's face is named, but not one who covers a shou
   expect warned(item("Ann", :speaker, 2250, 2800), ben) == ""
 }
 
+test "someone in a mirror can be covered on the way to the glass, or on the way back" {
+  (ann, warning) = each(
+    (item("Ann", :speaker, 1500, 2000), "Ann is in front of Ben in Glass."),
+    (item("Ann", :speaker, 3500, 2000), "Ann in Glass is in front of Ben in Glass."),
+  )
+  layout = plan_of([
+    item("Close", :camera(85), 1000, 3000, 27),
+    item("Glass", :mirror(1000), 2500, 0, 180),
+    item("Ben", :speaker, 4000, 3000),
+    ann,
+  ])
+  expect about(layout.items, [], shots.all(layout)[0]) == [warning]
+}
+
 test "a lamp that shows because it stands in a wall is explained" {
   wall = item("Wall", :wall(2000), 2500, 2000)
   expect warned(wall, item("Key", :lamp, 2500, each(1900, 2000))) == "Key pokes through Wall."
