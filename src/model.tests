@@ -176,3 +176,11 @@ pub fn Model.gaze(self, camera: Size, seen: Seen) -> Char {
 pub fn Model.distance(self, camera: Size, seen: Seen) -> F64 {
   (@apparent(middle(@items[seen.0]), seen.1) - middle(@items[camera])).length()
 }
+
+// The person who's first along the line of sight in this column, by the millimeters to their
+// middle. Light meets all that's on this side of a mirror before anything that's in it.
+pub fn Model.foremost(self, camera: Size, column: Int) -> Seen? {
+  people = @seen_at(camera, column).filter(seen => @items[seen.0].kind is :speaker | :bystander)
+  direct = people.filter(seen => seen.1 is none)
+  (if direct.is_empty() { people } else { direct }).min_by(seen => @distance(camera, seen).round())
+}

@@ -1,4 +1,5 @@
-import ./sets { item, plan_of }
+import ./model { Model, Seen }
+import ./sets { item, mirrored_plan, plan_of, random_plan }
 
 fn warned(first: Item, second: Item) -> Text {
   layout = plan_of([item("Wide", :camera(18), 2500, 3800), first, second])
@@ -23,6 +24,33 @@ test "someone in a mirror can be covered on the way to the glass, or on the way 
     ann,
   ])
   expect about(layout.items, [], shots.all(layout)[0]) == [warning]
+}
+
+fn named(items: [Item], seen: Seen) -> Text {
+  items[seen.0].name + if seen.1 is some(mirror) { " in {items[mirror].name}" } else { "" }
+}
+
+test "there's a warning exactly if light from a subject's middle meets someone else" (seed: u64) {
+  layout = if seed % 2 == 0 { mirrored_plan(seed) } else { random_plan(seed) }
+  (items, room) = (layout.items, Model.of(layout))
+  for shot in shots.all(layout) {
+    for subject in shot.subjects {
+      far: Seen = (subject.item, subject.mirror)
+      middle = (subject.span.left + subject.span.right) / 2
+
+      // An edge of something that's within two columns may be rounded either way.
+      there = room.seen_at(shot.camera, middle)
+      is_clear = every step in -2..=2 { room.seen_at(shot.camera, middle + step) == there }
+      if not (is_clear and there.has(far)) { continue }
+
+      near = room.foremost(shot.camera, middle) else panic("the subject is there")
+      is_level = near.1 == far.1
+        and room.distance(shot.camera, far).round() == room.distance(shot.camera, near).round()
+      ending = " is in front of {named(items, far)}."
+      given = about(items, [], shot).filter(warning => warning.ends_with(ending))
+      expect given == if is_level { [] } else { [named(items, near) + ending] }
+    }
+  }
 }
 
 test "a lamp that shows because it stands in a wall is explained" {
