@@ -47,6 +47,7 @@
   isn't followed.
 - Things may overlap, so that they can be moved past each other. A shot warns if its camera, or
   something in it, pokes through an inner wall or a mirror, or if one person covers another's middle.
+  That includes someone in a mirror, on either leg of the way, and the foremost person is named.
 - A room is a rectangle with sides from 1 m to 50 m, which is what exact tracing has room for. It
   can't shrink past the middle of something that's in it. Lenses are 8 to 400 mm, on full frame.
 - No two things have the same name.

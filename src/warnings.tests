@@ -26,6 +26,17 @@ test "someone in a mirror can be covered on the way to the glass, or on the way 
   expect about(layout.items, [], shots.all(layout)[0]) == [warning]
 }
 
+test "someone who stands behind a small mirror doesn't cover anyone in it" {
+  layout = plan_of([
+    item("Close", :camera(85), 1000, 3000, 27),
+    item("Glass", :mirror(200), 2000, 1000, 180),
+    item("Ann", :speaker, 2150, 700),
+    item("Ben", :speaker, 3000, 3000),
+  ])
+  shot = shots.all(layout)[0]
+  expect shot.subjects.size == 2 and about(layout.items, [], shot) == []
+}
+
 fn named(items: [Item], seen: Seen) -> Text {
   items[seen.0].name + if seen.1 is some(mirror) { " in {items[mirror].name}" } else { "" }
 }
