@@ -69,3 +69,8 @@ test "a lamp that shows because it stands in a wall is explained" {
   expect warned(wall, item("Key", :lamp, 2500, each(1900, 2000))) == "Key pokes through Wall."
   expect warned(wall, item("Key", :lamp, 2500, each(1850, 2150))) == ""
 }
+
+test "a person who stands on the very end of a wall pokes through it" {
+  wall = item("Wall", :wall(1000), 3200, each(1999, 2000, 2001))
+  expect warned(wall, item("Ann", :speaker, 2500, 2000)) == "Ann pokes through Wall."
+}
