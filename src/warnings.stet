@@ -1,7 +1,7 @@
 // What a shot's lists leave unexplained.
-import ./geometry { Point, rounded }
+import ./geometry { Edge, rounded, sweep }
 import ./plan { Item }
-import ./scene { Scene }
+import ./scene { Body, Scene }
 import ./shots { Shot, Sighting }
 import ./wording
 
@@ -23,10 +23,14 @@ pub fn overlaps(shapes: Scene) -> List<Overlap> {
   found
 }
 
-// This tries the diagonals too, since a wall may pass exactly through two corners.
-fn is_cut(body: scene.Body, edge: geometry.Edge) -> Bool {
-  corners: List<Point> = body.outline.map(side => side.from)
-  corners.any(from => corners.any(to => edge.crossing(geometry.Edge { from, to }) is not none))
+// An outline is convex and runs clockwise. So an edge goes inside it if there are corners on both
+// sides of the edge's line, and no side of the outline has the whole edge to its left.
+fn is_cut(body: Body, edge: Edge) -> Bool {
+  body.outline.any(side => sweep(edge.from, edge.to, side.from) < 0)
+    and body.outline.any(side => sweep(edge.from, edge.to, side.from) > 0)
+    and body.outline.all(
+      side => [edge.from, edge.to].any(end => sweep(side.from, side.to, end) > 0)
+    )
 }
 
 pub fn about(items: [Item], stuck: [Overlap], shot: Shot) -> List<Text> {
