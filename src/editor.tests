@@ -45,6 +45,19 @@ test "a name is trimmed, and can't be blank" {
   expect after([:add(:speaker), :alter(:rename(" "))]) fails :bad_name
 }
 
+test "a name that shows as nothing is blank" {
+  expect after([:add(:speaker), :alter(:rename("\u{200b}"))]) fails :bad_name
+}
+
+test "a name is taken however its accents are typed" {
+  expect after([
+    :add(:speaker),
+    :alter(:rename("Zo\u{eb}")),
+    :add(:speaker),
+    :alter(:rename("Zoe\u{308}")),
+  ]) fails :name_taken
+}
+
 test "a run of moves is undone at once" {
   var desk = after([:add(:lamp), :alter(:move(100, 0)), :alter(:move(0, 100))])
   desk.undo()
