@@ -1,3 +1,4 @@
+import json
 import ./sets { item, plan_of }
 
 test "a new item gets the first number that's free" {
@@ -25,4 +26,40 @@ test "two things can't share a name" {
 test "a name is one printable line" {
   expect is_name("Zoë") and is_name("田中 さん")
   expect not is_name(each("", " ", "Ann ", "A\nB", "A\tB", "\x1b[2J"))
+}
+
+test "nothing that doesn't show makes a new name, whether a thing is added or renamed" {
+  var lit = plan_of([item("Lamp 1", :lamp, 500, 500), item("Fill", :lamp, 900, 500)])
+  for code in 0..0xe1000 {
+    char = Char.of(u32(code)) else continue
+    if char.is_unsafe_to_print() or not (char.is_space() or unicode.is_default_ignorable(char)) {
+      continue
+    }
+
+    twin = item("Lamp {char}1", :lamp, 100, 100)
+    expect lit.add(twin) fails :name_taken
+    expect lit.replace(1, twin) fails :name_taken
+    expect plan_of([twin]).free_name(:lamp) == "Lamp 2"
+    if Name.of("{char}") is some(blank) {
+      expect lit.add(item(blank, :lamp, 100, 100)) fails :bad_name
+      expect lit.replace(1, item(blank, :lamp, 100, 100)) fails :bad_name
+    }
+  }
+}
+
+test "names that look different are allowed, and so is a new spelling of a thing's own" {
+  var cast = plan_of([item("Zo\u{eb}", :speaker, 500, 500)])
+  for name in ["Zoe", "zo\u{eb}", "Zo \u{eb}", "田中"] { cast.add(item(name, :speaker, 900, 500)) }
+  cast.replace(0, item("Zoe\u{308}", :speaker, 500, 500))
+  expect cast.items.size == 5 and cast.items[0].name == "Zoe\u{308}"
+}
+
+test "a file whose names look blank or alike still opens, and its things can be moved" {
+  saved = json.encode(plan_of([item("A", :lamp, 500, 500), item("B", :lamp, 900, 500)]))
+  var lit = json.decode_saved<Plan>(saved.replace(`"B"`, each(`"A\u200b"`, `"\u200b"`)))
+  for index in 0..2 {
+    lit.replace(index, item(copy lit.items[index].name, :lamp, 100, 100))
+  }
+
+  expect lit.items.all(moved => moved.at == Point { x: 100, y: 100 })
 }
