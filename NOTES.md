@@ -50,7 +50,9 @@
   That includes someone in a mirror, on either leg of the way, and the foremost person is named.
 - A room is a rectangle with sides from 1 m to 50 m, which is what exact tracing has room for. It
   can't shrink past the middle of something that's in it. Lenses are 8 to 400 mm, on full frame.
-- No two things have the same name.
+- No two things have the same name. A new name is also refused if it shows as nothing, or differs
+  from another only in spacing, invisible characters or how an accent was typed. A file that already
+  has such names still opens.
 - The file is JSON, in millimeters and degrees. It's saved within about half a second of a change,
   and on the way out. If that fails, or another program has changed or removed the file, the screen
   says so, and at the end the plan is printed and the exit code is 1. That's so even if the plan

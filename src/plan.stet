@@ -86,10 +86,33 @@ pub fn Plan.free_name(self, kind: Kind) -> Name {
   "{noun(kind)} {number}"
 }
 
-fn Plan.has_name(self, name: Str) -> Bool { @items.any(item => item.name == name) }
+// What a reader can see of a name.
+fn appearance(name: Str) -> Text {
+  var visible = ""
+  for char in name.chars {
+    if not unicode.is_default_ignorable(char) { visible.push_char(char) }
+  }
+
+  unicode.words(unicode.nfc(visible)).join(" ")
+}
+
+fn is_blank(name: Str) -> Bool { unicode.display_width(appearance(name)) == 0 }
+
+// `owner` is an item whose own name doesn't count.
+fn Plan.has_name(self, name: Str, owner: Size? = none) -> Bool {
+  claim result or every i in 0..@items.size { owner == i or @items[i].name != name }
+
+  wanted = appearance(name)
+  for index, item in @items {
+    if owner != index and appearance(item.name) == wanted { return true }
+  }
+
+  false
+}
 
 pub fn Plan.add(edit self, item: Item) {
   if not @room.holds(item.at) { fail Refusal.outside_room }
+  if is_blank(item.name) { fail Refusal.bad_name }
   if @has_name(item.name) { fail Refusal.name_taken }
   @items.push(item)
 }
@@ -98,7 +121,11 @@ pub fn Plan.replace(edit self, index: Size, item: Item) {
   require index < @items.size
 
   if not @room.holds(item.at) { fail Refusal.outside_room }
-  if item.name != @items[index].name and @has_name(item.name) { fail Refusal.name_taken }
+  if item.name != @items[index].name {
+    if is_blank(item.name) { fail Refusal.bad_name }
+    if @has_name(item.name, owner: index) { fail Refusal.name_taken }
+  }
+
   @items[index] = item
 }
 
