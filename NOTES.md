@@ -4,7 +4,18 @@
 - **Should a reversal with no mirror in it be reported?** Two cameras that cross no line can still
   list a speaker as looking opposite ways, if the speaker faces between them. They can also list two
   speakers in opposite orders, if the two overlap in the picture. When all of those listings are
-  direct, the tick stays.
+  direct, the tick stays. Two speakers who sit side by side and face the room are enough: a camera
+  in each far corner has both looking right in one shot and left in the other, and gets ✓.
+- **Should a silent interviewer have a line?** With one speaker and a silent person, cameras on
+  opposite sides of the two get ✓, though the gazes and the order are reversed. The spec only names
+  the line between two speakers. The alternative is a line from a lone speaker to each silent person.
+- **Should a verdict count the reflection of someone who also shows directly?** It goes by the direct
+  view alone. So a sliver of a shoulder at the frame's edge turns a ! into a ✓, though the mirror
+  still shows them looking the other way.
+- **Which side is a camera on, if it stands exactly on an inner wall?** It sees both sides, and its
+  shot warns that it pokes through. The alternative is to put it on the side that it faces.
+- **Should a plan that can't be saved go to a second file?** It's printed at the end. But if the
+  terminal is closed while the screen says "Not saved", that print goes nowhere.
 
 ## Rules that must always hold
 1. Nothing that's wholly behind a wall is in a camera's direct view.

@@ -59,7 +59,7 @@ one line is traced for each.
 - Every person that a traced line finds is listed. So is every piece of equipment, for each way that
   it was found: directly, or with the mirror. Nothing else is listed.
 - Nothing is listed as in direct view if its whole outline is behind a wall or a mirror, or behind
-  several together.
+  several together. But an inner wall hides nothing from a camera that stands exactly on it.
 - No subject is listed twice, or in a mirror if they were also found directly. Subjects are in order
   of their middles, between the first piece that shows them and the last.
 
@@ -86,11 +86,13 @@ with lenses from 8 mm to 400 mm.
   be missed.
 - Which way someone looks, and how far away they are.
 - The order of ties and of equipment, and the choice among several mirrors.
+- Who's in front of whom, directly or in a mirror.
 - The verdicts' words, and that their order is ✗, !, ✓.
 
 In the same rooms, the printed cards are read back. Their subjects, gear, warnings, cuts and marks are
 compared with the text on the screen, and their marks with the plan and the sketch.
 
-What the warnings say, the strip, the keys, undo, and when the plan is saved are tested with examples
-and generated inputs. A plan's file is checked when it's read, and arithmetic is checked for overflow
+The other warnings, the strip, the keys, undo and names that look alike are tested with examples and
+generated inputs. So is the rest of saving: when it happens, that it goes to the right file, and that
+the plan reads back. A plan's file is checked when it's read, and arithmetic is checked for overflow
 as it runs. The proofs are about work that finishes, so that nothing crashes is only tested.
