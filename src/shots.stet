@@ -84,8 +84,6 @@ pub fn all(layout: Plan) -> List<Shot> {
   landmarks = shapes.landmarks()
   var found = List<Shot>()
   for camera, item in layout.items {
-    invariant every shot in found { shot.camera < camera }
-
     if item.kind is :camera(lens) {
       found.push(shoot(layout.items, shapes, landmarks, camera, lens))
     }

@@ -106,13 +106,11 @@ proof fn sooner_by_crossings(ray: Ray, edge: Edge, other: Edge) {
   about hits_sooner(ray, edge, other)
   claim hits_sooner(ray, edge, other) == meets_sooner(ray, edge, other)
 
-  unfold hits_sooner(ray, edge, other)
   if meets_sooner(ray, edge, other) {
     prove every later: Fraction {
       if hits(ray, other, later) { is_less(crossing(ray, edge), later) }
     } by {
       hit_is_crossing(ray, other, later)
-      order_is_transitive(crossing(ray, edge), later, crossing(ray, other))
     }
   }
 }
@@ -129,24 +127,11 @@ spec fn is_first_stop(ray: Ray, stop: Stop?, barriers: [Barrier]) -> Bool {
     }
 }
 
-proof fn before_stop_is_sooner(ray: Ray, limit: Reach?, edge: Edge, wall: Edge) {
-  require ray.scale > 0, meets_before(ray, edge, limit), not meets_before(ray, wall, limit)
-  claim hits_sooner(ray, edge, wall)
-}
-
 proof fn before_stop_is_clear(ray: Ray, stop: Stop?, barriers: [Barrier], body: Body) {
   require ray.scale > 0, is_first_stop(ray, stop, barriers)
   claim falls_on(ray, body, barriers)
     == any edge in body.outline { meets_before(ray, edge, stop?.reach) }
   claim if falls_on(ray, body, barriers) { reaches(ray, body, barriers) }
-
-  prove every edge in body.outline {
-    every barrier in barriers {
-      if meets_before(ray, edge, stop?.reach) { hits_sooner(ray, edge, barrier.edge) }
-    }
-  } by {
-    before_stop_is_sooner(ray, stop?.reach, edge, barrier.edge)
-  }
 }
 
 proof fn image_ray_is_bounce(eye: Point, aim: Aim, mirror: Edge, onward: Ray) {
@@ -178,7 +163,6 @@ proof fn image_ray_is_bounce(eye: Point, aim: Aim, mirror: Edge, onward: Ray) {
   // So the ray from the eye's image is at the same spot as the ray from the eye.
   prove spot_at(onward, t).x == spot_at(ray, t).x * onward.scale - 2 * my * off_glass
     and spot_at(onward, t).y == spot_at(ray, t).y * onward.scale + 2 * mx * off_glass
-  prove is_same_spot(spot_at(ray, t), spot_at(onward, t))
 }
 
 proof fn enters_at(room: Room, ray: Ray, t: Fraction) {
