@@ -1,4 +1,4 @@
-import ./sets { interview, item, kitchen, plan_of, random_plan, side_and_mirror }
+import ./sets { interview, item, kitchen, plan_of, random_plan, side_and_mirror, sofa }
 
 test "a camera's card has all that its operator needs" {
   found = Review.of(kitchen())
@@ -54,7 +54,7 @@ fn check_verdict(layout: Plan, verdict: Str) {
   found = Review.of(layout)
   expect found.shots.size == 2
   for shot in found.shots {
-    expect camera_card(found, shot).lines().filter(line => line.contains("Wide + Side"))
+    expect camera_card(found, shot).lines().filter(line => line.contains(" + "))
       == ["│ - {verdict.pad_end(66)} │"]
   }
 }
@@ -80,4 +80,48 @@ test "silent people are never reversed" {
   others = side_and_mirror()
   check_verdict(interview(others, ben: :bystander), "! Wide + Side: a mirror reverses Ann")
   check_verdict(interview(others, :bystander, :bystander), "✓ Wide + Side cut together")
+}
+
+test "two guests on a sofa flip their gazes between the far corners, unless they're silent" {
+  check_verdict(sofa(:speaker), "! Left + Right: the gaze flips for Ann, Ben")
+  check_verdict(sofa(:bystander), "✓ Left + Right cut together")
+}
+
+test "a lone speaker's gaze can flip, but not if they look into a lens" {
+  ann = item("Ann", :speaker, 2500, 1000, 180)
+  ben = item("Ben", :bystander, 2500, 3000, 0)
+  side = item("Side", :camera(85), 3400, 3000, 336)
+  check_verdict(
+    plan_of([ann, ben, item("Wide", :camera(50), 1800, 3000, 19), side]),
+    "! Wide + Side: the gaze flips for Ann",
+  )
+  check_verdict(
+    plan_of([ann, item("Wide", :camera(50), 2500, 3000, 0), side]),
+    "✓ Wide + Side cut together",
+  )
+}
+
+test "a verdict names those whom a mirror reverses, and then those whose gaze flips" {
+  layout = plan_of([
+    item("Ann", :speaker, 1000, 1000, 180),
+    item("Ben", :speaker, 4000, 1000, 180),
+    item("Glass", :mirror(2000), 2500, 0, 180),
+    item("Wide", :camera(24), 2500, 3500, 0),
+    item("Side", :camera(50), 500, 3000, 30),
+  ])
+  check_verdict(layout, "! Wide + Side: a mirror reverses Ben; the gaze flips for Ann")
+}
+
+fn west_mirror_room() -> Plan {
+  plan_of([
+    item("Ann", :speaker, 1000, 1000, 135),
+    item("Ben", :speaker, 2500, 1000, 270),
+    item("Glass", :mirror(2000), 0, 1500, 90),
+    item("Wide", :camera(24), 2500, 3500, 0),
+    item("Side", :camera(24), 3500, 2500, 270),
+  ])
+}
+
+test "someone whom a mirror reverses isn't named again for their gaze" {
+  check_verdict(west_mirror_room(), "! Wide + Side: a mirror reverses Ann, Ben")
 }

@@ -49,6 +49,16 @@ pub fn side_and_mirror(lens: plan.Lens = 35, heading: Heading = 165) -> List<Ite
   [item("Side", :camera(lens), 1000, 3000, heading), item("Mirror", :mirror(2000), 1500, 4000, 0)]
 }
 
+// Two guests sit side by side and face the room, which has a camera in each far corner.
+pub fn sofa(guest: Kind) -> Plan {
+  plan_of([
+    item("Ann", guest, 2000, 1000, 180),
+    item("Ben", guest, 3000, 1000, 180),
+    item("Left", :camera(35), 500, 3500, 39),
+    item("Right", :camera(35), 4500, 3500, 321),
+  ])
+}
+
 // Returns a cluttered room. Half of them are laid out on a coarse grid, where things line up,
 // touch and coincide.
 pub fn random_plan(seed: u64) -> Plan {
