@@ -74,6 +74,17 @@ fn Match.is_swapped_with(self, partner: Match) -> Bool {
   (@is_mirrored or partner.is_mirrored) and (@here < partner.here) != (@there < partner.there)
 }
 
+// The harm: a speaker looks left in one shot and right in the other, however they're seen.
+pub spec fn looks_opposite_ways(items: [Item], shot: Shot, other: Shot, speaker: Size) -> Bool {
+  items.get(speaker)?.kind == :speaker and any seen in shot.subjects {
+    any again in other.subjects {
+      seen.item == speaker
+        and again.item == speaker
+        and (shot.gaze(items, seen), other.gaze(items, again)) is (:left, :right) | (:right, :left)
+    }
+  }
+}
+
 // The harm: between two shots, a mirror changes the way that a speaker looks, or which side of
 // another speaker they're on.
 pub spec fn is_reversed(items: [Item], shot: Shot, other: Shot, speaker: Size) -> Bool {

@@ -25,7 +25,8 @@ pub fn Review.of(layout: Plan) -> Review {
     Int(result.cuts[i - 1].verdict()) <= Int(result.cuts[i].verdict())
   }
 
-  // Two shots are never said to cut together if a mirror reverses a speaker between them.
+  // Two shots are never said to cut together if a mirror reverses a speaker between them, or if
+  // they list a speaker as looking opposite ways, for any reason.
   claim every cut in result.cuts {
     every shot in result.shots {
       every other in result.shots {
@@ -34,6 +35,7 @@ pub fn Review.of(layout: Plan) -> Review {
             and not cut.is_flagged() {
           every speaker: Size {
             not reversals.is_reversed(layout.items, shot, other, speaker)
+              and not reversals.looks_opposite_ways(layout.items, shot, other, speaker)
           }
         }
       }

@@ -19,13 +19,7 @@ fn listing(room: Model, shot: Shot, person: Size) -> Listing? {
   }
 }
 
-fn reversed_names(
-  items: [Item],
-  room: Model,
-  speakers: [Size],
-  shot: Shot,
-  other: Shot,
-) -> List<Text> {
+fn reversed_speakers(room: Model, speakers: [Size], shot: Shot, other: Shot) -> List<Size> {
   var reversed = Set<Size>()
   for speaker in speakers {
     before = listing(room, shot, speaker) else continue
@@ -46,7 +40,29 @@ fn reversed_names(
     }
   }
 
-  speakers.filter(speaker => reversed.has(speaker)).map(speaker => items[speaker].name)
+  speakers.filter(speaker => reversed.has(speaker))
+}
+
+fn gaze_flips(room: Model, speaker: Size, shot: Shot, other: Shot) -> Bool {
+  listings = [listing(room, shot, speaker), listing(room, other, speaker)]
+  ['←', '→'].all(
+    gaze => listings.any(next => next is some(seen) and not seen.is_in_mirror and seen.gaze == gaze)
+  )
+}
+
+// What follows the colon of a !.
+fn complaints(items: [Item], room: Model, speakers: [Size], shot: Shot, other: Shot) -> List<Text> {
+  reversed = reversed_speakers(room, speakers, shot, other)
+  flipped =
+    speakers.filter(speaker => gaze_flips(room, speaker, shot, other) and not reversed.has(speaker))
+  var parts = List<Text>()
+  for (words, named) in [("a mirror reverses", reversed), ("the gaze flips for", flipped)] {
+    if not named.is_empty() {
+      parts.push("{words} {named.map(at => items[at].name).join(", ")}")
+    }
+  }
+
+  parts
 }
 
 fn crossed_names(items: [Item], speakers: [Size], camera: Item, other: Item) -> List<Text> {
@@ -75,11 +91,11 @@ fn expected_verdicts(layout: Plan, taken: [Shot]) -> List<Text> {
     for other in taken[index + 1..] {
       cameras = "{items[shot.camera].name} + {items[other.camera].name}"
       lines = crossed_names(items, speakers, items[shot.camera], items[other.camera])
-      names = reversed_names(items, room, speakers, shot, other)
+      parts = complaints(items, room, speakers, shot, other)
       if not lines.is_empty() {
         crossings.push("✗ {cameras} cross {lines.join(", ")}")
-      } else if not names.is_empty() {
-        reversals_found.push("! {cameras}: a mirror reverses {names.join(", ")}")
+      } else if not parts.is_empty() {
+        reversals_found.push("! {cameras}: {parts.join("; ")}")
       } else {
         ticks.push("✓ {cameras} cut together")
       }
