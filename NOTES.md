@@ -1,19 +1,9 @@
 # Notes
 
 ## Open questions
-- **Should a reversal with no mirror in it be reported?** Two cameras that cross no line can still
-  list a speaker as looking opposite ways, if the speaker faces between them. They can also list two
-  speakers in opposite orders, if the two overlap in the picture. When all of those listings are
-  direct, the tick stays. Two speakers who sit side by side and face the room are enough: a camera
-  in each far corner has both looking right in one shot and left in the other, and gets ✓.
-- **Should a silent interviewer have a line?** With one speaker and a silent person, cameras on
-  opposite sides of the two get ✓, though the gazes and the order are reversed. The spec only names
-  the line between two speakers. The alternative is a line from a lone speaker to each silent person.
 - **Should a verdict count the reflection of someone who also shows directly?** It goes by the direct
   view alone. So a sliver of a shoulder at the frame's edge turns a ! into a ✓, though the mirror
   still shows them looking the other way.
-- **Which side is a camera on, if it stands exactly on an inner wall?** It sees both sides, and its
-  shot warns that it pokes through. The alternative is to put it on the side that it faces.
 - **Should a plan that can't be saved go to a second file?** It's printed at the end. But if the
   terminal is closed while the screen says "Not saved", that print goes nowhere.
 
@@ -33,15 +23,21 @@
      four listings is in a mirror.
 6. A setup card says what the screen says, and puts each thing where the sketch has it.
 7. The crew's plan is never lost silently, and a file that isn't that plan is never overwritten.
+8. Two shots never get ✓ if they list a speaker as looking left in one and right in the other.
 
 ## Other rules
-- Two cameras get one verdict: ✗ if they cross a line, or else ! if a mirror reverses anyone, or else
-  ✓. Verdicts are listed in that order, and the count over the screen's cuts is of ✗ and ! together.
-- A ! names each reversed speaker once, in the order in which they were added.
+- Two cameras get one verdict: ✗ if they cross a line, or else ! if a mirror reverses anyone or
+  anyone's gaze flips, or else ✓. Verdicts are listed in that order, and the count over the screen's
+  cuts is of ✗ and ! together.
+- A speaker's gaze flips if both shots list them in direct view, looking left in one and right in the
+  other. A change of order in direct view isn't reported by itself.
+- A ! names those whom a mirror reverses, and then the others whose gaze flips, each in the order in
+  which they were added. A ✗ names neither.
 - Every two speakers have a line, and a camera crosses it wherever it points. A silent person has no
-  line, and is never reversed.
+  line, is never reversed, and has no gaze to flip.
 - Only walls and mirrors hide things, and both reach from floor to ceiling.
 - A camera that stands on an outer wall sees only into the room. The rest of its picture is that wall.
+  One that's exactly on an inner wall sees both sides, and its shot warns that it pokes through.
 - Someone who shows only in a mirror is a subject, and the mirror is named. Someone who shows both
   ways is listed once, where they're seen directly.
 - A camera that's exactly on the speakers' line cuts with both sides. The line goes on past both of

@@ -10,11 +10,13 @@ A strip shows each camera's view from left to right, with any equipment that a m
      Ann →, Ben ←
      Gear: Camera 3, Camera 1 in Mirror 1, Lamp 1 in Mirror 1
 
-Every two cameras get a verdict. They may be on opposite sides of the line between two speakers, or
-else a mirror may reverse the way that a speaker looks, or the order of two speakers:
+Every two cameras get a verdict. They may be on opposite sides of the line between two speakers. Or
+else a mirror may reverse the way that a speaker looks, or the order of two speakers, or a speaker who
+faces between the cameras may look left in one shot and right in the other:
 
     ✗ Wide + Far cross Ann–Ben
     ! Wide + Side: a mirror reverses Ann, Ben
+    ! Left + Right: the gaze flips for Ann
     ✓ Wide + Close cut together
 
 There's a setup card to print for the room and for each camera.
@@ -68,7 +70,9 @@ one line is traced for each.
 - A cut names exactly those pairs of speakers who would swap left and right between the two cameras'
   positions, whatever mirrors there are. It's marked ✗ exactly if there are any.
 - A cut that crosses no line names exactly the speakers whom a mirror reverses, going by the order,
-  the mirrors and the gazes that its two shots list. It's marked ! if there are any, and else ✓.
+  the mirrors and the gazes that its two shots list, and exactly the others whose gaze flips. It's
+  marked ! if there are any, and else ✓.
+- Two shots never get ✓ if they list a speaker as looking left in one and right in the other.
 - The shots and the cuts are always those of the plan as it now stands.
 
 **In a save.** A changed plan counts as saved only once it has been written. A save writes only by

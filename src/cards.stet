@@ -52,7 +52,7 @@ fn camera_card(found: Review, shot: Shot) -> Text {
   own_cuts =
     found.cuts.filter(cut => cut.cameras.first == shot.camera or cut.cameras.second == shot.camera)
   lines += section(
-    "Cuts (crossing two speakers' line reverses their gaze)",
+    "Cuts (✗ crosses the speakers' line, ! reverses a speaker)",
     own_cuts.map(cut => wording.verdict(items, cut)),
   )
 

@@ -19,7 +19,7 @@ test "a camera's card has all that its operator needs" {
     │ - Camera 1 in Mirror 1                                               │
     │ - Lamp 1 in Mirror 1                                                 │
     │                                                                      │
-    │ Cuts (crossing two speakers' line reverses their gaze)               │
+    │ Cuts (✗ crosses the speakers' line, ! reverses a speaker)            │
     │ - ✗ Camera 1 + Camera 3 cross Ann–Ben                                │
     │ - ✓ Camera 1 + Camera 2 cut together                                 │
     └──────────────────────────────────────────────────────────────────────┘

@@ -1,23 +1,24 @@
 // Judges the cut between each two cameras. By the 180-degree rule, one between opposite sides of
-// the line through two speakers reverses the way that they look. A mirror can spoil any other.
+// the line through two speakers reverses the way that they look. Any other can still be spoiled by
+// a mirror, or by a gaze that flips.
 import ./geometry { Edge, Point, sweep }
 import ./plan { Item, Kind }
-import ./reversals
+import ./reversals { Reversals }
 import ./shots { Shot }
 
 // Two indexes into a plan's items. `first` is the lower.
 pub data Pair { first: Size, second: Size }
 
 // `crossed` has each two speakers whose line runs between the cameras. If there are none,
-// `reversed` has each speaker whom a mirror reverses.
-pub data Cut { cameras: Pair, crossed: List<Pair>, reversed: List<Size> }
+// `reversed` has each speaker who is turned round anyway.
+pub data Cut { cameras: Pair, crossed: List<Pair>, reversed: Reversals }
 
 // In the order in which cuts are listed.
-pub type Verdict = crosses_line | reversed_by_mirror | cuts_together
+pub type Verdict = crosses_line | reverses_speaker | cuts_together
 
 pub fn Cut.verdict(self) -> Verdict {
   if not @crossed.is_empty() { return :crosses_line }
-  if @reversed.is_empty() { :cuts_together } else { :reversed_by_mirror }
+  if @reversed.is_empty() { :cuts_together } else { :reverses_speaker }
 }
 
 pub fn Cut.is_flagged(self) -> Bool { @verdict() is not :cuts_together }
@@ -99,11 +100,12 @@ pub fn all(items: [Item], taken: [Shot]) -> List<Cut> {
   claim judges_each_pair_once(items, result)
   claim every cut in result { names_crossed_lines(items, cut) }
   claim every cut in result { names_reversals(items, taken, cut) }
+  claim every cut in result { has_no_false_tick(items, taken, cut) }
 
   lines = speaker_pairs(items)
   pairs(items.map(item => item.kind is :camera(_))).map(cameras => {
     crossed = crossed_lines(items, lines, items[cameras.first].at, items[cameras.second].at)
-    if not crossed.is_empty() { return Cut { cameras, crossed, reversed: [] } }
+    if not crossed.is_empty() { return Cut { cameras, crossed, reversed: Reversals {} } }
 
     (shot, other) = (shot_by(taken, cameras.first), shot_by(taken, cameras.second))
     Cut { cameras, crossed, reversed: reversals.between(items, shot, other) }
@@ -134,14 +136,37 @@ pub spec fn names_crossed_lines(items: [Item], cut: Cut) -> Bool {
   }
 }
 
-// A cut that crosses no line names exactly the speakers whom a mirror reverses between its shots.
+// A cut that crosses no line names exactly the speakers whom a mirror reverses between its shots,
+// and apart from them, exactly those whose gaze flips.
 pub spec fn names_reversals(items: [Item], taken: [Shot], cut: Cut) -> Bool {
   every shot in taken {
     every other in taken {
       if shot.camera == cut.cameras.first and other.camera == cut.cameras.second {
         every speaker: Size {
-          cut.reversed.has(speaker)
-            == (cut.crossed.is_empty() and reversals.is_reversed(items, shot, other, speaker))
+          cut.reversed.mirrored.has(speaker)
+              == (cut.crossed.is_empty() and reversals.is_reversed(items, shot, other, speaker))
+            and cut.reversed.flipped.has(speaker)
+              == (cut.crossed.is_empty()
+                and reversals.gaze_flips(items, shot, other, speaker)
+                and not reversals.is_reversed(items, shot, other, speaker))
+        }
+      }
+    }
+  }
+}
+
+// The harm: two shots are said to cut together, though a mirror reverses a speaker between them, or
+// they list a speaker as looking opposite ways, for any reason.
+pub spec fn has_no_false_tick(items: [Item], taken: [Shot], cut: Cut) -> Bool {
+  opaque
+  every shot in taken {
+    every other in taken {
+      if cut.cameras.first == shot.camera
+          and cut.cameras.second == other.camera
+          and not cut.is_flagged() {
+        every speaker: Size {
+          not reversals.is_reversed(items, shot, other, speaker)
+            and not reversals.looks_opposite_ways(items, shot, other, speaker)
         }
       }
     }

@@ -1,37 +1,65 @@
-// A mirror can turn a speaker round between two shots, wherever the cameras stand.
+// A speaker can be turned round between two shots whose cameras cross no line: by a mirror, or just
+// by facing between the cameras.
 import ./plan { Item }
 import ./shots { Shot }
 
 // A speaker whom both shots list, with their place among the subjects of each.
 data Match { speaker: Size, here: Size, there: Size, is_mirrored: Bool }
 
-// Returns the speakers whom a mirror reverses, in the order in which they were added.
-pub fn between(items: [Item], shot: Shot, other: Shot) -> List<Size> {
+// The speakers whom a mirror reverses, and the others whose gaze flips. Each list is in the order
+// in which they were added.
+pub data Reversals { mirrored: List<Size> = [], flipped: List<Size> = [] }
+
+pub fn Reversals.is_empty(self) -> Bool { @mirrored.is_empty() and @flipped.is_empty() }
+
+pub fn between(items: [Item], shot: Shot, other: Shot) -> Reversals {
   proved require shots.is_each_once(shot.subjects) and shots.is_each_once(other.subjects)
   claim every speaker: Size {
-    result.has(speaker) == is_reversed(items, shot, other, speaker)
+    result.mirrored.has(speaker) == is_reversed(items, shot, other, speaker)
   }
 
-  claim every i in 1..result.size { result[i - 1] < result[i] }
+  claim every speaker: Size {
+    result.flipped.has(speaker)
+      == (gaze_flips(items, shot, other, speaker) and not is_reversed(items, shot, other, speaker))
+  }
+
+  claim every speaker: Size {
+    if looks_opposite_ways(items, shot, other, speaker) { not result.is_empty() }
+  }
+
+  claim every i in 1..result.mirrored.size { result.mirrored[i - 1] < result.mirrored[i] }
+  claim every i in 1..result.flipped.size { result.flipped[i - 1] < result.flipped[i] }
 
   shared = matches(items, shot, other)
-  var reversed = List<Size>()
+  var mirrored = List<Size>(), flipped = List<Size>()
   for at, found in shared {
     invariant every speaker: Size {
-      reversed.has(speaker) == any done in shared[..at] {
+      mirrored.has(speaker) == any done in shared[..at] {
         done.speaker == speaker
           and (turns_round(items, shot, other, done.here, done.there)
             or changes_sides(items, shot, other, done.here, done.there))
       }
     }
 
-    is_swapped = shared.any(partner => found.is_swapped_with(partner))
-    if is_swapped or found.is_mirrored and looks_both_ways(items, shot, other, found) {
-      reversed.push(found.speaker)
+    invariant every speaker: Size {
+      flipped.has(speaker) == any done in shared[..at] {
+        done.speaker == speaker
+          and not done.is_mirrored
+          and are_opposite(items, shot, other, done.here, done.there)
+          and not changes_sides(items, shot, other, done.here, done.there)
+      }
+    }
+
+    invariant every i in 1..flipped.size { flipped[i - 1] < flipped[i] }
+
+    if shared.any(partner => found.is_swapped_with(partner)) {
+      mirrored.push(found.speaker)
+    } else if looks_both_ways(items, shot, other, found) {
+      if found.is_mirrored { mirrored.push(found.speaker) } else { flipped.push(found.speaker) }
     }
   }
 
-  reversed
+  Reversals { mirrored, flipped }
 }
 
 fn matches(items: [Item], shot: Shot, other: Shot) -> List<Match> {
@@ -85,6 +113,18 @@ pub spec fn looks_opposite_ways(items: [Item], shot: Shot, other: Shot, speaker:
   }
 }
 
+// Both shots list the speaker in direct view, looking left in one and right in the other.
+pub spec fn gaze_flips(items: [Item], shot: Shot, other: Shot, speaker: Size) -> Bool {
+  any here in 0..shot.subjects.size {
+    any there in 0..other.subjects.size {
+      is_same_speaker(items, shot, other, here, there)
+        and shot.subjects[here].item == speaker
+        and not is_mirrored(shot, other, here, there)
+        and are_opposite(items, shot, other, here, there)
+    }
+  }
+}
+
 // The harm: between two shots, a mirror changes the way that a speaker looks, or which side of
 // another speaker they're on.
 pub spec fn is_reversed(items: [Item], shot: Shot, other: Shot, speaker: Size) -> Bool {
@@ -111,11 +151,12 @@ spec fn is_mirrored(shot: Shot, other: Shot, here: Size, there: Size) -> Bool {
 }
 
 spec fn turns_round(items: [Item], shot: Shot, other: Shot, here: Size, there: Size) -> Bool {
-  is_mirrored(shot, other, here, there)
-    and (shot.gaze(items, shot.subjects[here]), other.gaze(items, other.subjects[there])) is (
-      :left,
-      :right,
-    ) | (:right, :left)
+  is_mirrored(shot, other, here, there) and are_opposite(items, shot, other, here, there)
+}
+
+spec fn are_opposite(items: [Item], shot: Shot, other: Shot, here: Size, there: Size) -> Bool {
+  gazes = (shot.gaze(items, shot.subjects[here]), other.gaze(items, other.subjects[there]))
+  gazes is (:left, :right) | (:right, :left)
 }
 
 spec fn changes_sides(items: [Item], shot: Shot, other: Shot, here: Size, there: Size) -> Bool {

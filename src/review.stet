@@ -1,7 +1,6 @@
 // Everything that's worked out from a plan.
 import ./cuts { Cut }
 import ./plan { Plan }
-import ./reversals
 import ./scene { Scene }
 import ./shots { Shot }
 import ./warnings { Overlap }
@@ -25,22 +24,7 @@ pub fn Review.of(layout: Plan) -> Review {
     Int(result.cuts[i - 1].verdict()) <= Int(result.cuts[i].verdict())
   }
 
-  // Two shots are never said to cut together if a mirror reverses a speaker between them, or if
-  // they list a speaker as looking opposite ways, for any reason.
-  claim every cut in result.cuts {
-    every shot in result.shots {
-      every other in result.shots {
-        if cut.cameras.first == shot.camera
-            and cut.cameras.second == other.camera
-            and not cut.is_flagged() {
-          every speaker: Size {
-            not reversals.is_reversed(layout.items, shot, other, speaker)
-              and not reversals.looks_opposite_ways(layout.items, shot, other, speaker)
-          }
-        }
-      }
-    }
-  }
+  claim every cut in result.cuts { cuts.has_no_false_tick(layout.items, result.shots, cut) }
 
   taken = shots.all(layout)
   Review {

@@ -3,6 +3,7 @@ import ./cuts { Cut }
 import ./geometry { Heading }
 import ./framing { field_of_view }
 import ./plan { Item, Kind, Room }
+import ./reversals { Reversals }
 import ./shots { Sighting }
 
 const compass_points = ["N", "NE", "E", "SE", "S", "SW", "W", "NW"]
@@ -43,6 +44,21 @@ pub fn sighting(items: [Item], seen: Sighting) -> Text {
   "{items[seen.item].name} in {items[mirror].name}"
 }
 
+pub fn names(items: [Item], named: [Size]) -> Text { named.map(at => items[at].name).join(", ") }
+
+fn reasons(items: [Item], found: Reversals) -> Text {
+  var parts = List<Text>()
+  if not found.mirrored.is_empty() {
+    parts.push("a mirror reverses {names(items, found.mirrored)}")
+  }
+
+  if not found.flipped.is_empty() {
+    parts.push("the gaze flips for {names(items, found.flipped)}")
+  }
+
+  parts.join("; ")
+}
+
 pub fn verdict(items: [Item], cut: Cut) -> Text {
   claim result.starts_with("✗") == not cut.crossed.is_empty()
   claim result.starts_with("!") == (cut.crossed.is_empty() and not cut.reversed.is_empty())
@@ -54,10 +70,7 @@ pub fn verdict(items: [Item], cut: Cut) -> Text {
       lines = cut.crossed.map(line => "{items[line.first].name}–{items[line.second].name}")
       "✗ {cameras} cross {lines.join(", ")}"
     }
-    :reversed_by_mirror => {
-      names = cut.reversed.map(speaker => items[speaker].name)
-      "! {cameras}: a mirror reverses {names.join(", ")}"
-    }
+    :reverses_speaker => "! {cameras}: {reasons(items, cut.reversed)}"
     :cuts_together => "✓ {cameras} cut together"
   }
 }
