@@ -127,6 +127,44 @@ test "a plan whose file is replaced after its last change isn't lost" {
   expect Stdout.out.contains("Not saved") and Stdout.out.contains(`"name": "Lamp 1"`)
 }
 
+// Types `pp`, puts other text in the file once that's saved, and types `cc`. The caller ends the
+// run.
+fn run_with_file_replaced() -> u8 {
+  Stdin.after(1s, "pp")
+  Stdin.after(3s, "cc")
+  (code, _) = tasks.all(
+    () => main(),
+    () => {
+      _ = tasks.sleep(2s)
+      Fs.files["plan.json"] = copy "shopping list".bytes
+    },
+  )
+
+  expect Fs.files["plan.json"] == "shopping list".bytes
+  code
+}
+
+test "a plan that can't be saved outlives its terminal" {
+  run_as_written()
+  Signals.after(5s, :hup)
+  _ = run_with_file_replaced()
+  expect Signals.exit_signal == :hup
+  expect PlanFile.load("plan.json.unsaved-1").saved.items.map(item => item.name).join(", ")
+    == "Person 1, Person 2, Camera 1, Camera 2"
+}
+
+test "a second plan that can't be saved goes to a second file, which the message names" {
+  run_as_written()
+  earlier = plan_file.encode(kitchen())
+  Fs.files["plan.json.unsaved-1"] = copy earlier.bytes
+  Stdin.after(5s, "q")
+  expect run_with_file_replaced() == 1 and Fs.files["plan.json.unsaved-1"] == earlier.bytes
+
+  rescued = PlanFile.load("plan.json.unsaved-2").saved
+  expect rescued.items.size == 4 and Stdout.out.contains(plan_file.encode(rescued))
+  expect Log.lines.any(line => line.contains("plan.json.unsaved-2"))
+}
+
 type Happening = add_lamp | undo | file_replaced | file_emptied | file_removed
 type Happenings = List<Happening> where it.size <= 6
 
