@@ -1,4 +1,5 @@
 // These tests run the real main on a fake terminal. Time is simulated, so waiting takes no time.
+import file_details
 import sockets { FakeSignals }
 import system { FakeDisk, FakeEnv, FakeLog, FakeStdin, FakeStdout }
 import tasks
@@ -168,7 +169,7 @@ test "a second plan that can't be saved goes to a second file, which the message
 type Happening = add_lamp | undo | file_replaced | file_emptied | file_removed
 type Happenings = List<Happening> where it.size <= 6
 
-test "whatever happens to the file, a run ends with its plan there or else printed" (
+test "whatever happens to the file, a run ends with its plan there or else rescued" (
   happenings: Happenings,
 ) {
   run_as_written()
@@ -206,6 +207,89 @@ test "whatever happens to the file, a run ends with its plan there or else print
   expect code == if is_disturbed { 1 } else { 0 }
   expect Stdout.out.contains("Not saved") == is_disturbed
   expect Stdout.out.contains(text) == is_disturbed
+  expect Fs.files.has("plan.json.unsaved-1") == is_disturbed
+  if is_disturbed { expect Fs.files["plan.json.unsaved-1"] == text.bytes }
+}
+
+type WayOut = quit | ctrl_c | print_cards | input_closed | sighup | sigint | sigquit | sigterm
+
+fn leave_after(wait: Duration, way: WayOut) {
+  match way {
+    :quit => Stdin.after(wait, "q")
+    :ctrl_c => Stdin.after(wait, "\x03")
+    :print_cards => Stdin.after(wait, "vp")
+    :input_closed => {
+      Stdin.after(wait, "\t")
+      Stdin.stays_open = false
+    }
+    :sighup => Signals.after(wait, :hup)
+    :sigint => Signals.after(wait, :int)
+    :sigquit => Signals.after(wait, :quit)
+    :sigterm => Signals.after(wait, :term)
+  }
+}
+
+type Occupant = nothing | file | empty_file | folder | link | dangling_link | link_loop | link_out
+type Occupants = List<Occupant> where it.size <= 12
+
+fn occupy(name: Str, occupant: Occupant) {
+  path = system.any_path(name)
+  match occupant {
+    :nothing => {}
+    :file => io.save(path, plan_file.encode(kitchen()))
+    :empty_file => io.save(path, "")
+    :folder => io.make_folders(path)
+    :link => file_details.make_symlink("day.json", path)
+    :dangling_link => file_details.make_symlink("nowhere", path)
+    :link_loop => file_details.make_symlink(system.any_path("/here/{name}"), path)
+    :link_out => file_details.make_symlink("/tmp/nowhere", path)
+  }
+}
+
+test "by any way out, a plan is rescued to the first free name, and no other file changes" (
+  way: WayOut,
+  occupants: Occupants,
+) {
+  run_as_written()
+  Env.arguments = ["shoot/day.json"]
+  Fs.files["shoot/day.json"] = plan_file.encode(kitchen()).into_bytes()
+  for index, occupant in occupants { occupy("shoot/day.json.unsaved-{index + 1}", occupant) }
+
+  Stdin.after(2s, "l")
+  leave_after(3s, way)
+  (code, before) = tasks.all(
+    () => main(),
+    () => {
+      _ = tasks.sleep(1s)
+      Fs.files["shoot/day.json"] = copy "shopping list".bytes
+      Fs.files
+    },
+  )
+
+  var desk = editor.Editor.new(kitchen()), expected = before
+  desk.apply(:add(:lamp))
+  name = "shoot/day.json.unsaved-{(occupants.find(:nothing) else occupants.size) + 1}"
+  expected[name] = plan_file.encode(desk.layout).into_bytes()
+  expect Fs.files == expected
+  expect code == 1 and Stdout.out.contains(expected[name])
+  expect Log.lines.last() is some(message) and message.contains(`"` + name + `"`)
+}
+
+test "by any way out, a run whose last save succeeds leaves no other file" {
+  run_as_written()
+  Fs.free_bytes = 0
+  Stdin.after(1s, "l")
+  leave_after(3200ms, each(WayOut.all))
+  _ = tasks.all(
+    () => main(),
+    () => {
+      _ = tasks.sleep(3100ms)
+      Fs.free_bytes = 1_000_000
+    },
+  )
+
+  expect Stdout.out.contains("Not saved")
+  expect Fs.files.keys() == ["plan.json"] and saved_names() == "Lamp 1"
 }
 
 test "of three runs that save at once, exactly one succeeds, and the file has its plan" {
