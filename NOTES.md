@@ -4,8 +4,6 @@
 - **Should a verdict count the reflection of someone who also shows directly?** It goes by the direct
   view alone. So a sliver of a shoulder at the frame's edge turns a ! into a ✓, though the mirror
   still shows them looking the other way.
-- **Should a plan that can't be saved go to a second file?** It's printed at the end. But if the
-  terminal is closed while the screen says "Not saved", that print goes nowhere.
 
 ## Rules that must always hold
 1. Nothing that's wholly behind a wall is in a camera's direct view.
@@ -24,6 +22,7 @@
 6. A setup card says what the screen says, and puts each thing where the sketch has it.
 7. The crew's plan is never lost silently, and a file that isn't that plan is never overwritten.
 8. Two shots never get ✓ if they list a speaker as looking left in one and right in the other.
+9. Rescuing a plan never overwrites or changes any file that's already there.
 
 ## Other rules
 - Two cameras get one verdict: ✗ if they cross a line, or else ! if a mirror reverses anyone or
@@ -62,6 +61,6 @@
   has such names still opens.
 - The file is JSON, in millimeters and degrees. It's saved within about half a second of a change,
   and on the way out. If that fails, or another program has changed or removed the file, the screen
-  says so, and at the end the plan is printed and the exit code is 1. That's so even if the plan
-  hasn't changed since.
+  says so, and at the end the plan is rescued and printed. That's so even if the plan hasn't changed
+  since. The exit code is then 1, unless a signal ended the run.
 - `--cards` refuses a file that's missing.

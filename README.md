@@ -30,6 +30,13 @@ There's a setup card to print for the room and for each camera.
 
 It's meant for a UTF-8 terminal of 80 by 24 or more. The plan is saved as it changes.
 
+If it can't be saved when the program ends, even by a closed terminal, it's printed, and rescued to a
+new file such as plan.json.unsaved-1, which opens like any plan. That takes the lowest number whose
+name is free, and the last message names it. If it can't be written either, as on a full disk, the
+message says so, and the print is the only copy. So if the terminal has gone too, the plan is lost.
+There's no last save or rescue after SIGKILL, or if a frozen terminal holds the program up for 5 s
+after a signal.
+
 | Key | What it does |
 |-|-|
 | `p` `c` `l` `s` `m` `w` | Add a person, camera, lamp, stand, mirror or wall |
@@ -79,6 +86,10 @@ one line is traced for each.
 the library's call that refuses a changed file, and gives it what this run last knew to be there.
 With nothing new to write, it succeeds only if it has read the file and found it unchanged.
 
+**In a rescue.** One is tried exactly when the save on the way out fails. It writes only by the library's
+call that refuses a name that's taken, and succeeds only once that has written the plan under the name
+that it gives back. The program changes files by no calls but those two.
+
 ## What's only tested
 
 The proofs stop where floating point begins. These are compared with a model of bouncing light, which
@@ -97,6 +108,6 @@ In the same rooms, the printed cards are read back. Their subjects, gear, warnin
 compared with the text on the screen, and their marks with the plan and the sketch.
 
 The other warnings, the strip, the keys, undo and names that look alike are tested with examples and
-generated inputs. So is the rest of saving: when it happens, that it goes to the right file, and that
-the plan reads back. A plan's file is checked when it's read, and arithmetic is checked for overflow
+generated inputs. So is the rest of saving: when it happens, that it goes to the right file, which
+name a rescue takes, that every way out saves the latest plan, and that the plan reads back. A plan's file is checked when it's read, and arithmetic is checked for overflow
 as it runs. The proofs are about work that finishes, so that nothing crashes is only tested.

@@ -2,6 +2,7 @@
 //
 // Plans an interview's cameras on a sketch of the room, which is saved in FILE as it changes.
 import cli
+import file_changes { Snapshot }
 import io
 import screen_io { ScreenIo }
 import terminal
@@ -11,6 +12,7 @@ import ./cards
 import ./plan_file { PlanFile }
 import ./review { Review }
 import ./view
+import ./plan { Plan }
 
 // Plans an interview's cameras, and keeps the plan in FILE, or else in plan.json.
 data Options {
@@ -19,6 +21,9 @@ data Options {
 }
 
 Options is cli.Cli { file as "FILE" }
+
+// The limits in package.stet can't name a file beside FILE, so this is what keeps others safe.
+claim never uses files except [file_changes.snapshot, Snapshot.replace_if_unchanged, io.save_new]
 
 // How long the program has to finish after a signal such as SIGTERM.
 const time_to_stop = 5s
@@ -61,12 +66,27 @@ fn edit_plan(path: Path, take file: PlanFile) -> u8 {
   if state.app.wants_cards_printed { Console.print(cards.all(state.app.review)) }
 
   // The work is saved however it ended, even if the terminal has gone.
-  state.file.save(path, state.app.editor.layout) catch e {
-    Console.print(plan_file.encode(state.app.editor.layout))
-    return io.report(1, "camplan: can't save the plan, so it's printed above: {e}")
+  if save_or_rescue(path, edit state.file, state.app.editor.layout) { code } else { 1 }
+}
+
+// Returns whether the plan is in its own file. If it isn't, this has said where it is.
+fn save_or_rescue(path: Path, edit file: PlanFile, layout: Plan) -> Bool {
+  claim result == (PlanFile.save returned _)
+  claim (plan_file.rescue called) == not result
+  claim before plan_file.rescue(_, rescued) { rescued == layout }
+
+  file.save(path, layout) catch problem {
+    // The new file comes first, since printing can stall on a terminal that nobody is reading.
+    outcome: LogLine = "It's also in {plan_file.rescue(path, layout)}" catch e {
+      "It can't be written to a new file either: {e}"
+    }
+
+    Console.print(plan_file.encode(layout))
+    Log.line("camplan: can't save the plan, so it's printed above: {problem}. {outcome}")
+    return false
   }
 
-  code
+  true
 }
 
 table exit_code(ending: ui.Ending) -> u8 {

@@ -272,7 +272,7 @@ test "by any way out, a plan is rescued to the first free name, and no other fil
   expected[name] = plan_file.encode(desk.layout).into_bytes()
   expect Fs.files == expected
   expect code == 1 and Stdout.out.contains(expected[name])
-  expect Log.lines.last() is some(message) and message.contains(`"` + name + `"`)
+  expect Log.lines.last() is some(message) and message.ends_with("It's also in {name}")
 }
 
 test "by any way out, a run whose last save succeeds leaves no other file" {
@@ -317,6 +317,18 @@ test "a plan that can't be saved says so, and is printed at the end" {
   Stdin.after(3s, "q")
   expect main() == 1
   expect Stdout.out.contains("Not saved") and Stdout.out.contains(`"name": "Lamp 1"`)
+  expect Fs.files.is_empty()
+  expect Log.lines.any(line => line.contains("It can't be written to a new file either"))
+}
+
+test "three runs that rescue their plans at once each get a file of their own" {
+  seeds: [u64; 3] = [1, 2, 3]
+  names = simulate(only: [], () => tasks.map(seeds, seed => {
+    plan_file.rescue("plan.json", random_plan(seed))
+  }))
+
+  expect names.map(name => PlanFile.load(name).saved) == seeds.map(seed => random_plan(seed))
+  expect Fs.files.keys().sorted() == seeds.map(number => "plan.json.unsaved-{number}")
 }
 
 test "a file that isn't a valid plan is left alone" {

@@ -1,4 +1,4 @@
-// Loads a plan from its file, and saves it there.
+// Loads a plan from its file, and saves it there, or failing that beside it.
 import file_changes { Snapshot }
 import io
 import json
@@ -43,6 +43,27 @@ pub fn PlanFile.save(edit self, path: Path, layout: Plan) {
   text = encode(layout)
   @contents.replace_if_unchanged(path, text)
   (@saved, @contents) = (layout, Snapshot { bytes: text.into_bytes() })
+}
+
+// Writes the plan to the first of PATH.unsaved-1, PATH.unsaved-2 and so on that's free, and returns
+// that name.
+pub fn rescue(path: Path, layout: Plan) -> Path {
+  // It only writes by the call that refuses a name that's taken.
+  claim never uses files except [io.save_new]
+  claim if succeeds {
+    any io.save_new(name, written, _) returned _ {
+      name.bytes == result.bytes and written == encode(layout).bytes
+    }
+  }
+
+  text = encode(layout)
+  var number = 0
+  loop {
+    number += 1
+    name: Path = "{path}.unsaved-{number}"
+    io.save_new(name, text) catch io.Error { reason: :exists, .. } { continue }
+    return name
+  }
 }
 
 pub fn encode(layout: Plan) -> Text { json.pretty(json.encode(layout)) + "\n" }
