@@ -1,4 +1,6 @@
-import ./sets { interview, item, kitchen, plan_of, random_plan, side_and_mirror, sofa }
+import ./sets {
+  interview, item, kitchen, plan_of, random_plan, shoulder_and_reflection, side_and_mirror, sofa,
+}
 
 test "a camera's card has all that its operator needs" {
   found = Review.of(kitchen())
@@ -124,4 +126,38 @@ fn west_mirror_room() -> Plan {
 
 test "someone whom a mirror reverses isn't named again for their gaze" {
   check_verdict(west_mirror_room(), "! Wide + Side: a mirror reverses Ann, Ben")
+}
+
+// The entries under one heading of a camera's card.
+fn entries(layout: Plan, camera: Str, heading: Str) -> List<Text> {
+  found = Review.of(layout)
+  shot = found.shots.first_where(next => layout.items[next.camera].name == camera)
+    else panic("{camera} has no shot")
+
+  card = camera_card(found, shot)
+  rest = card.cut_text("│ {heading}").1 else return []
+  rest.cut_text("│   ").0
+    .lines()
+    .filter_map(line => line.strip_prefix("│ - "))
+    .map(line => "{line.trim_suffix("│").trim_end()}")
+}
+
+test "a card warns of a reflection when only a shoulder is in direct view" {
+  layout = shoulder_and_reflection(80)
+  expect entries(layout, "Side", "Subjects") == ["Ann, 1.80 m away, looks right"]
+  expect entries(layout, "Side", "Watch out") == ["Ann also shows in Glass."]
+  expect entries(layout, "Wide", "Watch out") == []
+  check_verdict(layout, "✓ Wide + Side cut together")
+}
+
+test "someone who shows only in a mirror is listed there, with no warning" {
+  layout = shoulder_and_reflection(86)
+  expect entries(layout, "Side", "Subjects").map(entry => "{entry.cut(',').0}") == ["Ann in Glass"]
+  expect entries(layout, "Side", "Watch out") == []
+  check_verdict(layout, "! Wide + Side: a mirror reverses Ann")
+}
+
+test "of two people in a mirror, the warning is for the one who's also in direct view" {
+  expect entries(west_mirror_room(), "Side", "Watch out").filter(entry => entry.contains("also"))
+    == ["Ann also shows in Glass."]
 }

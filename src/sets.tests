@@ -59,6 +59,16 @@ pub fn sofa(guest: Kind) -> Plan {
   ])
 }
 
+// Side has Ann's reflection in the middle of its picture. At 80° it also has her shoulder.
+pub fn shoulder_and_reflection(side_heading: Heading) -> Plan {
+  plan_of([
+    item("Ann", :speaker, 3000, 1500, 90),
+    item("Glass", :mirror(2000), 5000, 1500, 270),
+    item("Wide", :camera(50), 3000, 3800, 0),
+    item("Side", :camera(50), 1500, 2500, side_heading),
+  ])
+}
+
 // Returns a cluttered room. Half of them are laid out on a coarse grid, where things line up,
 // touch and coincide.
 pub fn random_plan(seed: u64) -> Plan {

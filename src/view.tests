@@ -1,5 +1,5 @@
 import ./plan { Plan }
-import ./sets { interview, item, kitchen, side_and_mirror }
+import ./sets { interview, item, kitchen, shoulder_and_reflection, side_and_mirror }
 
 // Returns the text on the screen after these keys are typed.
 fn screen_after(typed: Str, layout: Plan = Plan.new(), size: (Int, Int) = (80, 24)) -> Text {
@@ -84,6 +84,10 @@ test "a reversal goes when the mirror is removed, and comes back when that's und
   expect screen_after("", layout).contains(reversal)
   expect screen_after("{shift_tab}x", layout).contains("✓ Wide + Side cut together")
   expect screen_after("{shift_tab}xu", layout).contains(reversal)
+}
+
+test "the screen warns of someone who also shows in a mirror" {
+  expect screen_after("", shoulder_and_reflection(80)).count("Ann also shows in Glass.") == 1
 }
 
 test "crossed lines are listed before reversals, and both are counted" {
