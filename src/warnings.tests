@@ -1,6 +1,6 @@
 import vectors { vec2 }
 import ./model { Model, Seen }
-import ./sets { item, mirrored_plan, plan_of, random_plan }
+import ./sets { any_size_plan, item, mirrored_plan, plan_of, random_plan }
 
 fn warned(first: Item, second: Item) -> Text {
   layout = plan_of([item("Wide", :camera(18), 2500, 3800), first, second])
@@ -63,6 +63,47 @@ test "there's a warning exactly if light from a subject's middle meets someone e
       expect given == if is_level { [] } else { [named(items, near) + ending] }
     }
   }
+}
+
+// The pieces of a picture are held against the model of light in shots_model.tests.
+test "the last warnings name each mirror that shows someone who's also in direct view" (seed: u64) {
+  for layout in [mirrored_plan(seed), random_plan(seed), any_size_plan(seed)] {
+    (items, stuck) = (layout.items, overlaps(Scene.of(layout)))
+    for shot in shots.all(layout) {
+      var expected = List<Text>()
+      for person in shot.subjects.map(seen => seen.item) {
+        if not shot.pieces.any(piece => piece.direct.has(person)) { continue }
+
+        var mirrors = List<Text>()
+        for mirror, glass in items {
+          if shot.pieces.any(piece => piece.shows(Sighting {
+            item: person,
+            mirror,
+            span: piece.span,
+          })) {
+            mirrors.push(glass.name)
+          }
+        }
+
+        if not mirrors.is_empty() {
+          expected.push("{items[person].name} also shows in {mirrors.join(", ")}.")
+        }
+      }
+
+      given = about(items, stuck, shot)
+      expect given == given.filter(warning => not warning.contains(" also shows in ")) + expected
+    }
+  }
+}
+
+test "a silent person's mirrors are named in the order in which they were added" {
+  layout = plan_of([
+    item("Wide", :camera(18), 2500, 3800),
+    item("Cy", :bystander, 2500, 2000),
+    item("East", :mirror(4000), 3500, 2000, 270),
+    item("West", :mirror(4000), 1800, 2000, 90),
+  ])
+  expect about(layout.items, [], shots.all(layout)[0]) == ["Cy also shows in East, West."]
 }
 
 test "a lamp that shows because it stands in a wall is explained" {
