@@ -1,9 +1,7 @@
 # Notes
 
 ## Open questions
-- **Should a verdict count the reflection of someone who also shows directly?** It goes by the direct
-  view alone. So a sliver of a shoulder at the frame's edge turns a ! into a ✓, though the mirror
-  still shows them looking the other way.
+None.
 
 ## Rules that must always hold
 1. Nothing that's wholly behind a wall is in a camera's direct view.
@@ -23,6 +21,8 @@
 7. The crew's plan is never lost silently, and a file that isn't that plan is never overwritten.
 8. Two shots never get ✓ if they list a speaker as looking left in one and right in the other.
 9. Rescuing a plan never overwrites or changes any file that's already there.
+10. A person who shows both directly and in a mirror is listed once, and the mirror is named in a
+    warning.
 
 ## Other rules
 - Two cameras get one verdict: ✗ if they cross a line, or else ! if a mirror reverses anyone or
@@ -38,7 +38,9 @@
 - A camera that stands on an outer wall sees only into the room. The rest of its picture is that wall.
   One that's exactly on an inner wall sees both sides, and its shot warns that it pokes through.
 - Someone who shows only in a mirror is a subject, and the mirror is named. Someone who shows both
-  ways is listed once, where they're seen directly.
+  ways is listed once, where they're seen directly. Talking or silent, they get one warning, which
+  names their mirrors in the order in which those were added. These warnings follow the others, in
+  the subjects' order.
 - A camera that's exactly on the speakers' line cuts with both sides. The line goes on past both of
   them, and two speakers on one spot have none.
 - A person is 44 cm across, a camera or a lamp 30 cm, and a stand 16 cm. Each is an octagon, measured

@@ -19,6 +19,10 @@ faces between the cameras may look left in one shot and right in the other:
     ! Left + Right: the gaze flips for Ann
     ✓ Wide + Close cut together
 
+Someone who shows both directly and in a mirror is listed and judged by the direct view alone, even
+if that's a sliver of a shoulder, since a plan can't say which image you mean to film. So the shot
+warns `Ann also shows in Glass.`, and if you mean to film the reflection, don't rely on the verdict.
+
 There's a setup card to print for the room and for each camera.
 
 ## Running it
@@ -71,6 +75,8 @@ one line is traced for each.
   several together. But an inner wall hides nothing from a camera that stands exactly on it.
 - No subject is listed twice, or in a mirror if they were also found directly. Subjects are in order
   of their middles, between the first piece that shows them and the last.
+- The mirrors that are looked up for a person are exactly those in which a traced line found them.
+  That these become a warning is only tested.
 
 **In the list of cuts** that the screen and the cards draw on.
 - Every two cameras are judged exactly once, and the list is in order of the verdicts.

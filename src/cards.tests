@@ -24,6 +24,9 @@ test "a camera's card has all that its operator needs" {
     │ Cuts (✗ crosses the speakers' line, ! reverses a speaker)            │
     │ - ✗ Camera 1 + Camera 3 cross Ann–Ben                                │
     │ - ✓ Camera 1 + Camera 2 cut together                                 │
+    │                                                                      │
+    │ Watch out                                                            │
+    │ - Ben also shows in Mirror 1.                                        │
     └──────────────────────────────────────────────────────────────────────┘
     """
 }

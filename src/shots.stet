@@ -45,6 +45,21 @@ pub fn Piece.shows(self, seen: Sighting) -> Bool {
   @reflection is some(image) and image.mirror == mirror and image.items.has(seen.item)
 }
 
+// Returns the mirrors in which the item shows, in the order in which they were added.
+pub fn Shot.mirrors_showing(self, item: Size) -> List<Size> {
+  claim every mirror: Size { result.has(mirror) == is_pictured(@pieces, item, mirror) }
+  claim every i in 1..result.size { result[i - 1] < result[i] }
+
+  var mirrors = List<Size>()
+  for piece in @pieces {
+    if piece.reflection is some(image) and image.items.has(item) { mirrors.push(image.mirror) }
+  }
+
+  mirrors.sort()
+  mirrors.dedup()
+  mirrors
+}
+
 // Returns the vector to the item from the camera, or for a reflection from the camera's image.
 pub fn Shot.sight_line(self, items: [Item], seen: Sighting) -> Vector {
   var eye = items[@camera].at.vector()

@@ -47,6 +47,14 @@ pub fn about(items: [Item], stuck: [Overlap], shot: Shot) -> List<Text> {
     }
   }
 
+  for seen in shot.subjects {
+    if seen.mirror is not none { continue }
+    mirrors = shot.mirrors_showing(seen.item)
+    if not mirrors.is_empty() {
+      found.push("{items[seen.item].name} also shows in {wording.names(items, mirrors)}.")
+    }
+  }
+
   found
 }
 
