@@ -9,6 +9,7 @@ A strip shows each camera's view from left to right, with any equipment that a m
     └───────────────═══M1════────────────┘    the mirrors and walls behind them
      Ann →, Ben ←
      Gear: Camera 3, Camera 1 in Mirror 1, Lamp 1 in Mirror 1
+     Ben also shows in Mirror 1.
 
 Every two cameras get a verdict. They may be on opposite sides of the line between two speakers. Or
 else a mirror may reverse the way that a speaker looks, or the order of two speakers, or a speaker who
@@ -92,9 +93,9 @@ one line is traced for each.
 the library's call that refuses a changed file, and gives it what this run last knew to be there.
 With nothing new to write, it succeeds only if it has read the file and found it unchanged.
 
-**In a rescue.** One is tried exactly when the save on the way out fails. It writes only by the library's
-call that refuses a name that's taken, and succeeds only once that has written the plan under the name
-that it gives back. The program changes files by no calls but those two.
+**In a rescue.** One is tried exactly when the save on the way out fails. It writes only by the
+library's call that refuses a name that's taken, and succeeds only once that has written the plan
+under the name that it gives back. The program changes files by no calls but those two.
 
 ## What's only tested
 
@@ -114,6 +115,7 @@ In the same rooms, the printed cards are read back. Their subjects, gear, warnin
 compared with the text on the screen, and their marks with the plan and the sketch.
 
 The other warnings, the strip, the keys, undo and names that look alike are tested with examples and
-generated inputs. So is the rest of saving: when it happens, that it goes to the right file, which
-name a rescue takes, that every way out saves the latest plan, and that the plan reads back. A plan's file is checked when it's read, and arithmetic is checked for overflow
-as it runs. The proofs are about work that finishes, so that nothing crashes is only tested.
+generated inputs. So is the rest of saving: when it happens, that it goes to the right file, which name
+a rescue takes, that every way out saves the latest plan, and that the plan reads back. A plan's file
+is checked when it's read, and arithmetic is checked for overflow as it runs. The proofs are about
+work that finishes, so that nothing crashes is only tested.

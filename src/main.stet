@@ -9,10 +9,10 @@ import terminal
 import extra/term_ui as ui
 import ./app { App }
 import ./cards
+import ./plan { Plan }
 import ./plan_file { PlanFile }
 import ./review { Review }
 import ./view
-import ./plan { Plan }
 
 // Plans an interview's cameras, and keeps the plan in FILE, or else in plan.json.
 data Options {

@@ -50,6 +50,7 @@ pub fn between(items: [Item], shot: Shot, other: Shot) -> Reversals {
       }
     }
 
+    // Matches come in the order of their speakers. Without this, the proof needs a long search.
     invariant every i in 1..flipped.size { flipped[i - 1] < flipped[i] }
 
     if shared.any(partner => found.is_swapped_with(partner)) {
