@@ -23,17 +23,33 @@ None.
 9. Rescuing a plan never overwrites or changes any file that's already there.
 10. A person who shows both directly and in a mirror is listed once, and the mirror is named in a
     warning.
+11. Two shots never get ✓ if they're a jump cut on a speaker. That's so if all of these are:
+    - Both list the speaker in direct view, or both in the same mirror.
+    - The cameras are less than 30° apart, as seen from the middle of the speaker, or of the
+      reflection.
+    - The larger of the speaker's two rounded widths is less than one and a half times the smaller.
+12. A smaller sensor shows just what a longer lens would: 50 mm on Super 35 lists the same people,
+    sizes and equipment as 75 mm on full frame.
+13. Every plan that opened before cameras had sensors still opens, with its cameras full frame.
 
 ## Other rules
-- Two cameras get one verdict: ✗ if they cross a line, or else ! if a mirror reverses anyone or
-  anyone's gaze flips, or else ✓. Verdicts are listed in that order, and the count over the screen's
-  cuts is of ✗ and ! together.
+- Two cameras get one verdict: ✗ if they cross a line, or else ! if a mirror reverses anyone,
+  anyone's gaze flips or there's a jump cut, or else ✓. Verdicts are listed in that order, and the
+  count over the screen's cuts is of ✗ and ! together.
 - A speaker's gaze flips if both shots list them in direct view, looking left in one and right in the
   other. A change of order in direct view isn't reported by itself.
-- A ! names those whom a mirror reverses, and then the others whose gaze flips, each in the order in
-  which they were added. A ✗ names neither.
+- A ! names those whom a mirror reverses, then those whose gaze flips, and then those with a jump
+  cut, each in the order in which they were added. A speaker is named once, in the first part that
+  applies. A jump cut's angle is rounded down. A ✗ names none of these.
+- A subject's width is their distance as the card prints it, in whole centimeters, times the sensor's
+  width, divided by the lens. It's rounded to the nearest centimeter, halves up, and that figure
+  decides the size. Someone on the camera's own spot is 0.00 m across, so they make no jump cut.
+- A new camera is full frame. `b` keeps the lens, `+` and `-` keep the sensor, and each `b` is one
+  step of undo. In an empty room, `b` says "Add something first.", as the other keys do.
+- A camera's own card gives its sensor's full name. The room's card and the screen say S35 or MFT,
+  and nothing for full frame.
 - Every two speakers have a line, and a camera crosses it wherever it points. A silent person has no
-  line, is never reversed, and has no gaze to flip.
+  line, is never reversed, has no gaze to flip, and makes no jump cut.
 - Only walls and mirrors hide things, and both reach from floor to ceiling.
 - A camera that stands on an outer wall sees only into the room. The rest of its picture is that wall.
   One that's exactly on an inner wall sees both sides, and its shot warns that it pokes through.
@@ -57,7 +73,7 @@ None.
   something in it, pokes through an inner wall or a mirror, or if one person covers another's middle.
   That includes someone in a mirror, on either leg of the way, and the foremost person is named.
 - A room is a rectangle with sides from 1 m to 50 m, which is what exact tracing has room for. It
-  can't shrink past the middle of something that's in it. Lenses are 8 to 400 mm, on full frame.
+  can't shrink past the middle of something that's in it. Lenses are 8 to 400 mm, on any sensor.
 - No two things have the same name. A new name is also refused if it shows as nothing, or differs
   from another only in spacing, invisible characters or how an accent was typed. A file that already
   has such names still opens.
