@@ -1,5 +1,6 @@
 import ./sets {
-  interview, item, kitchen, plan_of, random_plan, shoulder_and_reflection, side_and_mirror, sofa,
+  camera, interview, item, kitchen, plan_of, random_plan, shoulder_and_reflection, side_and_mirror,
+  sofa,
 }
 
 test "a camera's card has all that its operator needs" {
@@ -42,7 +43,7 @@ test "the room's card gives everything a mark" {
 test "long and wide names stay inside the card" {
   name = each("田中 さん", "田".repeat(90), "Ann".repeat(40))
   printed = all(Review.of(plan_of([
-    item("Wide", :camera(18), 2500, 3800),
+    item("Wide", camera(18), 2500, 3800),
     item(name, :speaker, 2500, 1000),
   ])))
   expect printed.lines().all(line => line.is_empty() or tui.display_width(line) == 72)
@@ -72,12 +73,12 @@ test "a mirror reverses the speakers whom both shots list" {
 fn north_mirror() -> Item { item("Mirror", :mirror(2000), 2500, 0, 180) }
 
 test "a mirror that keeps two speakers' gazes but swaps their order reverses both" {
-  layout = interview([item("Side", :camera(70), 4500, 3000, 324), north_mirror()])
+  layout = interview([item("Side", camera(70), 4500, 3000, 324), north_mirror()])
   check_verdict(layout, "! Wide + Side: a mirror reverses Ann, Ben")
 }
 
 test "a mirror that keeps the gazes and the order reverses nobody" {
-  layout = interview([item("Side", :camera(50), 2500, 1700, 0), north_mirror()])
+  layout = interview([item("Side", camera(50), 2500, 1700, 0), north_mirror()])
   check_verdict(layout, "✓ Wide + Side cut together")
 }
 
@@ -95,13 +96,13 @@ test "two guests on a sofa flip their gazes between the far corners, unless they
 test "a lone speaker's gaze can flip, but not if they look into a lens" {
   ann = item("Ann", :speaker, 2500, 1000, 180)
   ben = item("Ben", :bystander, 2500, 3000, 0)
-  side = item("Side", :camera(85), 3400, 3000, 336)
+  side = item("Side", camera(85), 3400, 3000, 336)
   check_verdict(
-    plan_of([ann, ben, item("Wide", :camera(50), 1800, 3000, 19), side]),
+    plan_of([ann, ben, item("Wide", camera(50), 1800, 3000, 19), side]),
     "! Wide + Side: the gaze flips for Ann",
   )
   check_verdict(
-    plan_of([ann, item("Wide", :camera(50), 2500, 3000, 0), side]),
+    plan_of([ann, item("Wide", camera(50), 2500, 3000, 0), side]),
     "✓ Wide + Side cut together",
   )
 }
@@ -111,8 +112,8 @@ test "a verdict names those whom a mirror reverses, and then those whose gaze fl
     item("Ann", :speaker, 1000, 1000, 180),
     item("Ben", :speaker, 4000, 1000, 180),
     item("Glass", :mirror(2000), 2500, 0, 180),
-    item("Wide", :camera(24), 2500, 3500, 0),
-    item("Side", :camera(50), 500, 3000, 30),
+    item("Wide", camera(24), 2500, 3500, 0),
+    item("Side", camera(50), 500, 3000, 30),
   ])
   check_verdict(layout, "! Wide + Side: a mirror reverses Ben; the gaze flips for Ann")
 }
@@ -122,8 +123,8 @@ fn west_mirror_room() -> Plan {
     item("Ann", :speaker, 1000, 1000, 135),
     item("Ben", :speaker, 2500, 1000, 270),
     item("Glass", :mirror(2000), 0, 1500, 90),
-    item("Wide", :camera(24), 2500, 3500, 0),
-    item("Side", :camera(24), 3500, 2500, 270),
+    item("Wide", camera(24), 2500, 3500, 0),
+    item("Side", camera(24), 3500, 2500, 270),
   ])
 }
 

@@ -213,9 +213,9 @@ test "each mark on a card is the one in the plan, and on the screen's status lin
       :stand => expect kind == "stand"
       :mirror(length) => expect is_to_centimeter(millimeters(kind.trim_suffix(" m mirror")), length)
       :wall(length) => expect is_to_centimeter(millimeters(kind.trim_suffix(" m wall")), length)
-      :camera(lens) => {
+      :camera(optics) => {
         own = printed.first_where(card => card.title == item.name) else panic("it has a card")
-        expect kind.starts_with("{lens} mm, ")
+        expect kind.starts_with("{optics.lens} mm, ")
         expect own.sections[..3].map(section => section.heading) == [
           "Place  {between(entry, "· ", " ·")} of the north-west corner",
           "Aim    {between(entry, "facing ", "°")}°",

@@ -1,7 +1,7 @@
 // The changes that the crew can make to a plan, with undo.
 import unicode
 import ./geometry { Point, turned }
-import ./plan { Item, Kind, Length, Lens, Name, Plan, Refusal, Room, RoomSide, noun }
+import ./plan { Item, Kind, Length, Lens, Name, Optics, Plan, Refusal, Room, RoomSide, noun }
 
 const lenses: List<Lens> = [
   8, 10, 12, 14, 16, 18, 21, 24, 28, 35, 40, 50, 70, 85, 100, 135, 200, 300, 400,
@@ -137,13 +137,19 @@ fn targets(layout: Plan) -> List<Point> {
 fn resized(kind: Kind, is_longer: Bool) -> Kind {
   step = if is_longer { length_step } else { -length_step }
   match kind {
-    :camera(lens) if is_longer =>
-      :camera(lenses.first_where(next => next > lens) else fail Refusal.at_limit)
-    :camera(lens) => :camera(lenses.last_where(next => next < lens) else fail Refusal.at_limit)
+    :camera(optics) => :camera(Optics { ..optics, lens: next_lens(optics.lens, is_longer) })
     :mirror(length) => :mirror(Length.of(length + step) else fail Refusal.at_limit)
     :wall(length) => :wall(Length.of(length + step) else fail Refusal.at_limit)
     :speaker | :bystander | :lamp | :stand => fail Refusal.no_size
   }
+}
+
+fn next_lens(lens: Lens, is_longer: Bool) -> Lens {
+  if is_longer {
+    return lenses.first_where(next => next > lens) else fail Refusal.at_limit
+  }
+
+  lenses.last_where(next => next < lens) else fail Refusal.at_limit
 }
 
 // Where the first of each kind goes, as percentages of the room's width and depth.

@@ -1,3 +1,5 @@
+import ./sets { camera }
+
 fn after(changes: [Change]) -> Editor {
   var desk = Editor.new(Plan.new())
   for change in changes { desk.apply(change) }
@@ -22,16 +24,16 @@ test "a move stops at the wall" {
 }
 
 test "lenses step through the usual lengths, and walls by 20 cm" {
-  expect after([:add(:camera(50)), :alter(:lengthen)]).selected_item()?.kind == :camera(70)
-  expect after([:add(:camera(32)), :alter(:shorten)]).selected_item()?.kind == :camera(28)
+  expect after([:add(camera(50)), :alter(:lengthen)]).selected_item()?.kind == camera(70)
+  expect after([:add(camera(32)), :alter(:shorten)]).selected_item()?.kind == camera(28)
   expect after([:add(:wall(1000)), :alter(:lengthen)]).selected_item()?.kind == :wall(1200)
-  expect after([:add(:camera(400)), :alter(:lengthen)]) fails :at_limit
+  expect after([:add(camera(400)), :alter(:lengthen)]) fails :at_limit
   expect after([:add(:mirror(200)), :alter(:shorten)]) fails :at_limit
   expect after([:add(:lamp), :alter(:shorten)]) fails :no_size
 }
 
 test "a camera faces each speaker in turn, and the point between them" {
-  var desk = after([:add(:speaker), :add(:speaker), :add(:camera(35)), :alter(:turn(-90))])
+  var desk = after([:add(:speaker), :add(:speaker), :add(camera(35)), :alter(:turn(-90))])
   for expected in [14, 37, 51, 14] {
     desk.apply(:alter(:face_next))
     expect desk.selected_item()?.heading == expected
@@ -71,7 +73,7 @@ test "any changes can all be undone and redone, and one that's refused does noth
 ) {
   changes: List<Change> = [
     :add(:speaker),
-    :add(:camera(35)),
+    :add(camera(35)),
     :add(:wall(400)),
     :remove,
     :resize_room(-1000, 0),

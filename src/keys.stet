@@ -3,6 +3,7 @@ import extra/term_ui as ui
 import extra/tui
 import ./app { App }
 import ./editor { Change }
+import ./plan { Optics }
 
 // In millimeters.
 const small_step = 100
@@ -33,7 +34,7 @@ pub const help = [
 
 const changes: List<(Char, Change)> = [
   ('p', :add(:speaker)),
-  ('c', :add(:camera(35))),
+  ('c', :add(:camera(Optics { lens: 35 }))),
   ('l', :add(:lamp)),
   ('s', :add(:stand)),
   ('m', :add(:mirror(1000))),

@@ -118,8 +118,8 @@ fn Model.shine(self, from: Place, toward: Place, via: Size?) -> List<Seen> {
 }
 
 fn focal_length(camera: Item) -> F64 {
-  :camera(lens) = camera.kind else panic("only a camera has a picture")
-  F64(lens * 1000)
+  :camera(optics) = camera.kind else panic("only a camera has a picture")
+  F64(optics.lens * 1000)
 }
 
 // A column is a micrometer of the sensor, which is 36 mm wide.

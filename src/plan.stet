@@ -9,15 +9,23 @@ pub const max_length = 50_000
 pub type RoomSide = Int where 1000 <= it <= max_length
 pub type Length = Int where 200 <= it <= max_length
 
-// A focal length in millimeters, on a full-frame sensor.
+// A focal length in millimeters.
 pub type Lens = Int where 8 <= it <= 400
+
+pub table Sensor    | width: Int {
+  full_frame        | 36
+  super_35          | 24
+  micro_four_thirds | 18
+}
+
+pub data Optics { lens: Lens, sensor: Sensor = :full_frame }
 
 pub type Name = Text where is_name(it), "must be printable text with no space at either end"
 
 pub type Kind =
   | speaker
   | bystander  // someone who is filmed but doesn't speak
-  | camera(Lens)
+  | camera(Optics)
   | lamp
   | stand
   | mirror(Length)
@@ -26,6 +34,32 @@ pub type Kind =
 // `at` is the item's middle. A wall or a mirror runs across its heading, and a mirror reflects on
 // the side that it faces.
 pub data Item { name: Name, kind: Kind, at: Point, heading: Heading }
+
+pub Item is Json {
+  version = 2
+
+  fn upgrade(take old: ItemV1) -> Item {
+    Item { name: old.name, kind: old.kind.upgraded(), at: old.at, heading: old.heading }
+  }
+}
+
+// An item as it was saved before cameras had sensors.
+data ItemV1 { name: Name, kind: KindV1, at: Point, heading: Heading }
+pub ItemV1 is Json
+
+type KindV1 = speaker | bystander | camera(Lens) | lamp | stand | mirror(Length) | wall(Length)
+
+fn KindV1.upgraded(self) -> Kind {
+  match self {
+    :speaker => :speaker
+    :bystander => :bystander
+    :camera(lens) => :camera(Optics { lens, sensor: :full_frame })
+    :lamp => :lamp
+    :stand => :stand
+    :mirror(length) => :mirror(length)
+    :wall(length) => :wall(length)
+  }
+}
 
 // The north-west corner is at (0, 0).
 pub data Room { width: RoomSide, depth: RoomSide }

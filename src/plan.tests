@@ -1,9 +1,9 @@
 import json
-import ./sets { item, plan_of }
+import ./sets { camera, item, kitchen, plan_of }
 
 test "a new item gets the first number that's free" {
   var lit = plan_of([item("Lamp 1", :lamp, 0, 0), item("Lamp 2", :lamp, 5000, 4000)])
-  expect lit.free_name(:lamp) == "Lamp 3" and lit.free_name(:camera(35)) == "Camera 1"
+  expect lit.free_name(:lamp) == "Lamp 3" and lit.free_name(camera(35)) == "Camera 1"
   lit.remove(0)
   expect lit.free_name(:lamp) == "Lamp 1"
 }
@@ -62,4 +62,45 @@ test "a file whose names look blank or alike still opens, and its things can be 
   }
 
   expect lit.items.all(moved => moved.at == Point { x: 100, y: 100 })
+}
+
+test "the kitchen as it was saved before sensors opens, with its cameras full frame" {
+  saved = """
+    \{
+      "room": \{"width": 5000, "depth": 4000},
+      "items": [
+        \{"name": "Camera 1", "kind": \{"camera": 28}, "at": \{"x": 2500, "y": 3800}, "heading": 0},
+        \{"name": "Camera 2", "kind": \{"camera": 85}, "at": \{"x": 4000, "y": 2700}, "heading": 299},
+        \{"name": "Camera 3", "kind": \{"camera": 85}, "at": \{"x": 500, "y": 700}, "heading": 107},
+        \{"name": "Ann", "kind": "speaker", "at": \{"x": 1800, "y": 1500}, "heading": 90},
+        \{"name": "Ben", "kind": "speaker", "at": \{"x": 3200, "y": 1500}, "heading": 270},
+        \{"name": "Lamp 1", "kind": "lamp", "at": \{"x": 3300, "y": 3200}, "heading": 315},
+        \{"name": "Stand 1", "kind": "stand", "at": \{"x": 400, "y": 3500}, "heading": 0},
+        \{"name": "Mirror 1", "kind": \{"mirror": 1000}, "at": \{"x": 2700, "y": 0}, "heading": 180},
+        \{"name": "Wall 1", "kind": \{"wall": 1200}, "at": \{"x": 600, "y": 2900}, "heading": 0}
+      ]
+    }
+    """
+  expect json.decode_saved<Plan>(saved) == kitchen()
+}
+
+// A plan of one item, in the file's first version.
+fn saved_without_sensors(kind: Str) -> Text {
+  `{"room":{"width":5000,"depth":4000},"items":[{"name":"A","kind":`
+    + kind
+    + `,"at":{"x":1,"y":2},"heading":3}]}`
+}
+
+test "a silent person, and a camera with any lens, open as they were saved before sensors" {
+  expect json.decode_saved<Plan>(saved_without_sensors(`"bystander"`)).items
+    == [item("A", :bystander, 1, 2, 3)]
+  for lens in 8..=400 {
+    expect json.decode_saved<Plan>(saved_without_sensors(`{"camera":` + "{lens}}")).items
+      == [item("A", camera(lens, :full_frame), 1, 2, 3)]
+  }
+}
+
+test "a camera's sensor is saved with the plan" {
+  layout = plan_of([item("A", camera(50, each(Sensor.all)), 500, 500)])
+  expect json.decode_saved<Plan>(json.encode(layout)) == layout
 }

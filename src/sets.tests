@@ -1,7 +1,9 @@
 // Helpers that build plans for the other tests.
 import random
 import ./geometry { Coordinate, Heading, Point }
-import ./plan { Item, Kind, Plan }
+import ./plan { Item, Kind, Lens, Optics, Plan, Sensor }
+
+pub fn camera(lens: Lens, sensor: Sensor = :full_frame) -> Kind { :camera(Optics { lens, sensor }) }
 
 pub fn item(name: Str, kind: Kind, x: Coordinate, y: Coordinate, heading: Heading = 0) -> Item {
   Item { name, kind, at: Point { x, y }, heading }
@@ -20,9 +22,9 @@ pub fn plan_of(items: [Item], room: plan.Room = plan.Room { width: 5000, depth: 
 // line.
 pub fn kitchen() -> Plan {
   plan_of([
-    item("Camera 1", :camera(28), 2500, 3800, 0),
-    item("Camera 2", :camera(85), 4000, 2700, 299),
-    item("Camera 3", :camera(85), 500, 700, 107),
+    item("Camera 1", camera(28), 2500, 3800, 0),
+    item("Camera 2", camera(85), 4000, 2700, 299),
+    item("Camera 3", camera(85), 500, 700, 107),
     item("Ann", :speaker, 1800, 1500, 90),
     item("Ben", :speaker, 3200, 1500, 270),
     item("Lamp 1", :lamp, 3300, 3200, 315),
@@ -38,15 +40,15 @@ pub fn interview(others: [Item], ann: Kind = :speaker, ben: Kind = :speaker) -> 
   var items: List<Item> = [
     item("Ann", ann, 1800, 1500, 90),
     item("Ben", ben, 3200, 1500, 270),
-    item("Wide", :camera(28), 2500, 3800, 0),
+    item("Wide", camera(28), 2500, 3800, 0),
   ]
   items.extend(others)
   plan_of(items)
 }
 
 // Side is on Wide's side of the line, but has its back to the speakers and films them in a mirror.
-pub fn side_and_mirror(lens: plan.Lens = 35, heading: Heading = 165) -> List<Item> {
-  [item("Side", :camera(lens), 1000, 3000, heading), item("Mirror", :mirror(2000), 1500, 4000, 0)]
+pub fn side_and_mirror(lens: Lens = 35, heading: Heading = 165) -> List<Item> {
+  [item("Side", camera(lens), 1000, 3000, heading), item("Mirror", :mirror(2000), 1500, 4000, 0)]
 }
 
 // Two guests sit side by side and face the room, which has a camera in each far corner.
@@ -54,8 +56,8 @@ pub fn sofa(guest: Kind) -> Plan {
   plan_of([
     item("Ann", guest, 2000, 1000, 180),
     item("Ben", guest, 3000, 1000, 180),
-    item("Left", :camera(35), 500, 3500, 39),
-    item("Right", :camera(35), 4500, 3500, 321),
+    item("Left", camera(35), 500, 3500, 39),
+    item("Right", camera(35), 4500, 3500, 321),
   ])
 }
 
@@ -64,8 +66,8 @@ pub fn shoulder_and_reflection(side_heading: Heading) -> Plan {
   plan_of([
     item("Ann", :speaker, 3000, 1500, 90),
     item("Glass", :mirror(2000), 5000, 1500, 270),
-    item("Wide", :camera(50), 3000, 3800, 0),
-    item("Side", :camera(50), 1500, 2500, side_heading),
+    item("Wide", camera(50), 3000, 3800, 0),
+    item("Side", camera(50), 1500, 2500, side_heading),
   ])
 }
 
@@ -77,7 +79,7 @@ pub fn random_plan(seed: u64) -> Plan {
   for number in 0..rng.between(4, 16) {
     length: plan.Length = rng.between(2, 30) * 100
     kinds: List<Kind> = [
-      :camera(rng.between(8, 50)),
+      camera(rng.between(8, 50)),
       :speaker,
       :speaker,
       :bystander,
@@ -104,7 +106,7 @@ pub fn any_size_plan(seed: u64) -> Plan {
   for number in 0..rng.between(5, 12) {
     length: plan.Length = spread(edit rng, 200, max(room.width, room.depth))
     kinds: List<Kind> = [
-      :camera(spread(edit rng, 8, 400)),
+      camera(spread(edit rng, 8, 400)),
       :speaker,
       :speaker,
       :bystander,
@@ -150,7 +152,7 @@ pub fn mirrored_plan(seed: u64) -> Plan {
     (x, y, heading) = (rng.between(0, 5000), rng.between(1200, 4000), rng.below(360))
     items.push(
       if rng.chance(0.5) {
-        item(name, :camera(rng.between(8, 35)), x, y, heading)
+        item(name, camera(rng.between(8, 35)), x, y, heading)
       } else {
         kind: plan.Kind = if rng.chance(0.8) { :speaker } else { :bystander }
         item(name, kind, x, if is_in_row { 1000 } else { y }, heading)

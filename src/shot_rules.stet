@@ -1,9 +1,10 @@
 // The words in which the claims about shots are stated.
 part of shots
 
-// Every camera has exactly one shot, which is taken with its lens, and nothing else has any.
+// Every camera has exactly one shot, which is taken with its lens and sensor, and nothing else has
+// any.
 pub spec fn is_one_per_camera(items: [Item], taken: [Shot]) -> Bool {
-  (every shot in taken { items.get(shot.camera)?.kind == :camera(shot.lens) })
+  (every shot in taken { items.get(shot.camera)?.kind == :camera(shot.optics) })
     and (every index in 0..items.size {
       if items[index].kind is :camera(_) {
         any shot in taken { shot.camera == index }
@@ -23,7 +24,7 @@ spec fn is_true_picture(items: [Item], shapes: Scene, shot: Shot) -> Bool {
       shapes,
       shot.camera,
       camera.at,
-      Framing.new(camera.at, camera.heading, shot.lens).aim(piece.span),
+      Framing.new(camera.at, camera.heading, shot.optics.lens).aim(piece.span),
       piece,
     )
   }

@@ -4,7 +4,7 @@
 // changes within a piece, so one ray for each finds even a sliver that shows through a gap.
 import ./framing { Column, Framing, Span, frame_width }
 import ./geometry { Edge, Point, Vector }
-import ./plan { Item, Lens, Plan }
+import ./plan { Item, Optics, Plan }
 import ./rays { Aim }
 import ./scene { Barrier, Scene, Surface }
 
@@ -22,7 +22,7 @@ pub data Sighting { item: Size, mirror: Size?, span: Span }
 // Each list runs from left to right. `camera` and the items are indexes into the plan's items.
 pub data Shot {
   camera: Size,
-  lens: Lens,
+  optics: Optics,
   pieces: List<Piece>,
   subjects: List<Sighting>,
   equipment: List<Sighting>,
@@ -99,18 +99,18 @@ pub fn all(layout: Plan) -> List<Shot> {
   landmarks = shapes.landmarks()
   var found = List<Shot>()
   for camera, item in layout.items {
-    if item.kind is :camera(lens) {
-      found.push(shoot(layout.items, shapes, landmarks, camera, lens))
+    if item.kind is :camera(optics) {
+      found.push(shoot(layout.items, shapes, landmarks, camera, optics))
     }
   }
 
   found
 }
 
-fn shoot(items: [Item], shapes: Scene, landmarks: [Vector], camera: Size, lens: Lens) -> Shot {
+fn shoot(items: [Item], shapes: Scene, landmarks: [Vector], camera: Size, optics: Optics) -> Shot {
   require camera < items.size
 
-  claim result.camera == camera and result.lens == lens
+  claim result.camera == camera and result.optics == optics
   claim hides_what_walls_hide(items, shapes, result)
   claim is_each_once(result.subjects) and is_left_to_right(result.subjects)
   claim has_everyone(items, result.pieces, result.subjects)
@@ -119,13 +119,13 @@ fn shoot(items: [Item], shapes: Scene, landmarks: [Vector], camera: Size, lens: 
   claim is_true_equipment(items, result.pieces, result.equipment)
   claim is_true_picture(items, shapes, result)
 
-  frame = Framing.new(items[camera].at, items[camera].heading, lens)
+  frame = Framing.new(items[camera].at, items[camera].heading, optics.lens)
   spans = spans_between(shapes, frame, landmarks)
   pieces = spans.map(span => piece_at(shapes, camera, frame, span))
   prove pieces.map(piece => piece.span) == spans
   Shot {
     camera,
-    lens,
+    optics,
     subjects: subjects(items, pieces),
     equipment: equipment(items, pieces),
     pieces,

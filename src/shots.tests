@@ -1,8 +1,8 @@
-import ./sets { item, plan_of }
+import ./sets { camera, item, plan_of }
 
 // The camera is at the south wall, and takes in 45 degrees on each side of north.
 fn filmed(others: [Item]) -> Plan {
-  var items: List<Item> = [item("Wide", :camera(18), 2500, 3800)]
+  var items: List<Item> = [item("Wide", camera(18), 2500, 3800)]
   items.extend(others)
   plan_of(items)
 }
@@ -24,7 +24,7 @@ test "subjects run from left to right, whichever way the camera faces" {
     item("Ben", :speaker, 3200, 2000),
     item("Ann", :speaker, 1800, 2000),
     item("Cy", :bystander, 2500, 1500),
-    item("Reverse", :camera(18), 2500, 200, 180),
+    item("Reverse", camera(18), 2500, 200, 180),
   ])
   expect subjects_of(layout) == "Ann, Cy, Ben"
   expect subjects_of(layout, 1) == "Ben, Cy, Ann"
@@ -33,7 +33,7 @@ test "subjects run from left to right, whichever way the camera faces" {
 
 test "a longer lens takes in less, and a shoulder is enough to be in the shot" {
   layout = filmed([
-    item("Tight", :camera(85), 2500, 3800),
+    item("Tight", camera(85), 2500, 3800),
     item("Ann", :speaker, 1800, 2000),
     item("Ben", :speaker, 3050, 2000),
   ])
@@ -61,7 +61,7 @@ test "two walls that meet hide what neither would alone" {
 
 test "a camera that stands against the room's wall doesn't see round a partition" {
   layout = plan_of([
-    item("Camera", :camera(35), 1000, 4000, 90),
+    item("Camera", camera(35), 1000, 4000, 90),
     item("Partition", :wall(4000), 2500, 2000, 90),
     item("Ann", :speaker, 4000, 3800),
     item("Key", :lamp, 3500, 3900),
@@ -148,7 +148,7 @@ test "a second reflection isn't followed" {
 
 test "the largest room, mirror and lens fit the arithmetic" {
   var hall = Plan.new(plan.Room { width: 50_000, depth: 50_000 })
-  hall.add(item("Long", :camera(each(8, 400)), 200, 49_800, 45))
+  hall.add(item("Long", camera(each(8, 400)), 200, 49_800, 45))
   hall.add(item("Huge", :mirror(50_000), 49_000, 1000, 225))
   hall.add(item("Wall", :wall(50_000), 0, 50_000, 45))
   expect equipment_of(hall) == "Long in Huge"
@@ -157,10 +157,10 @@ test "the largest room, mirror and lens fit the arithmetic" {
 test "crossing the line reverses a gaze, and so does a mirror at the side" {
   layout = filmed([
     item("Ann", :speaker, 2500, 1000, 90),
-    item("Reverse", :camera(18), 2500, 200, 180),
-    item("Front", :camera(18), 4000, 1000, 270),
-    item("Back", :camera(18), 2000, 1000, 90),
-    item("Aside", :camera(85), 2500, 3000, 315),
+    item("Reverse", camera(18), 2500, 200, 180),
+    item("Front", camera(18), 4000, 1000, 270),
+    item("Back", camera(18), 2000, 1000, 90),
+    item("Aside", camera(85), 2500, 3000, 315),
     item("West", :mirror(600), 1500, 2000, 90),
   ])
   gazes = all(layout).map(shot => shot.gaze(layout.items, shot.subjects[0]))
@@ -172,7 +172,7 @@ test "a turn of 3° is a look to the side, whichever way the camera faces" {
     each((2000, 3000, 0), (1000, 3000, 45), (1000, 2000, 90), (2000, 1000, 180), (3000, 2000, 270))
   gazes = [-3, -2, 2, 3, 177, 178, 182, 183].map(turn => {
     layout = plan_of([
-      item("Close", :camera(50), x, y, heading),
+      item("Close", camera(50), x, y, heading),
       item("Ann", :speaker, 2000, 2000, geometry.turned(heading, turn)),
     ])
     taken = all(layout)

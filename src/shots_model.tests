@@ -3,7 +3,7 @@ import random
 import ./geometry { Vector }
 import ./model { Model, Seen }
 import ./plan { Item, Plan }
-import ./sets { any_size_plan, random_plan }
+import ./sets { any_size_plan, camera, random_plan }
 import ./shots { Shot }
 
 fn check_shot(items: [Item], room: Model, shot: Shot) {
@@ -84,7 +84,7 @@ test "they agree in a room of any size, through any lens" (seed: u64) {
 
 test "they agree on the end of a wall that falls on half a millimeter" {
   check_shots(sets.plan_of([
-    sets.item("Camera", :camera(400), 500, 2408, 90),
+    sets.item("Camera", camera(400), 500, 2408, 90),
     sets.item("Wall", :wall(465), 3000, 2641, 270),
     sets.item("Lamp", :lamp, 4000, 2408),
   ]))
@@ -96,7 +96,10 @@ test "the rooms of any size reach the limits, with something to see in a mirror"
     layout = any_size_plan(u64(seed))
     for shot in shots.all(layout) {
       if shot.equipment.any(seen => seen.mirror is not none) {
-        reached.extend([(layout.room.width, shot.lens), (layout.room.depth, shot.lens)])
+        reached.extend([
+          (layout.room.width, shot.optics.lens),
+          (layout.room.depth, shot.optics.lens),
+        ])
       }
     }
   }
@@ -107,7 +110,7 @@ test "the rooms of any size reach the limits, with something to see in a mirror"
 test "the smallest thing is found in a mirror, twice across the largest room" {
   hall = sets.plan_of(
     [
-      sets.item("Camera", :camera(each(8, 400)), 500, 49_500, 45),
+      sets.item("Camera", camera(each(8, 400)), 500, 49_500, 45),
       sets.item("Stand", :stand, 200, 49_200),
       sets.item("Mirror", :mirror(600), 49_500, 500, 225),
     ],

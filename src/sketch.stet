@@ -33,7 +33,8 @@ pub fn draw(edit frame: Frame, found: Review, selected: Size?) {
   // of a reflection is drawn only if the selection has a part in it.
   is_focused = found.shots.any(shot => selected == shot.camera)
   for shot in found.shots {
-    view = Framing.new(layout.items[shot.camera].at, layout.items[shot.camera].heading, shot.lens)
+    view =
+      Framing.new(layout.items[shot.camera].at, layout.items[shot.camera].heading, shot.optics.lens)
     if not is_focused or selected == shot.camera { paper.draw_frame_edges(shapes, view, shot) }
     for seen in shot.equipment {
       if seen.mirror is some(mirror)
@@ -80,7 +81,7 @@ fn Paper.draw_speaker_lines(edit self, found: Review) {
 fn Paper.draw_frame_edges(edit self, shapes: Scene, view: Framing, shot: Shot) {
   for side in [0, frame_width] {
     end = sight_end(shapes, view, Span { left: side, right: side }) else continue
-    @line(view.eye.vector(), end, Style { color: looks.color(:camera(shot.lens)), dim: true })
+    @line(view.eye.vector(), end, Style { color: looks.color(:camera(shot.optics)), dim: true })
   }
 }
 

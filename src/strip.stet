@@ -14,14 +14,19 @@ pub fn draw(edit frame: Frame, items: [Item], shot: Shot, is_selected: Bool) {
   width = frame.columns - 2
   if width < 1 { return }
 
-  border = if is_selected { Style { color: looks.color(:camera(shot.lens)) } } else { looks.muted }
+  border = if is_selected {
+    Style { color: looks.color(:camera(shot.optics)) }
+  } else {
+    looks.muted
+  }
+
   frame.put(0, 0, "┌{"─".repeat(width)}┐", border)
   for row in 1..=2 { frame.put(0, row, "│{" ".repeat(width)}│", border) }
   frame.put(0, 3, "└{"─".repeat(width)}┘", border)
 
-  title = tui.truncate(" {items[shot.camera].name}: {wording.lens(shot.lens)} ", width)
+  title = tui.truncate(" {items[shot.camera].name}: {wording.lens(shot.optics.lens)} ", width)
   frame.put(1, 0, title, Style {
-    color: looks.color(:camera(shot.lens)),
+    color: looks.color(:camera(shot.optics)),
     bold: true,
     reverse: is_selected,
   })

@@ -1,4 +1,4 @@
-import ./sets { item, kitchen, plan_of, random_plan }
+import ./sets { camera, item, kitchen, plan_of, random_plan }
 
 fn drawn(layout: plan.Plan, columns: Int = 38) -> Text {
   var frame = Frame.new((columns, height))
@@ -17,7 +17,7 @@ test "a frame shows the speakers, and the lamp above the mirror that it's in" {
 
 test "a nearer person covers a further one" {
   layout = plan_of([
-    item("Wide", :camera(35), 2500, 3800),
+    item("Wide", camera(35), 2500, 3800),
     item("Ann", :speaker, 2500, 2800, 180),
     item("Ben", :speaker, 2500, 1000, 180),
   ])

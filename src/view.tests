@@ -1,5 +1,5 @@
 import ./plan { Plan }
-import ./sets { interview, item, kitchen, shoulder_and_reflection, side_and_mirror }
+import ./sets { camera, interview, item, kitchen, shoulder_and_reflection, side_and_mirror }
 
 // Returns the text on the screen after these keys are typed.
 fn screen_after(typed: Str, layout: Plan = Plan.new(), size: (Int, Int) = (80, 24)) -> Text {
@@ -91,7 +91,7 @@ test "the screen warns of someone who also shows in a mirror" {
 }
 
 test "crossed lines are listed before reversals, and both are counted" {
-  layout = interview(side_and_mirror() + [item("Far", :camera(35), 500, 700, 107)])
+  layout = interview(side_and_mirror() + [item("Far", camera(35), 500, 700, 107)])
   lines = screen_after("", layout).lines().map(line => "{line}")
   top = lines.find_where(line => line.contains("Cuts")) else panic("the cuts are shown")
   expect lines[top].contains("3 of 3 won't cut together")

@@ -1,9 +1,9 @@
 import vectors { vec2 }
 import ./model { Model, Seen }
-import ./sets { any_size_plan, item, mirrored_plan, plan_of, random_plan }
+import ./sets { any_size_plan, camera, item, mirrored_plan, plan_of, random_plan }
 
 fn warned(first: Item, second: Item) -> Text {
-  layout = plan_of([item("Wide", :camera(18), 2500, 3800), first, second])
+  layout = plan_of([item("Wide", camera(18), 2500, 3800), first, second])
   about(layout.items, overlaps(Scene.of(layout)), shots.all(layout)[0]).join(" ")
 }
 
@@ -19,7 +19,7 @@ test "someone in a mirror can be covered on the way to the glass, or on the way 
     (item("Ann", :speaker, 3500, 2000), "Ann in Glass is in front of Ben in Glass."),
   )
   layout = plan_of([
-    item("Close", :camera(85), 1000, 3000, 27),
+    item("Close", camera(85), 1000, 3000, 27),
     item("Glass", :mirror(1000), 2500, 0, 180),
     item("Ben", :speaker, 4000, 3000),
     ann,
@@ -29,7 +29,7 @@ test "someone in a mirror can be covered on the way to the glass, or on the way 
 
 test "someone who stands behind a small mirror doesn't cover anyone in it" {
   layout = plan_of([
-    item("Close", :camera(85), 1000, 3000, 27),
+    item("Close", camera(85), 1000, 3000, 27),
     item("Glass", :mirror(200), 2000, 1000, 180),
     item("Ann", :speaker, 2150, 700),
     item("Ben", :speaker, 3000, 3000),
@@ -98,7 +98,7 @@ test "the last warnings name each mirror that shows someone who's also in direct
 
 test "a silent person's mirrors are named in the order in which they were added" {
   layout = plan_of([
-    item("Wide", :camera(18), 2500, 3800),
+    item("Wide", camera(18), 2500, 3800),
     item("Cy", :bystander, 2500, 2000),
     item("East", :mirror(4000), 3500, 2000, 270),
     item("West", :mirror(4000), 1800, 2000, 90),

@@ -26,7 +26,7 @@ fn kind(of: Kind) -> Text {
   match of {
     :speaker => "speaker"
     :bystander => "silent"
-    :camera(length) => lens(length)
+    :camera(optics) => lens(optics.lens)
     :lamp => "lamp"
     :stand => "stand"
     :mirror(length) => "{meters(length)} mirror"
