@@ -41,7 +41,7 @@ fn camera_card(found: Review, shot: Shot) -> Text {
   var lines: List<Line> = [
     Line { lead: "Place  ", text: "{wording.place(camera)} of the north-west corner" },
     Line { lead: "Aim    ", text: wording.bearing(camera.heading) },
-    Line { lead: "Lens   ", text: "{wording.lens(shot.optics.lens)} on full frame" },
+    Line { lead: "Lens   ", text: wording.lens_in_full(shot.optics) },
   ]
   lines += section("Subjects, left to right", shot.subjects.map(seen => subject(items, shot, seen)))
   lines += section(

@@ -165,3 +165,10 @@ test "of two people in a mirror, the warning is for the one who's also in direct
   expect entries(west_mirror_room(), "Side", "Watch out").filter(entry => entry.contains("also"))
     == ["Ann also shows in Glass."]
 }
+
+test "on Super 35, the kitchen's first camera loses Camera 3, and keeps what's in the mirror" {
+  layout = kitchen(:super_35)
+  expect all(Review.of(layout)).contains("│ Lens   28 mm, 46° wide on Super 35 ")
+  expect room_card(layout).contains("│ - Camera 1: 28 mm S35, 46° wide ")
+  expect entries(layout, "Camera 1", "Equipment") == ["Camera 1 in Mirror 1", "Lamp 1 in Mirror 1"]
+}

@@ -90,6 +90,13 @@ fn caption(card: Card) -> Text {
   unspaced(text)
 }
 
+// How the lens on a camera's own card reads anywhere else.
+fn shortened(row: Str) -> Text {
+  tags = Map.of_pairs([("full frame", ""), ("Super 35", " S35"), ("Micro Four Thirds", " MFT")])
+  (lens, some(sensor)) = row.trim_prefix("Lens   ").cut_text(" on ") else panic("it has a sensor")
+  lens.replace(" mm", " mm{tags[sensor]}")
+}
+
 test "each camera's card has the subjects, gear, warnings and cuts that the screen has" (
   seed: u64,
 ) {
@@ -121,7 +128,7 @@ test "each camera's card has the subjects, gear, warnings and cuts that the scre
   expect heading.starts_with(":{flags}of{verdicts.size}won't") == (flags > 0)
 
   for index, card in cameras {
-    lens = between(card.section("Lens").heading, "Lens", "on full frame")
+    lens = shortened(card.section("Lens").heading)
     expect strips[index + 1].cut_text("┐").0 == unspaced("{card.title}: {lens}")
     expect strips[index + 1].cut_text("┘").1 == caption(card)
 
@@ -215,11 +222,13 @@ test "each mark on a card is the one in the plan, and on the screen's status lin
       :wall(length) => expect is_to_centimeter(millimeters(kind.trim_suffix(" m wall")), length)
       :camera(optics) => {
         own = printed.first_where(card => card.title == item.name) else panic("it has a card")
-        expect kind.starts_with("{optics.lens} mm, ")
+        tag = ["", " S35", " MFT"][Int(optics.sensor)]
+        sensor = ["full frame", "Super 35", "Micro Four Thirds"][Int(optics.sensor)]
+        expect kind.starts_with("{optics.lens} mm{tag}, ")
         expect own.sections[..3].map(section => section.heading) == [
           "Place  {between(entry, "· ", " ·")} of the north-west corner",
           "Aim    {between(entry, "facing ", "°")}°",
-          "Lens   {kind} on full frame",
+          "Lens   {optics.lens} mm, {between(kind, ", ", "°")}° wide on {sensor}",
         ]
       }
     }

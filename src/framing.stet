@@ -1,9 +1,9 @@
 // Converts between places across a camera's picture and directions in the room.
 import ./geometry { Heading, Point, Vector, direction, rounded, turned }
-import ./plan { Lens }
+import ./plan { Optics }
 import ./rays { Aim }
 
-// A full-frame sensor, in micrometers.
+// A full-frame sensor, in micrometers. A smaller one's picture is enlarged to this.
 pub const frame_width = 36_000
 
 // A place across the picture, from its left edge.
@@ -12,12 +12,20 @@ pub data Span { left: Column, right: Column }
 
 pub type Framing { pub readonly eye: Point, forward: Vector, right: Vector, focal_length: F64 }
 
-pub fn Framing.new(eye: Point, heading: Heading, lens: Lens) -> Framing {
+// The lens that has the same view on full frame, in micrometers.
+fn full_frame_lens(optics: Optics) -> Int {
+  // Nothing is lost to rounding.
+  claim result * optics.sensor.width == optics.lens * frame_width
+
+  optics.lens * frame_width / optics.sensor.width
+}
+
+pub fn Framing.new(eye: Point, heading: Heading, optics: Optics) -> Framing {
   Framing {
     eye,
     forward: direction(heading),
     right: direction(turned(heading, 90)),
-    focal_length: F64(lens * 1000),
+    focal_length: F64(full_frame_lens(optics)),
   }
 }
 
@@ -39,14 +47,15 @@ pub fn Framing.aim(self, span: Span) -> Aim {
 }
 
 // The angle from one edge of the picture to the other, in degrees.
-pub fn field_of_view(lens: Lens) -> Int {
-  rounded(2.0 * F64(frame_width / 2).atan2(F64(lens * 1000)).to_degrees())
+pub fn field_of_view(optics: Optics) -> Int {
+  rounded(2.0 * F64(frame_width / 2).atan2(F64(full_frame_lens(optics))).to_degrees())
 }
 
-expect field_of_view(18) == 90 and field_of_view(35) == 54 and field_of_view(85) == 24
+expect [18, 35, 85].map(lens => field_of_view(Optics { lens })) == [90, 54, 24]
+expect plan.Sensor.all.map(sensor => field_of_view(Optics { lens: 50, sensor })) == [40, 27, 20]
 
 test "a camera that faces south has the east on its left" {
-  south = Framing.new(Point { x: 100, y: 0 }, 180, 18)
+  south = Framing.new(Point { x: 100, y: 0 }, 180, Optics { lens: 18 })
   expect south.column_of(Point { x: 150, y: 100 }.vector()) == 9000
   expect south.column_of(Point { x: 201, y: 100 }.vector()) is none
   expect south.column_of(Point { x: 100, y: -50 }.vector()) is none

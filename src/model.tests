@@ -2,7 +2,7 @@
 // the sizes that NOTES.md gives, and calls none of the program's code, so one slip can't change
 // both.
 import vectors { Vec2, vec2 }
-import ./plan { Item, Plan }
+import ./plan { Item, Optics, Plan }
 
 type Place = Vec2<F64>
 
@@ -117,14 +117,29 @@ fn Model.shine(self, from: Place, toward: Place, via: Size?) -> List<Seen> {
   found
 }
 
-fn focal_length(camera: Item) -> F64 {
+fn optics_of(camera: Item) -> Optics {
   :camera(optics) = camera.kind else panic("only a camera has a picture")
-  F64(optics.lens * 1000)
+  optics
 }
 
-// A column is a micrometer of the sensor, which is 36 mm wide.
+// In micrometers.
+fn focal_length(camera: Item) -> F64 { F64(optics_of(camera).lens * 1000) }
+
+// In millimeters.
+fn sensor_width(camera: Item) -> F64 {
+  match optics_of(camera).sensor {
+    :full_frame => 36.0
+    :super_35 => 24.0
+    :micro_four_thirds => 18.0
+  }
+}
+
+// In micrometers. Any sensor has 36,000 columns.
+fn column_width(camera: Item) -> F64 { sensor_width(camera) / 36.0 }
+
 pub fn Model.seen_at(self, camera: Size, column: Int) -> List<Seen> {
-  sight = step(@items[camera], focal_length(@items[camera]), F64(column - 18_000))
+  right = F64(column - 18_000) * column_width(@items[camera])
+  sight = step(@items[camera], focal_length(@items[camera]), right)
   found = @shine(middle(@items[camera]), sight.normalize_or_zero(), none)
   found.filter(((item, mirror)) => item != camera or mirror is not none)
 }
@@ -142,7 +157,8 @@ pub fn Model.column_of(self, camera: Size, seen: Seen) -> Int? {
   sight = @apparent(middle(@items[seen.0]), seen.1) - middle(@items[camera])
   angle = sight.x.atan2(-sight.y) - F64(@items[camera].heading).to_radians()
   if angle.cos() <= 0.0 { return none }
-  (18_000.0 + focal_length(@items[camera]) * angle.tan()).round().to_int(0, 36_000)
+  right = focal_length(@items[camera]) * angle.tan()
+  (18_000.0 + right / column_width(@items[camera])).round().to_int(0, 36_000)
 }
 
 // Each person and piece of equipment, directly and in each mirror.

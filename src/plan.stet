@@ -12,10 +12,11 @@ pub type Length = Int where 200 <= it <= max_length
 // A focal length in millimeters.
 pub type Lens = Int where 8 <= it <= 400
 
-pub table Sensor    | width: Int {
-  full_frame        | 36
-  super_35          | 24
-  micro_four_thirds | 18
+// Full frame has no short name, since it goes without saying.
+pub table Sensor    | width: Int | full_name: Str      | short_name: Str? {
+  full_frame        | 36         | "full frame"        | none
+  super_35          | 24         | "Super 35"          | "S35"
+  micro_four_thirds | 18         | "Micro Four Thirds" | "MFT"
 }
 
 pub data Optics { lens: Lens, sensor: Sensor = :full_frame }

@@ -6,7 +6,8 @@ import ./scene { Barrier, Body, Scene }
 
 part light, proofs/rays, proofs/light
 
-type Step = Int where -1_000_000 <= it <= 1_000_000
+// Wide enough for the aim of the longest lens on the smallest sensor.
+type Step = Int where -2_000_000 <= it <= 2_000_000
 
 pub data Aim { x: Step, y: Step }
 
@@ -84,7 +85,7 @@ fn points_inward(room: Room, eye: Point, aim: Aim) -> Bool {
   claim result == enters(room, line_of_sight(eye, aim))
 
   // That much of even the longest aim is at most half a millimeter.
-  proof enters_at(room, line_of_sight(eye, aim), Fraction { over: 1, under: 2_000_000 })
+  proof enters_at(room, line_of_sight(eye, aim), Fraction { over: 1, under: 4_000_000 })
   0 < 2 * eye.x + aim.x.sign() < 2 * room.width and 0 < 2 * eye.y + aim.y.sign() < 2 * room.depth
 }
 

@@ -20,9 +20,9 @@ pub fn plan_of(items: [Item], room: plan.Room = plan.Room { width: 5000, depth: 
 
 // An interview with two mistakes: Camera 1 sees a lamp in the mirror, and Camera 3 is over the
 // line.
-pub fn kitchen() -> Plan {
+pub fn kitchen(first_sensor: Sensor = :full_frame) -> Plan {
   plan_of([
-    item("Camera 1", camera(28), 2500, 3800, 0),
+    item("Camera 1", camera(28, first_sensor), 2500, 3800, 0),
     item("Camera 2", camera(85), 4000, 2700, 299),
     item("Camera 3", camera(85), 500, 700, 107),
     item("Ann", :speaker, 1800, 1500, 90),
@@ -71,6 +71,8 @@ pub fn shoulder_and_reflection(side_heading: Heading) -> Plan {
   ])
 }
 
+fn any_sensor(edit rng: random.Rng) -> Sensor { Sensor.all[rng.below(Sensor.all.size)] }
+
 // Returns a cluttered room. Half of them are laid out on a coarse grid, where things line up,
 // touch and coincide.
 pub fn random_plan(seed: u64) -> Plan {
@@ -79,7 +81,7 @@ pub fn random_plan(seed: u64) -> Plan {
   for number in 0..rng.between(4, 16) {
     length: plan.Length = rng.between(2, 30) * 100
     kinds: List<Kind> = [
-      camera(rng.between(8, 50)),
+      camera(rng.between(8, 50), any_sensor(edit rng)),
       :speaker,
       :speaker,
       :bystander,
@@ -97,7 +99,7 @@ pub fn random_plan(seed: u64) -> Plan {
   plan_of(items)
 }
 
-// Returns a room of any size, with any lenses and lengths. Left to chance, a large room or a long
+// Returns a room of any size, with any optics and lengths. Left to chance, a large room or a long
 // lens would show next to nothing, so things are often put close together, and turned to another.
 pub fn any_size_plan(seed: u64) -> Plan {
   var rng = random.new(seed)
@@ -106,7 +108,7 @@ pub fn any_size_plan(seed: u64) -> Plan {
   for number in 0..rng.between(5, 12) {
     length: plan.Length = spread(edit rng, 200, max(room.width, room.depth))
     kinds: List<Kind> = [
-      camera(spread(edit rng, 8, 400)),
+      camera(spread(edit rng, 8, 400), any_sensor(edit rng)),
       :speaker,
       :speaker,
       :bystander,
@@ -152,7 +154,7 @@ pub fn mirrored_plan(seed: u64) -> Plan {
     (x, y, heading) = (rng.between(0, 5000), rng.between(1200, 4000), rng.below(360))
     items.push(
       if rng.chance(0.5) {
-        item(name, camera(rng.between(8, 35)), x, y, heading)
+        item(name, camera(rng.between(8, 35), any_sensor(edit rng)), x, y, heading)
       } else {
         kind: plan.Kind = if rng.chance(0.8) { :speaker } else { :bystander }
         item(name, kind, x, if is_in_row { 1000 } else { y }, heading)

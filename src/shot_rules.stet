@@ -24,7 +24,7 @@ spec fn is_true_picture(items: [Item], shapes: Scene, shot: Shot) -> Bool {
       shapes,
       shot.camera,
       camera.at,
-      Framing.new(camera.at, camera.heading, shot.optics.lens).aim(piece.span),
+      Framing.new(camera.at, camera.heading, shot.optics).aim(piece.span),
       piece,
     )
   }

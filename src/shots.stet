@@ -119,7 +119,7 @@ fn shoot(items: [Item], shapes: Scene, landmarks: [Vector], camera: Size, optics
   claim is_true_equipment(items, result.pieces, result.equipment)
   claim is_true_picture(items, shapes, result)
 
-  frame = Framing.new(items[camera].at, items[camera].heading, optics.lens)
+  frame = Framing.new(items[camera].at, items[camera].heading, optics)
   spans = spans_between(shapes, frame, landmarks)
   pieces = spans.map(span => piece_at(shapes, camera, frame, span))
   prove pieces.map(piece => piece.span) == spans

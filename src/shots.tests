@@ -148,7 +148,7 @@ test "a second reflection isn't followed" {
 
 test "the largest room, mirror and lens fit the arithmetic" {
   var hall = Plan.new(plan.Room { width: 50_000, depth: 50_000 })
-  hall.add(item("Long", camera(each(8, 400)), 200, 49_800, 45))
+  hall.add(item("Long", camera(each(8, 400), each(plan.Sensor.all)), 200, 49_800, 45))
   hall.add(item("Huge", :mirror(50_000), 49_000, 1000, 225))
   hall.add(item("Wall", :wall(50_000), 0, 50_000, 45))
   expect equipment_of(hall) == "Long in Huge"

@@ -2,7 +2,7 @@
 import random
 import ./geometry { Vector }
 import ./model { Model, Seen }
-import ./plan { Item, Plan }
+import ./plan { Item, Optics, Plan, Sensor }
 import ./sets { any_size_plan, camera, random_plan }
 import ./shots { Shot }
 
@@ -91,26 +91,25 @@ test "they agree on the end of a wall that falls on half a millimeter" {
 }
 
 test "the rooms of any size reach the limits, with something to see in a mirror" {
-  var reached = Set<(Int, Int)>()
-  for seed in 0..300 {
+  var reached = Set<(Int, Optics)>()
+  for seed in 0..3000 {
     layout = any_size_plan(u64(seed))
     for shot in shots.all(layout) {
       if shot.equipment.any(seen => seen.mirror is not none) {
-        reached.extend([
-          (layout.room.width, shot.optics.lens),
-          (layout.room.depth, shot.optics.lens),
-        ])
+        reached.extend([(layout.room.width, shot.optics), (layout.room.depth, shot.optics)])
       }
     }
   }
 
-  expect reached.has_all(Set.of([(1000, 8), (1000, 400), (50_000, 8), (50_000, 400)]))
+  for (side, lens) in [(1000, 8), (1000, 400), (50_000, 8), (50_000, 400)] {
+    for sensor in Sensor.all { expect reached.has((side, Optics { lens, sensor })) }
+  }
 }
 
 test "the smallest thing is found in a mirror, twice across the largest room" {
   hall = sets.plan_of(
     [
-      sets.item("Camera", camera(each(8, 400)), 500, 49_500, 45),
+      sets.item("Camera", camera(each(8, 400), each(Sensor.all)), 500, 49_500, 45),
       sets.item("Stand", :stand, 200, 49_200),
       sets.item("Mirror", :mirror(600), 49_500, 500, 225),
     ],

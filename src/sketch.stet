@@ -33,8 +33,7 @@ pub fn draw(edit frame: Frame, found: Review, selected: Size?) {
   // of a reflection is drawn only if the selection has a part in it.
   is_focused = found.shots.any(shot => selected == shot.camera)
   for shot in found.shots {
-    view =
-      Framing.new(layout.items[shot.camera].at, layout.items[shot.camera].heading, shot.optics.lens)
+    view = Framing.new(layout.items[shot.camera].at, layout.items[shot.camera].heading, shot.optics)
     if not is_focused or selected == shot.camera { paper.draw_frame_edges(shapes, view, shot) }
     for seen in shot.equipment {
       if seen.mirror is some(mirror)

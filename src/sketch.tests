@@ -1,4 +1,4 @@
-import ./sets { item, plan_of, random_plan }
+import ./sets { camera, item, plan_of, random_plan }
 
 test "each thing is drawn where it stands, with its name and the way that it faces" {
   layout = plan_of([
@@ -17,7 +17,7 @@ test "each thing is drawn where it stands, with its name and the way that it fac
 
 test "the edge of a picture ends on the wall that it meets" {
   shapes = Scene.of(plan_of([item("Wall", :wall(2000), 1500, 3000)]))
-  view = Framing.new(geometry.Point { x: 2500, y: 4000 }, 0, 18)
+  view = Framing.new(geometry.Point { x: 2500, y: 4000 }, 0, plan.Optics { lens: 18 })
   expect sight_end(shapes, view, Span { left: 0, right: 0 }) == vec2(1500.0, 3000.0)
   expect sight_end(shapes, view, Span { left: frame_width, right: frame_width })
     == vec2(5000.0, 1500.0)
@@ -26,4 +26,16 @@ test "the edge of a picture ends on the wall that it meets" {
 test "any plan can be drawn at any size" (seed: u64, columns: u8, rows: u8) {
   var frame = Frame.new((columns, rows))
   draw(edit frame, Review.of(random_plan(seed)), 0)
+}
+
+fn sketch_with(kind: plan.Kind) -> Text {
+  var frame = Frame.new((51, 21))
+  draw(edit frame, Review.of(plan_of([item("A", kind, 2500, 3800)])), 0)
+  frame.text()
+}
+
+test "a smaller sensor's picture has the edges of a longer lens's" {
+  expect sketch_with(camera(50, :super_35)) == sketch_with(camera(75))
+  expect sketch_with(camera(50, :micro_four_thirds)) == sketch_with(camera(100))
+  expect sketch_with(camera(50, :super_35)) != sketch_with(camera(50))
 }

@@ -24,7 +24,7 @@ pub fn draw(edit frame: Frame, items: [Item], shot: Shot, is_selected: Bool) {
   for row in 1..=2 { frame.put(0, row, "│{" ".repeat(width)}│", border) }
   frame.put(0, 3, "└{"─".repeat(width)}┘", border)
 
-  title = tui.truncate(" {items[shot.camera].name}: {wording.lens(shot.optics.lens)} ", width)
+  title = tui.truncate(" {items[shot.camera].name}: {wording.lens(shot.optics)} ", width)
   frame.put(1, 0, title, Style {
     color: looks.color(:camera(shot.optics)),
     bold: true,

@@ -27,3 +27,12 @@ test "a nearer person covers a further one" {
 test "any shot can be drawn at any width" (seed: u64, columns: u8) {
   _ = drawn(random_plan(seed), columns)
 }
+
+test "a smaller sensor narrows the frame, and is named in its title" {
+  expect drawn(kitchen(:super_35)) == """
+    ┌ Camera 1: 28 mm S35, 46° wide ─────┐
+    │                 C1  L1░            │
+    │ ██Ann→███                ██Ben←███ │
+    └──────────────═════M1═════──────────┘
+    """
+}

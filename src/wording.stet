@@ -2,7 +2,7 @@
 import ./cuts { Cut }
 import ./geometry { Heading }
 import ./framing { field_of_view }
-import ./plan { Item, Kind, Room }
+import ./plan { Item, Kind, Optics, Room }
 import ./reversals { Reversals }
 import ./shots { Sighting }
 
@@ -20,13 +20,20 @@ pub fn bearing(heading: Heading) -> Text { "{compass_points[geometry.octant(head
 
 pub fn room_size(room: Room) -> Text { "{meters(room.width)} × {meters(room.depth)}" }
 
-pub fn lens(length: plan.Lens) -> Text { "{length} mm, {field_of_view(length)}° wide" }
+pub fn lens(optics: Optics) -> Text {
+  sensor = if optics.sensor.short_name is some(name) { " {name}" } else { "" }
+  "{optics.lens} mm{sensor}, {field_of_view(optics)}° wide"
+}
+
+pub fn lens_in_full(optics: Optics) -> Text {
+  "{optics.lens} mm, {field_of_view(optics)}° wide on {optics.sensor.full_name}"
+}
 
 fn kind(of: Kind) -> Text {
   match of {
     :speaker => "speaker"
     :bystander => "silent"
-    :camera(optics) => lens(optics.lens)
+    :camera(optics) => lens(optics)
     :lamp => "lamp"
     :stand => "stand"
     :mirror(length) => "{meters(length)} mirror"

@@ -22,10 +22,20 @@ items = [
     for number in range(count)
 ]
 items.append({"name": "Huge", "kind": {"mirror": 50_000}, "at": {"x": 25_000, "y": 0}, "heading": 180})
+
+# Those are as the file was before sensors. This has the narrowest picture that there is.
+items.append({
+    "stet_version": 2,
+    "name": "Narrow",
+    "kind": {"camera": {"lens": 400, "sensor": "micro_four_thirds"}},
+    "at": {"x": 25_000, "y": 50_000},
+    "heading": 0,
+})
 with open("hall.json", "w") as file:
     json.dump({"room": {"width": 50_000, "depth": 50_000}, "items": items}, file)
 
 command = [os.environ["PROGRAM"], "hall.json", "--cards"]
 cards = subprocess.check_output(command, encoding="utf-8", timeout=120)
-assert cards.count("┌") == 1 + count // 5
+assert cards.count("┌") == 2 + count // 5
+assert "400 mm, 3° wide on Micro Four Thirds" in cards
 assert " in Huge" in cards
