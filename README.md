@@ -50,6 +50,7 @@ after a signal.
 | `,` `.` and `<` `>` | Turn 15°, and turn 1° |
 | `f` | Face the next person, or the middle of the speakers |
 | `+` `-` | Change a lens, or the length of a wall or a mirror |
+| `b` | Change a camera's body: full frame, Super 35 or Micro Four Thirds |
 | `n`, `t`, `x` | Name, switch between talking and silent, remove |
 | `u`, `U` | Undo, redo |
 | `r` | Change the room's size |

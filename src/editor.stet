@@ -1,7 +1,9 @@
 // The changes that the crew can make to a plan, with undo.
 import unicode
 import ./geometry { Point, turned }
-import ./plan { Item, Kind, Length, Lens, Name, Optics, Plan, Refusal, Room, RoomSide, noun }
+import ./plan {
+  Item, Kind, Length, Lens, Name, Optics, Plan, Refusal, Room, RoomSide, Sensor, noun,
+}
 
 const lenses: List<Lens> = [
   8, 10, 12, 14, 16, 18, 21, 24, 28, 35, 40, 50, 70, 85, 100, 135, 200, 300, 400,
@@ -22,6 +24,7 @@ pub type Alteration =
   | face_next  // turn to the next person
   | lengthen   // a lens, a wall or a mirror
   | shorten
+  | next_sensor
   | toggle_speaking
   | rename(Text)
 
@@ -113,6 +116,11 @@ fn altered(layout: Plan, item: Item, alteration: Alteration) -> Item {
     }
     :lengthen => Item { ..item, kind: resized(item.kind, is_longer: true) }
     :shorten => Item { ..item, kind: resized(item.kind, is_longer: false) }
+    :next_sensor => {
+      :camera(optics) = item.kind else fail Refusal.no_sensor
+      sensor = Sensor.all[(Int(optics.sensor) + 1) % Sensor.all.size]
+      Item { ..item, kind: :camera(Optics { ..optics, sensor }) }
+    }
     :toggle_speaking => {
       if not item.kind.is_person() { fail Refusal.not_a_person }
       Item { ..item, kind: if item.kind is :speaker { :bystander } else { :speaker } }

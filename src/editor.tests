@@ -32,6 +32,35 @@ test "lenses step through the usual lengths, and walls by 20 cm" {
   expect after([:add(:lamp), :alter(:shorten)]) fails :no_size
 }
 
+test "sensors go round in order and keep the lens, and each is one step of undo" {
+  var desk = after([:add(camera(400))])
+  round: [Sensor; 4] = [:full_frame, :super_35, :micro_four_thirds, :full_frame]
+  for sensor in round[1..] {
+    desk.apply(:alter(:next_sensor))
+    expect desk.selected_item()?.kind == camera(400, sensor)
+  }
+
+  for sensor in reverse round[..3] {
+    desk.undo()
+    expect desk.selected_item()?.kind == camera(400, sensor)
+  }
+}
+
+test "a lens has the same steps and limits on any sensor, and keeps it" {
+  sensor = each(Sensor.all)
+  expect after([:add(camera(50, sensor)), :alter(:lengthen)]).selected_item()?.kind
+    == camera(70, sensor)
+  expect after([:add(camera(50, sensor)), :alter(:shorten)]).selected_item()?.kind
+    == camera(40, sensor)
+  expect after([:add(camera(400, sensor)), :alter(:lengthen)]) fails :at_limit
+  expect after([:add(camera(8, sensor)), :alter(:shorten)]) fails :at_limit
+}
+
+test "only a camera has a sensor" {
+  kind: Kind = each(:speaker, :bystander, :lamp, :stand, :mirror(1000), :wall(1000))
+  expect after([:add(kind), :alter(:next_sensor)]) fails :no_sensor
+}
+
 test "a camera faces each speaker in turn, and the point between them" {
   var desk = after([:add(:speaker), :add(:speaker), :add(camera(35)), :alter(:turn(-90))])
   for expected in [14, 37, 51, 14] {
@@ -81,6 +110,7 @@ test "any changes can all be undone and redone, and one that's refused does noth
     :alter(:turn(15)),
     :alter(:face_next),
     :alter(:shorten),
+    :alter(:next_sensor),
     :alter(:toggle_speaking),
     :alter(:rename("Ann")),
   ]

@@ -22,6 +22,7 @@ pub const help = [
   ("< >", "Turn it 1° left or right"),
   ("f", "Face the next person, or the middle of the speakers"),
   ("+ -", "Make a lens, a wall or a mirror longer or shorter"),
+  ("b", "Change a camera's body: full frame, Super 35 or MFT"),
   ("t", "Switch a person between talking and silent"),
   ("n", "Name it"),
   ("x Delete", "Remove it"),
@@ -47,6 +48,7 @@ const changes: List<(Char, Change)> = [
   ('+', :alter(:lengthen)),
   ('=', :alter(:lengthen)),
   ('-', :alter(:shorten)),
+  ('b', :alter(:next_sensor)),
   ('t', :alter(:toggle_speaking)),
   ('x', :remove),
 ]

@@ -55,6 +55,14 @@ test "the plan is saved at a quit or Ctrl-C, and the next run carries on with it
   expect main() == 0 and saved_names() == "Zoë, Camera 1, Lamp 1"
 }
 
+test "a sensor is there in the next run, with the last change undone" {
+  run_as_written()
+  Stdin.after(1s, "cbbuq")
+  expect main() == 0
+  Env.arguments = ["--cards"]
+  expect main() == 0 and Stdout.out.contains("35 mm, 38° wide on Super 35")
+}
+
 test "the plan is saved at SIGTERM" {
   run_as_written()
   Stdin.after(1s, "m")

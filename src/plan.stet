@@ -86,6 +86,7 @@ pub table Refusal  | message: Str {
   nothing_selected | "Add something first."
   nobody_to_face   | "There's nobody to face."
   not_a_person     | "Only a person can speak."
+  no_sensor        | "Only a camera has a sensor."
   no_size          | "Only a lens, a wall or a mirror can be made longer or shorter."
   at_limit         | "That's as far as it goes."
   nothing_to_undo  | "There's nothing to undo."

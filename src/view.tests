@@ -22,6 +22,12 @@ test "a camera is moved, turned and given a lens" {
   expect screen.contains("Camera 1: 40 mm, 48° wide · 1.50 m east, 3.40 m south · facing NE 54°")
 }
 
+test "b changes a camera's sensor, in its strip and on the status line" {
+  (typed, lens) = each(("c", "35 mm, 54°"), ("cb", "35 mm S35, 38°"), ("cbb", "35 mm MFT, 29°"))
+  expect screen_after(typed).count("Camera 1: {lens} wide") == 2
+  expect screen_after("pb").contains("Only a camera has a sensor.")
+}
+
 test "each arrow moves a thing its own way" {
   (key, place) = each(
     (up, "0.50 m east, 2.40"),
@@ -47,7 +53,7 @@ test "letters in a name aren't commands, and a name that's taken is refused" {
 test "a refusal shows until the next key" {
   expect screen_after("l+").contains("Only a lens")
   expect screen_after("l+\t").contains("Lamp 1: lamp")
-  expect screen_after(each("n", "x", "f")).contains("Add something first.")
+  expect screen_after(each("n", "x", "f", "b")).contains("Add something first.")
 }
 
 test "a removal can be undone and redone" {
@@ -61,6 +67,12 @@ test "the room is resized with the arrows" {
 
 test "the help opens and closes" {
   expect screen_after("?").contains("Turn it 1°") and not screen_after("??").contains("Turn it 1°")
+}
+
+test "the whole help fits on the smallest screen" {
+  screen = screen_after("?")
+  expect screen.contains("b            Change a camera's body")
+  expect keys.help.all(((_, meaning)) => screen.contains(meaning))
 }
 
 test "each shot lists its subjects and its equipment, and the cuts are judged" {
@@ -121,7 +133,7 @@ test "the cards can be read to their end, and closed" {
 }
 
 test "no keys crash it, on a screen of any size" (picks: [u8; 30], columns: u8, rows: u8) {
-  choices = "p c l s m w , > f + - t n x u U r v ? \t \r {up} {shift_right}"
+  choices = "p c l s m w , > f + - b t n x u U r v ? \t \r {up} {shift_right}"
   pool = choices.split(' ').list()
   _ = screen_after(
     picks.map(pick => pool[pick % pool.size]).join(""),
