@@ -1,9 +1,9 @@
 // The setup cards: one for the room, and one for each camera's operator.
 import extra/tui
-import ./geometry { rounded }
 import ./plan { Item, Plan }
 import ./review { Review }
 import ./shots { Shot }
+import ./sizes
 import ./wording { meters }
 
 const text_width = 68
@@ -61,10 +61,14 @@ fn camera_card(found: Review, shot: Shot) -> Text {
   boxed(camera.name, lines)
 }
 
-// The distance is the one to focus at, which for a reflection is by way of the mirror.
 fn subject(items: [Item], shot: Shot, seen: shots.Sighting) -> Text {
-  distance = meters(rounded(shot.sight_line(items, seen).length()))
-  "{wording.sighting(items, seen)}, {distance} away, {shot.gaze(items, seen).words}"
+  measure = sizes.measure(items, shot, seen)
+  [
+    wording.sighting(items, seen),
+    "{meters(measure.distance * 10)} away",
+    shot.gaze(items, seen).words,
+    "{measure.size().words} ({meters(measure.width * 10)} across)",
+  ].join(", ")
 }
 
 fn section(heading: Str, entries: [Text]) -> List<Line> {

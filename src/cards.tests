@@ -1,6 +1,6 @@
 import ./sets {
-  camera, interview, item, kitchen, plan_of, random_plan, shoulder_and_reflection, side_and_mirror,
-  sofa,
+  camera, interview, item, kitchen, mirrored_portrait, plan_of, portrait, random_plan,
+  shoulder_and_reflection, side_and_mirror, sofa,
 }
 
 test "a camera's card has all that its operator needs" {
@@ -14,8 +14,8 @@ test "a camera's card has all that its operator needs" {
     │ Lens   28 mm, 65° wide on full frame                                 │
     │                                                                      │
     │ Subjects, left to right                                              │
-    │ - Ann, 2.40 m away, looks right                                      │
-    │ - Ben, 2.40 m away, looks left                                       │
+    │ - Ann, 2.40 m away, looks right, wide shot (3.09 m across)           │
+    │ - Ben, 2.40 m away, looks left, wide shot (3.09 m across)            │
     │                                                                      │
     │ Equipment in the shot                                                │
     │ - Camera 3                                                           │
@@ -132,7 +132,7 @@ test "someone whom a mirror reverses isn't named again for their gaze" {
   check_verdict(west_mirror_room(), "! Wide + Side: a mirror reverses Ann, Ben")
 }
 
-// The entries under one heading of a camera's card.
+// The entries under one heading of a camera's card, each as one line.
 fn entries(layout: Plan, camera: Str, heading: Str) -> List<Text> {
   found = Review.of(layout)
   shot = found.shots.first_where(next => layout.items[next.camera].name == camera)
@@ -140,15 +140,24 @@ fn entries(layout: Plan, camera: Str, heading: Str) -> List<Text> {
 
   card = camera_card(found, shot)
   rest = card.cut_text("│ {heading}").1 else return []
-  rest.cut_text("│   ").0
-    .lines()
-    .filter_map(line => line.strip_prefix("│ - "))
-    .map(line => "{line.trim_suffix("│").trim_end()}")
+  var listed = List<Text>()
+  for line in rest.lines()[1..] {
+    row = (line.strip_prefix("│ ") else break).trim_suffix("│").trim_end()
+    if row.is_empty() { break }
+    if row.strip_prefix("- ") is some(entry) {
+      listed.push(entry)
+    } else if listed.pop() is some(start) {
+      listed.push("{start} {row.trim()}")
+    }
+  }
+
+  listed
 }
 
 test "a card warns of a reflection when only a shoulder is in direct view" {
   layout = shoulder_and_reflection(80)
-  expect entries(layout, "Side", "Subjects") == ["Ann, 1.80 m away, looks right"]
+  expect entries(layout, "Side", "Subjects")
+    == ["Ann, 1.80 m away, looks right, medium close-up (1.30 m across)"]
   expect entries(layout, "Side", "Watch out") == ["Ann also shows in Glass."]
   expect entries(layout, "Wide", "Watch out") == []
   check_verdict(layout, "✓ Wide + Side cut together")
@@ -170,5 +179,56 @@ test "on Super 35, the kitchen's first camera loses Camera 3, and keeps what's i
   layout = kitchen(:super_35)
   expect all(Review.of(layout)).contains("│ Lens   28 mm, 46° wide on Super 35 ")
   expect room_card(layout).contains("│ - Camera 1: 28 mm S35, 46° wide ")
+  expect entries(layout, "Camera 1", "Subjects") == [
+    "Ann, 2.40 m away, looks right, medium shot (2.06 m across)",
+    "Ben, 2.40 m away, looks left, medium shot (2.06 m across)",
+  ]
   expect entries(layout, "Camera 1", "Equipment") == ["Camera 1 in Mirror 1", "Lamp 1 in Mirror 1"]
+}
+
+test "a card gives the shot's size for anyone, talking or silent" {
+  (kind, size) = each(
+    (camera(135), "extreme close-up (0.53"),
+    (camera(85), "close-up (0.85"),
+    (camera(50), "medium close-up (1.44"),
+    (camera(24, :micro_four_thirds), "medium shot (1.50"),
+    (camera(35), "medium shot (2.06"),
+    (camera(24), "wide shot (3.00"),
+  )
+  layout = portrait([item("A", kind, 2500, 3000)], each(:speaker, :bystander))
+  expect entries(layout, "A", "Subjects")
+    == ["Ann, 2.00 m away, looks into the lens, {size} m across)"]
+}
+
+test "a reflection's width goes by the way through the mirror, as the card rounds it" {
+  expect entries(mirrored_portrait(), "A", "Subjects")
+    == ["Ann in Glass, 4.25 m away, looks right, medium shot (1.80 m across)"]
+
+  // The exact distance, 4.454 m, would make this 1.89 m.
+  expect entries(mirrored_portrait(), "B", "Subjects")
+    == ["Ann in Glass, 4.45 m away, looks right, medium shot (1.88 m across)"]
+}
+
+test "someone on the camera's own spot has a size too" {
+  expect entries(portrait([item("A", camera(35), 2500, 1000)]), "A", "Subjects")
+    == ["Ann, 0.00 m away, is seen from behind, extreme close-up (0.00 m across)"]
+}
+
+// Returns the cards without their lenses, after each camera has been given the sensor. Its lens is
+// `steps` times a number from 4 to 100, which its old lens decides.
+fn cards_on(layout: Plan, sensor: plan.Sensor, steps: Int) -> List<Text> {
+  var items = layout.items
+  for edit next in items {
+    if next.kind is :camera(optics) { next.kind = camera(max(optics.lens / 4, 4) * steps, sensor) }
+  }
+
+  printed = all(Review.of(plan_of(items, layout.room)))
+  printed.lines().filter(line => not line.contains(" mm")).map(line => "{line}")
+}
+
+test "a smaller sensor's cards say just what a longer lens's would" (seed: u64) {
+  for layout in [sets.mirrored_plan(seed), sets.any_size_plan(seed)] {
+    expect cards_on(layout, :super_35, 2) == cards_on(layout, :full_frame, 3)
+    expect cards_on(layout, :micro_four_thirds, 2) == cards_on(layout, :full_frame, 4)
+  }
 }

@@ -75,9 +75,16 @@ fn caption(card: Card) -> Text {
     ("looks into the lens", "•"),
     ("is seen from behind", "↑"),
   ])
+  size_marks = Map.of_pairs([
+    ("extreme close-up", "ECU"),
+    ("close-up", "CU"),
+    ("medium close-up", "MCU"),
+    ("medium shot", "MS"),
+    ("wide shot", "WS"),
+  ])
   subjects = card.section("Subjects").entries.map(entry => {
-    parts = entry.split_text(", ").list()
-    "{parts[0]} {marks[parts[2]]}"
+    parts = entry.replace("\n", " ").split_text(", ").map(part => "{part}")
+    "{parts[0]} {marks[parts[2]]} {size_marks[parts[3].cut_text(" (").0]}"
   })
 
   var text: Text = if subjects.is_empty() { "Nobody is in the shot." } else { subjects.join(", ") }
@@ -144,7 +151,12 @@ fn named(items: [Item], seen: Sighting) -> Text {
   items[seen.item].name + if seen.mirror is some(mirror) { " in {items[mirror].name}" } else { "" }
 }
 
-test "a card names what its shot has, with each mirror and the distance to focus at" (seed: u64) {
+fn size_at(millimeters_across: F64) -> Str {
+  names = ["extreme close-up", "close-up", "medium close-up", "medium shot", "wide shot"]
+  names[[600.0, 1000.0, 1500.0, 2500.0].count(start => millimeters_across >= start)]
+}
+
+test "a card names what its shot has, with each mirror, distance, width and size" (seed: u64) {
   found = Review.of(some_plan(seed))
   (items, room, printed) = (found.layout.items, Model.of(found.layout), printed_cards(found))
   expect printed[1..].map(card => card.title)
@@ -159,6 +171,11 @@ test "a card names what its shot has, with each mirror and the distance to focus
     for place, seen in shot.subjects {
       distance = millimeters(between(subjects[place], ", ", " m away"))
       expect (distance - room.distance(shot.camera, (seen.item, seen.mirror)).round()).abs() <= 5.0
+
+      entry = subjects[place].replace("\n", " ")
+      width = millimeters(between(entry, "(", " m across)"))
+      expect width == room.width(shot.camera, (seen.item, seen.mirror)) * 10.0
+      expect entry.contains(", {size_at(width)} (")
     }
   }
 }

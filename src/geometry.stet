@@ -75,6 +75,9 @@ pub fn rounded(number: F64) -> Int {
   number.round().to_int() else panic("a measurement of a room is finite")
 }
 
+// Rounds to the nearest, and a half goes up.
+pub fn centimeters(millimeters: Size) -> Size { (millimeters + 5) / 10 }
+
 test "headings go clockwise from the top of the sketch" {
   middle = Point { x: 100, y: 100 }
   expect middle.heading_to(Point { x: 100, y: 0 }) == 0

@@ -193,6 +193,12 @@ pub fn Model.distance(self, camera: Size, seen: Seen) -> F64 {
   (@apparent(middle(@items[seen.0]), seen.1) - middle(@items[camera])).length()
 }
 
+// The picture's width at the item in centimeters, from the distance that a card gives.
+pub fn Model.width(self, camera: Size, seen: Seen) -> F64 {
+  printed = (@distance(camera, seen).round() / 10.0).round()
+  (printed * sensor_width(@items[camera]) / F64(optics_of(@items[camera]).lens)).round()
+}
+
 // The person who's first along the line of sight in this column, by the millimeters to their
 // middle. Light meets all that's on this side of a mirror before anything that's in it.
 pub fn Model.foremost(self, camera: Size, column: Int) -> Seen? {

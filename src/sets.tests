@@ -51,6 +51,23 @@ pub fn side_and_mirror(lens: Lens = 35, heading: Heading = 165) -> List<Item> {
   [item("Side", camera(lens), 1000, 3000, heading), item("Mirror", :mirror(2000), 1500, 4000, 0)]
 }
 
+// Ann faces south, to the cameras.
+pub fn portrait(cameras: [Item], ann: Kind = :speaker) -> Plan {
+  var items: List<Item> = [item("Ann", ann, 2500, 1000, 180)]
+  items.extend(cameras)
+  plan_of(items)
+}
+
+// A films Ann in Glass, and so does B, unless it's turned to her.
+pub fn mirrored_portrait(b: Kind = camera(85), b_heading: Heading = 63) -> Plan {
+  plan_of([
+    item("Ann", :speaker, 3000, 1000, 180),
+    item("Glass", :mirror(2000), 5000, 1500, 270),
+    item("A", camera(85), 3000, 2500, 69),
+    item("B", b, 3000, 3000, b_heading),
+  ])
+}
+
 // Two guests sit side by side and face the room, which has a camera in each far corner.
 pub fn sofa(guest: Kind) -> Plan {
   plan_of([

@@ -6,6 +6,7 @@ import ./keys
 import ./looks
 import ./review { Review }
 import ./shots { Shot }
+import ./sizes
 import ./sketch
 import ./strip
 import ./wording
@@ -89,8 +90,11 @@ fn shot_entry(found: Review, shot: Shot, is_selected: Bool) {
     (edit frame) => strip.draw(edit frame, items, shot, is_selected),
   )
 
-  subjects =
-    shot.subjects.map(seen => "{wording.sighting(items, seen)} {shot.gaze(items, seen).mark}")
+  subjects = shot.subjects.map(seen => {
+    size = sizes.measure(items, shot, seen).size()
+    "{wording.sighting(items, seen)} {shot.gaze(items, seen).mark} {size.mark}"
+  })
+
   ui.column(padding: (1, 0), () => {
     ui.text(if subjects.is_empty() { "Nobody is in the shot." } else { subjects.join(", ") })
     if not shot.equipment.is_empty() {

@@ -1,5 +1,8 @@
 import ./plan { Plan }
-import ./sets { camera, interview, item, kitchen, shoulder_and_reflection, side_and_mirror }
+import ./sets {
+  camera, interview, item, kitchen, mirrored_portrait, portrait, shoulder_and_reflection,
+  side_and_mirror,
+}
 
 // Returns the text on the screen after these keys are typed.
 fn screen_after(typed: Str, layout: Plan = Plan.new(), size: (Int, Int) = (80, 24)) -> Text {
@@ -77,11 +80,19 @@ test "the whole help fits on the smallest screen" {
 
 test "each shot lists its subjects and its equipment, and the cuts are judged" {
   screen = screen_after("", kitchen(), (160, 40))
-  expect screen.contains("Ann →, Ben ←")
+  expect screen.contains("Ann → WS, Ben ← WS")
   expect screen.contains("Gear: Camera 3, Camera 1 in Mirror 1, Lamp 1 in Mirror 1")
   expect screen.contains("✓ Camera 1 + Camera 2 cut together")
   expect screen.contains("✗ Camera 1 + Camera 3 cross Ann–Ben")
   expect screen.contains("2 of 3 won't cut together")
+}
+
+test "each subject's size follows their gaze, and changes with the lens and the sensor" {
+  layout = portrait([item("A", camera(85), 2500, 3000)])
+  (typed, size) =
+    each(("", "CU"), ("++", "ECU"), ("--", "MCU"), ("------", "WS"), ("------bb", "MS"))
+  expect screen_after("\t{typed}", layout).contains(" Ann • {size}")
+  expect screen_after("", mirrored_portrait()).count(" Ann in Glass → MS") == 2
 }
 
 test "a flag comes when a camera is moved over the line, and goes when that's undone" {

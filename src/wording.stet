@@ -12,7 +12,7 @@ const compass_points = ["N", "NE", "E", "SE", "S", "SW", "W", "NW"]
 pub fn meters(millimeters: Int) -> Text {
   require millimeters >= 0
 
-  centimeters = (millimeters + 5) / 10
+  centimeters = geometry.centimeters(millimeters)
   "{centimeters / 100}.{(centimeters % 100).zero_pad(2)} m"
 }
 

@@ -1,0 +1,44 @@
+// How tightly a shot frames a subject. A plan has no heights, so this goes by width alone.
+import ./geometry { centimeters, rounded }
+import ./plan { Item, Optics }
+import ./shots { Shot, Sighting }
+
+pub table ShotSize | words: Str         | mark: Str {
+  extreme_close_up | "extreme close-up" | "ECU"
+  close_up         | "close-up"         | "CU"
+  medium_close_up  | "medium close-up"  | "MCU"
+  medium           | "medium shot"      | "MS"
+  wide             | "wide shot"        | "WS"
+}
+
+// In centimeters, as a card prints them. `distance` is the one to focus at, which for a reflection
+// is by way of the mirror, and `width` is the picture's at that distance.
+pub data Measure { distance: Size, width: Size }
+
+pub fn measure(items: [Item], shot: Shot, seen: Sighting) -> Measure {
+  distance = centimeters(rounded(shot.sight_line(items, seen).length()))
+  Measure { distance, width: width_at(distance, shot.optics) }
+}
+
+pub fn Measure.size(self) -> ShotSize { size_for(@width) }
+
+fn width_at(distance: Size, optics: Optics) -> Size {
+  // It's the nearest whole number to distance × sensor ÷ lens, and a half goes up.
+  claim -optics.lens < 2 * (result * optics.lens - distance * optics.sensor.width) <= optics.lens
+
+  (2 * distance * optics.sensor.width + optics.lens) / (2 * optics.lens)
+}
+
+table size_for(width: Size) -> ShotSize {
+  0..=59    => :extreme_close_up
+  60..=99   => :close_up
+  100..=149 => :medium_close_up
+  150..=249 => :medium
+  else      => :wide
+}
+
+expect [0, 59, 60, 99, 100, 149, 150, 249, 250].map(width => size_for(width).mark)
+  == ["ECU", "ECU", "CU", "CU", "MCU", "MCU", "MS", "MS", "WS"]
+
+// 59.5 cm rounds up to a close-up, and 59.4 cm doesn't.
+expect width_at(119, Optics { lens: 72 }) == 60 and width_at(165, Optics { lens: 100 }) == 59
