@@ -52,7 +52,7 @@ fn camera_card(found: Review, shot: Shot) -> Text {
   own_cuts =
     found.cuts.filter(cut => cut.cameras.first == shot.camera or cut.cameras.second == shot.camera)
   lines += section(
-    "Cuts (✗ crosses the speakers' line, ! reverses a speaker)",
+    "Cuts (✗ crosses the speakers' line, ! reverses or jumps)",
     own_cuts.map(cut => wording.verdict(items, cut)),
   )
 

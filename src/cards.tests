@@ -1,6 +1,6 @@
 import ./sets {
   camera, interview, item, kitchen, mirrored_portrait, plan_of, portrait, random_plan,
-  shoulder_and_reflection, side_and_mirror, sofa,
+  shoulder_and_reflection, side_and_mirror, side_by_side, sofa,
 }
 
 test "a camera's card has all that its operator needs" {
@@ -22,7 +22,7 @@ test "a camera's card has all that its operator needs" {
     │ - Camera 1 in Mirror 1                                               │
     │ - Lamp 1 in Mirror 1                                                 │
     │                                                                      │
-    │ Cuts (✗ crosses the speakers' line, ! reverses a speaker)            │
+    │ Cuts (✗ crosses the speakers' line, ! reverses or jumps)             │
     │ - ✗ Camera 1 + Camera 3 cross Ann–Ben                                │
     │ - ✓ Camera 1 + Camera 2 cut together                                 │
     │                                                                      │
@@ -207,6 +207,21 @@ test "a reflection's width goes by the way through the mirror, as the card round
   // The exact distance, 4.454 m, would make this 1.89 m.
   expect entries(mirrored_portrait(), "B", "Subjects")
     == ["Ann in Glass, 4.45 m away, looks right, medium shot (1.88 m across)"]
+  expect entries(mirrored_portrait(camera(35), 0), "B", "Subjects")
+    == ["Ann, 2.00 m away, looks into the lens, medium shot (2.06 m across)"]
+}
+
+test "a jump cut is on both cards, with the widths that decide it" {
+  (sensor, across, verdict): (plan.Sensor, Str, Str) = each(
+    (:full_frame, "1.58", "! A + B: a jump cut on Ann (10°)"),
+    (:super_35, "1.05", "! A + B: a jump cut on Ann (10°)"),
+    (:micro_four_thirds, "0.79", "✓ A + B cut together"),
+  )
+  var layout = side_by_side()
+  layout.replace(2, Item { ..layout.items[2], kind: camera(50, sensor) })
+  expect entries(layout, "A", "Subjects")[0].ends_with("(1.48 m across)")
+  expect entries(layout, "B", "Subjects")[0].ends_with("({across} m across)")
+  check_verdict(layout, verdict)
 }
 
 test "someone on the camera's own spot has a size too" {

@@ -1,7 +1,8 @@
 // Judges the cut between each two cameras. By the 180-degree rule, one between opposite sides of
 // the line through two speakers reverses the way that they look. Any other can still be spoiled by
-// a mirror, or by a gaze that flips.
+// a mirror, by a gaze that flips, or by a jump.
 import ./geometry { Edge, Point, sweep }
+import ./jumps { Jump }
 import ./plan { Item, Kind }
 import ./reversals { Reversals }
 import ./shots { Shot }
@@ -10,15 +11,15 @@ import ./shots { Shot }
 pub data Pair { first: Size, second: Size }
 
 // `crossed` has each two speakers whose line runs between the cameras. If there are none,
-// `reversed` has each speaker who is turned round anyway.
-pub data Cut { cameras: Pair, crossed: List<Pair>, reversed: Reversals }
+// `reversed` has each speaker who is turned round anyway, and `jumped` each other one who jumps.
+pub data Cut { cameras: Pair, crossed: List<Pair>, reversed: Reversals, jumped: List<Jump> }
 
 // In the order in which cuts are listed.
-pub type Verdict = crosses_line | reverses_speaker | cuts_together
+pub type Verdict = crosses_line | reverses_or_jumps | cuts_together
 
 pub fn Cut.verdict(self) -> Verdict {
   if not @crossed.is_empty() { return :crosses_line }
-  if @reversed.is_empty() { :cuts_together } else { :reverses_speaker }
+  if @reversed.is_empty() and @jumped.is_empty() { :cuts_together } else { :reverses_or_jumps }
 }
 
 pub fn Cut.is_flagged(self) -> Bool { @verdict() is not :cuts_together }
@@ -105,10 +106,14 @@ pub fn all(items: [Item], taken: [Shot]) -> List<Cut> {
   lines = speaker_pairs(items)
   pairs(items.map(item => item.kind is :camera(_))).map(cameras => {
     crossed = crossed_lines(items, lines, items[cameras.first].at, items[cameras.second].at)
-    if not crossed.is_empty() { return Cut { cameras, crossed, reversed: Reversals {} } }
+    if not crossed.is_empty() {
+      return Cut { cameras, crossed, reversed: Reversals {}, jumped: [] }
+    }
 
     (shot, other) = (shot_by(taken, cameras.first), shot_by(taken, cameras.second))
-    Cut { cameras, crossed, reversed: reversals.between(items, shot, other) }
+    reversed = reversals.between(items, shot, other)
+    jumped = jumps.between(items, shot, other).filter(jump => not reversed.has(jump.speaker))
+    Cut { cameras, crossed, reversed, jumped }
   })
 }
 

@@ -42,6 +42,7 @@ test "a third speaker has a line with each of the others, and a bystander has no
       cameras: Pair { first: 3, second: 4 },
       crossed: [Pair { first: 0, second: 2 }],
       reversed: Reversals {},
+      jumped: [],
     },
   ]
 }

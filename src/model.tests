@@ -199,6 +199,14 @@ pub fn Model.width(self, camera: Size, seen: Seen) -> F64 {
   (printed * sensor_width(@items[camera]) / F64(optics_of(@items[camera]).lens)).round()
 }
 
+// The angle between two cameras in degrees, from the middle of the item or of its reflection.
+pub fn Model.angle(self, camera: Size, other: Size, seen: Seen) -> F64 {
+  here = @apparent(middle(@items[seen.0]), seen.1)
+  (first, second) = (middle(@items[camera]) - here, middle(@items[other]) - here)
+  turn = (first.x.atan2(first.y) - second.x.atan2(second.y)).abs().to_degrees()
+  min(turn, 360.0 - turn)
+}
+
 // The person who's first along the line of sight in this column, by the millimeters to their
 // middle. Light meets all that's on this side of a mirror before anything that's in it.
 pub fn Model.foremost(self, camera: Size, column: Int) -> Seen? {

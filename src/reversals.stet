@@ -12,6 +12,10 @@ pub data Reversals { mirrored: List<Size> = [], flipped: List<Size> = [] }
 
 pub fn Reversals.is_empty(self) -> Bool { @mirrored.is_empty() and @flipped.is_empty() }
 
+pub fn Reversals.has(self, speaker: Size) -> Bool {
+  @mirrored.has(speaker) or @flipped.has(speaker)
+}
+
 pub fn between(items: [Item], shot: Shot, other: Shot) -> Reversals {
   proved require shots.is_each_once(shot.subjects) and shots.is_each_once(other.subjects)
   claim every speaker: Size {

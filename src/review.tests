@@ -3,7 +3,7 @@
 import ./geometry
 import ./model { Model }
 import ./plan { Item }
-import ./sets { any_size_plan, mirrored_plan, random_plan }
+import ./sets { any_size_plan, huddled_plan, mirrored_plan, random_plan }
 import ./wording
 
 // How a card lists someone.
@@ -50,6 +50,17 @@ fn gaze_flips(room: Model, speaker: Size, shot: Shot, other: Shot) -> Bool {
   )
 }
 
+// Returns the angle that's printed, if the shots are a jump cut on the speaker.
+fn jump_angle(room: Model, speaker: Size, shot: Shot, other: Shot) -> F64? {
+  mirror = (try shot.subjects.first_where(seen => seen.item == speaker)).mirror
+  if not other.subjects.any(seen => seen.item == speaker and seen.mirror == mirror) { return none }
+
+  angle = room.angle(shot.camera, other.camera, (speaker, mirror))
+  first = room.width(shot.camera, (speaker, mirror))
+  second = room.width(other.camera, (speaker, mirror))
+  if angle < 30.0 and first < 1.5 * second and second < 1.5 * first { angle.floor() } else { none }
+}
+
 // What follows the colon of a !.
 fn complaints(items: [Item], room: Model, speakers: [Size], shot: Shot, other: Shot) -> List<Text> {
   reversed = reversed_speakers(room, speakers, shot, other)
@@ -61,6 +72,11 @@ fn complaints(items: [Item], room: Model, speakers: [Size], shot: Shot, other: S
       parts.push("{words} {named.map(at => items[at].name).join(", ")}")
     }
   }
+
+  jumped = speakers
+    .filter(speaker => not reversed.has(speaker) and not flipped.has(speaker))
+    .filter_map(speaker => "{items[speaker].name} ({try jump_angle(room, speaker, shot, other)}°)")
+  if not jumped.is_empty() { parts.push("a jump cut on {jumped.join(", ")}") }
 
   parts
 }
@@ -106,11 +122,26 @@ fn expected_verdicts(layout: Plan, taken: [Shot]) -> List<Text> {
 }
 
 test "every two cameras get the verdict that their places and their shots call for" (seed: u64) {
-  for layout in [mirrored_plan(seed), random_plan(seed), any_size_plan(seed)] {
+  for layout in [mirrored_plan(seed), huddled_plan(seed), random_plan(seed), any_size_plan(seed)] {
     found = Review.of(layout)
     expect found.cuts.map(cut => wording.verdict(layout.items, cut))
       == expected_verdicts(layout, found.shots)
   }
+}
+
+test "the huddled rooms have jumps in mirrors, and verdicts with all three parts" {
+  var found = List<Review>()
+  for seed in 0..300 { found.push(Review.of(huddled_plan(u64(seed)))) }
+  expect found.any(next => next.cuts.any(cut => {
+    shot = next.shots.first_where(own => own.camera == cut.cameras.first) else panic("it has one")
+    shot.subjects.any(
+      seen => seen.mirror is not none and cut.jumped.any(jump => jump.speaker == seen.item)
+    )
+  }))
+
+  expect found.any(
+    next => next.cuts.any(cut => wording.verdict(next.layout.items, cut).count(";") == 2)
+  )
 }
 
 test "everyone looks the way that they'd move in the picture" (seed: u64) {

@@ -58,6 +58,11 @@ pub fn portrait(cameras: [Item], ann: Kind = :speaker) -> Plan {
   plan_of(items)
 }
 
+// A and B have the same lens, and are 10° apart.
+pub fn side_by_side(ann: Kind = :speaker) -> Plan {
+  portrait([item("A", camera(50), 2000, 3000, 14), item("B", camera(50), 1600, 3000, 24)], ann)
+}
+
 // A films Ann in Glass, and so does B, unless it's turned to her.
 pub fn mirrored_portrait(b: Kind = camera(85), b_heading: Heading = 63) -> Plan {
   plan_of([
@@ -182,5 +187,20 @@ pub fn mirrored_plan(seed: u64) -> Plan {
   items.push(item("North", :mirror(rng.between(1000, 5000)), 2500, 0, 180))
   items.push(item("South", :mirror(rng.between(1000, 5000)), 2500, 4000, 0))
   items.push(item("West", :mirror(rng.between(1000, 4000)), 0, 2000, 90))
+  plan_of(items)
+}
+
+// One of those with its cameras huddled round the first, and much like it, so that they often jump.
+pub fn huddled_plan(seed: u64) -> Plan {
+  var rng = random.new(seed), items = mirrored_plan(seed).items
+  lead = copy (items.first_where(next => next.kind is :camera(_)) else return plan_of(items))
+  for edit next in items {
+    if next.kind is not :camera(_) { continue }
+    next.kind = camera(rng.between(10, 18), any_sensor(edit rng))
+    next.at.x = (lead.at.x + rng.between(-800, 800)).clamp(0, 5000)
+    next.at.y = (lead.at.y + rng.between(-800, 800)).clamp(1200, 4000)
+    next.heading = geometry.turned(lead.heading, rng.between(-20, 20))
+  }
+
   plan_of(items)
 }

@@ -1,7 +1,7 @@
 import ./plan { Plan }
 import ./sets {
   camera, interview, item, kitchen, mirrored_portrait, portrait, shoulder_and_reflection,
-  side_and_mirror,
+  side_and_mirror, side_by_side,
 }
 
 // Returns the text on the screen after these keys are typed.
@@ -109,6 +109,19 @@ test "a reversal goes when the mirror is removed, and comes back when that's und
   expect screen_after("{shift_tab}xu", layout).contains(reversal)
 }
 
+test "a jump cut is counted, and goes once a smaller sensor is enough to change the size" {
+  jump = "! A + B: a jump cut on Ann (10°)"
+  (typed, lens, verdict) = each(
+    ("", "50 mm, 40°", jump),
+    ("b", "50 mm S35, 27°", jump),
+    ("bb", "50 mm MFT, 20°", "✓ A + B cut together"),
+    ("bbu", "50 mm S35, 27°", jump),
+  )
+  screen = screen_after("{shift_tab}{typed}", side_by_side())
+  expect screen.contains("┌ B: {lens} wide") and screen.contains(verdict)
+  expect screen.contains("1 of 1 won't cut together") == (verdict == jump)
+}
+
 test "the screen warns of someone who also shows in a mirror" {
   expect screen_after("", shoulder_and_reflection(80)).count("Ann also shows in Glass.") == 1
 }
@@ -125,7 +138,9 @@ test "crossed lines are listed before reversals, and both are counted" {
 
 test "if the cuts don't all fit, the flagged ones come first and are all counted" {
   screen = screen_after("ppcccc{up.repeat(30)}")
-  expect screen.contains("3 of 6 won't cut together")
+
+  // Camera 4 crosses the line to each of the others, and Cameras 1 and 3 jump.
+  expect screen.contains("4 of 6 won't cut together")
     and screen.contains("✗")
     and not screen.contains("✓")
   expect screen.lines()[19].contains("…")

@@ -3,7 +3,6 @@ import ./cuts { Cut }
 import ./geometry { Heading }
 import ./framing { field_of_view }
 import ./plan { Item, Kind, Optics, Room }
-import ./reversals { Reversals }
 import ./shots { Sighting }
 
 const compass_points = ["N", "NE", "E", "SE", "S", "SW", "W", "NW"]
@@ -53,23 +52,29 @@ pub fn sighting(items: [Item], seen: Sighting) -> Text {
 
 pub fn names(items: [Item], named: [Size]) -> Text { named.map(at => items[at].name).join(", ") }
 
-fn reasons(items: [Item], found: Reversals) -> Text {
+fn reasons(items: [Item], cut: Cut) -> Text {
   var parts = List<Text>()
-  if not found.mirrored.is_empty() {
-    parts.push("a mirror reverses {names(items, found.mirrored)}")
+  if not cut.reversed.mirrored.is_empty() {
+    parts.push("a mirror reverses {names(items, cut.reversed.mirrored)}")
   }
 
-  if not found.flipped.is_empty() {
-    parts.push("the gaze flips for {names(items, found.flipped)}")
+  if not cut.reversed.flipped.is_empty() {
+    parts.push("the gaze flips for {names(items, cut.reversed.flipped)}")
+  }
+
+  if not cut.jumped.is_empty() {
+    angles = cut.jumped.map(jump => "{items[jump.speaker].name} ({jump.degrees}°)")
+    parts.push("a jump cut on {angles.join(", ")}")
   }
 
   parts.join("; ")
 }
 
 pub fn verdict(items: [Item], cut: Cut) -> Text {
+  spec is_spoiled = not cut.reversed.is_empty() or not cut.jumped.is_empty()
   claim result.starts_with("✗") == not cut.crossed.is_empty()
-  claim result.starts_with("!") == (cut.crossed.is_empty() and not cut.reversed.is_empty())
-  claim result.starts_with("✓") == (cut.crossed.is_empty() and cut.reversed.is_empty())
+  claim result.starts_with("!") == (cut.crossed.is_empty() and is_spoiled)
+  claim result.starts_with("✓") == (cut.crossed.is_empty() and not is_spoiled)
 
   cameras = "{items[cut.cameras.first].name} + {items[cut.cameras.second].name}"
   match cut.verdict() {
@@ -77,7 +82,7 @@ pub fn verdict(items: [Item], cut: Cut) -> Text {
       lines = cut.crossed.map(line => "{items[line.first].name}–{items[line.second].name}")
       "✗ {cameras} cross {lines.join(", ")}"
     }
-    :reverses_speaker => "! {cameras}: {reasons(items, cut.reversed)}"
+    :reverses_or_jumps => "! {cameras}: {reasons(items, cut)}"
     :cuts_together => "✓ {cameras} cut together"
   }
 }
