@@ -101,6 +101,7 @@ pub fn all(items: [Item], taken: [Shot]) -> List<Cut> {
   claim judges_each_pair_once(items, result)
   claim every cut in result { names_crossed_lines(items, cut) }
   claim every cut in result { names_reversals(items, taken, cut) }
+  claim every cut in result { names_jumps(items, taken, cut) }
   claim every cut in result { has_no_false_tick(items, taken, cut) }
 
   lines = speaker_pairs(items)
@@ -112,7 +113,7 @@ pub fn all(items: [Item], taken: [Shot]) -> List<Cut> {
 
     (shot, other) = (shot_by(taken, cameras.first), shot_by(taken, cameras.second))
     reversed = reversals.between(items, shot, other)
-    jumped = jumps.between(items, shot, other).filter(jump => not reversed.has(jump.speaker))
+    jumped = jumps.between(items, shot, other, reversed)
     Cut { cameras, crossed, reversed, jumped }
   })
 }
@@ -160,8 +161,26 @@ pub spec fn names_reversals(items: [Item], taken: [Shot], cut: Cut) -> Bool {
   }
 }
 
+// A cut that crosses no line names a jump for exactly the speakers who have one, unless it has
+// already named them.
+pub spec fn names_jumps(items: [Item], taken: [Shot], cut: Cut) -> Bool {
+  every shot in taken {
+    every other in taken {
+      if shot.camera == cut.cameras.first and other.camera == cut.cameras.second {
+        every speaker: Size {
+          jumps.names(cut.jumped, speaker)
+            == (cut.crossed.is_empty()
+              and jumps.is_jump_cut(items, shot, other, speaker)
+              and not cut.reversed.mirrored.has(speaker)
+              and not cut.reversed.flipped.has(speaker))
+        }
+      }
+    }
+  }
+}
+
 // The harm: two shots are said to cut together, though a mirror reverses a speaker between them, or
-// they list a speaker as looking opposite ways, for any reason.
+// they list a speaker as looking opposite ways, for any reason, or they're a jump cut.
 pub spec fn has_no_false_tick(items: [Item], taken: [Shot], cut: Cut) -> Bool {
   opaque
   every shot in taken {
@@ -172,6 +191,7 @@ pub spec fn has_no_false_tick(items: [Item], taken: [Shot], cut: Cut) -> Bool {
         every speaker: Size {
           not reversals.is_reversed(items, shot, other, speaker)
             and not reversals.looks_opposite_ways(items, shot, other, speaker)
+            and not jumps.is_jump_cut(items, shot, other, speaker)
         }
       }
     }

@@ -82,7 +82,7 @@ test "a crossed line names no jump cuts" {
     item("B", camera(35), 4500, 2300, 275),
   ])
   taken = shots.all(layout)
-  expect between(layout.items, taken[0], taken[1]).size == 2
+  expect between(layout.items, taken[0], taken[1], Reversals {}).size == 2
   expect verdict(layout) == "✗ A + B cross Ann–Ben"
 }
 

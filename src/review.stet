@@ -18,6 +18,7 @@ pub fn Review.of(layout: Plan) -> Review {
   claim cuts.judges_each_pair_once(layout.items, result.cuts)
   claim every cut in result.cuts { cuts.names_crossed_lines(layout.items, cut) }
   claim every cut in result.cuts { cuts.names_reversals(layout.items, result.shots, cut) }
+  claim every cut in result.cuts { cuts.names_jumps(layout.items, result.shots, cut) }
 
   // Cuts are in the order of their verdicts, so a tick never pushes a flag off the screen.
   claim every i in 1..result.cuts.size {
