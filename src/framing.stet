@@ -29,6 +29,18 @@ pub fn Framing.new(eye: Point, heading: Heading, optics: Optics) -> Framing {
   }
 }
 
+// A smaller sensor frames just what a longer lens would.
+pub proof fn equivalent_optics_frame_the_same(
+  eye: Point,
+  heading: Heading,
+  optics: Optics,
+  other: Optics,
+) {
+  require plan.are_equivalent(optics, other)
+
+  claim identical(Framing.new(eye, heading, optics), Framing.new(eye, heading, other))
+}
+
 // Returns where a point falls in the picture, or none if it's out of frame.
 pub fn Framing.column_of(self, point: Vector) -> Column? {
   offset = point - @eye.vector()

@@ -21,6 +21,12 @@ pub table Sensor    | width: Int | full_name: Str      | short_name: Str? {
 
 pub data Optics { lens: Lens, sensor: Sensor = :full_frame }
 
+// The lenses are in the same proportion as the sensors, as 50 mm on Super 35 and 75 mm on full
+// frame.
+pub spec fn are_equivalent(optics: Optics, other: Optics) -> Bool {
+  optics.lens * other.sensor.width == other.lens * optics.sensor.width
+}
+
 pub type Name = Text where is_name(it), "must be printable text with no space at either end"
 
 pub type Kind =
@@ -51,6 +57,8 @@ pub ItemV1 is Json
 type KindV1 = speaker | bystander | camera(Lens) | lamp | stand | mirror(Length) | wall(Length)
 
 fn KindV1.upgraded(self) -> Kind {
+  claim if self is :camera(lens) { result == :camera(Optics { lens, sensor: :full_frame }) }
+
   match self {
     :speaker => :speaker
     :bystander => :bystander

@@ -29,6 +29,13 @@ fn width_at(distance: Size, optics: Optics) -> Size {
   (2 * distance * optics.sensor.width + optics.lens) / (2 * optics.lens)
 }
 
+// At any distance, a smaller sensor gives the width, and so the size, that a longer lens would.
+pub proof fn equivalent_optics_are_as_wide(distance: Size, optics: Optics, other: Optics) {
+  require plan.are_equivalent(optics, other)
+
+  claim width_at(distance, optics) == width_at(distance, other)
+}
+
 table size_for(width: Size) -> ShotSize {
   0..=59    => :extreme_close_up
   60..=99   => :close_up
