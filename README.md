@@ -7,17 +7,33 @@ A strip shows each camera's view from left to right, with any equipment that a m
     │C3               C1 L1              │    equipment
     │      █Ann→██          █Ben←██      │    people, and the way that they look
     └───────────────═══M1════────────────┘    the mirrors and walls behind them
-     Ann →, Ben ←
+     Ann → WS, Ben ← WS
      Gear: Camera 3, Camera 1 in Mirror 1, Lamp 1 in Mirror 1
      Ben also shows in Mirror 1.
 
+A camera's sensor is full frame (36 mm wide), Super 35 (24 mm) or Micro Four Thirds (18 mm). With
+the lens, it sets the angle of view, and each subject's shot size. The plan has no heights, so sizes
+go by width alone. That's the picture's width where the subject is, or for a reflection by way of
+the mirror:
+
+| Width | Card | Screen |
+|-|-|-|
+| under 0.60 m | extreme close-up | ECU |
+| from 0.60 m | close-up | CU |
+| from 1.00 m | medium close-up | MCU |
+| from 1.50 m | medium shot | MS |
+| from 2.50 m | wide shot | WS |
+
 Every two cameras get a verdict. They may be on opposite sides of the line between two speakers. Or
-else a mirror may reverse the way that a speaker looks, or the order of two speakers, or a speaker who
-faces between the cameras may look left in one shot and right in the other:
+else a mirror may reverse the way that a speaker looks, or the order of two speakers, or a speaker
+who faces between the cameras may look left in one shot and right in the other. Or it may be a jump
+cut: both show a speaker directly, or in the same mirror, from less than 30° apart, and the larger
+width is less than one and a half times the smaller.
 
     ✗ Wide + Far cross Ann–Ben
     ! Wide + Side: a mirror reverses Ann, Ben
     ! Left + Right: the gaze flips for Ann
+    ! Left + Near: a jump cut on Ann (18°), Ben (15°)
     ✓ Wide + Close cut together
 
 Someone who shows both directly and in a mirror is listed and judged by the direct view alone, even
@@ -33,7 +49,9 @@ There's a setup card to print for the room and for each camera.
     tmp/main examples/kitchen.json            # an interview with mistakes to mend
     tmp/main examples/kitchen.json --cards    # prints its cards, for a file or a printer
 
-It's meant for a UTF-8 terminal of 80 by 24 or more. The plan is saved as it changes.
+It's meant for a UTF-8 terminal of 80 by 24 or more. The plan is saved as it changes. One from
+before there were sensors opens with its cameras full frame. Once it's changed and saved, a build
+from before then refuses it.
 
 If it can't be saved when the program ends, even by a closed terminal, it's printed, and rescued to a
 new file such as plan.json.unsaved-1, which opens like any plan. That takes the lowest number whose
@@ -79,14 +97,20 @@ one line is traced for each.
   of their middles, between the first piece that shows them and the last.
 - The mirrors that are looked up for a person are exactly those in which a traced line found them.
   That these become a warning is only tested.
+- A smaller sensor aims its lines just as the longer lens would on full frame, such as 75 mm for 50 mm
+  on Super 35, and gives the same width at any distance. That their whole cards agree is only tested.
+- The width at a given distance is that times the sensor's width, divided by the lens, to the nearest
+  centimeter, halves up.
 
 **In the list of cuts** that the screen and the cards draw on.
 - Every two cameras are judged exactly once, and the list is in order of the verdicts.
 - A cut names exactly those pairs of speakers who would swap left and right between the two cameras'
   positions, whatever mirrors there are. It's marked ✗ exactly if there are any.
 - A cut that crosses no line names exactly the speakers whom a mirror reverses, going by the order,
-  the mirrors and the gazes that its two shots list, and exactly the others whose gaze flips. It's
-  marked ! if there are any, and else ✓.
+  the mirrors and the gazes that its two shots list, and exactly the others whose gaze flips. Of the
+  rest, it names exactly those on whom it's a jump cut. It's marked ! if there are any, and else ✓.
+- Two shots never get ✓ if they're a jump cut on a speaker, going by the angle and the widths that the
+  program measures. Measuring the angle and the distances is only tested.
 - Two shots never get ✓ if they list a speaker as looking left in one and right in the other.
 - The shots and the cuts are always those of the plan as it now stands.
 
@@ -102,21 +126,23 @@ under the name that it gives back. The program changes files by no calls but tho
 
 The proofs stop where floating point begins. These are compared with a model of bouncing light, which
 starts from the plan and calls none of the program's geometry. Its random rooms are from 1 m to 50 m,
-with lenses from 8 mm to 400 mm.
+with lenses from 8 mm to 400 mm on every sensor.
 - That each shape has the right size and place, and that a mirror faces the right way.
 - That each line is aimed at its piece of the picture, and that one line a piece is enough to find
   everything in view. Something that shows for less than about 1/10,000 of the picture's width may
   be missed.
-- Which way someone looks, and how far away they are.
+- Which way someone looks, how far away they are, and how many degrees apart they see two cameras.
+- Each sensor's width, and the name of each shot size.
 - The order of ties and of equipment, and the choice among several mirrors.
 - Who's in front of whom, directly or in a mirror.
 - The verdicts' words, and that their order is ✗, !, ✓.
 
-In the same rooms, the printed cards are read back. Their subjects, gear, warnings, cuts and marks are
-compared with the text on the screen, and their marks with the plan and the sketch.
+In the same rooms, the printed cards are read back. Their subjects, sizes, gear, warnings, cuts and
+marks are compared with the text on the screen, and their marks with the plan and the sketch.
 
 The other warnings, the strip, the keys, undo and names that look alike are tested with examples and
-generated inputs. So is the rest of saving: when it happens, that it goes to the right file, which name
-a rescue takes, that every way out saves the latest plan, and that the plan reads back. A plan's file
-is checked when it's read, and arithmetic is checked for overflow as it runs. The proofs are about
-work that finishes, so that nothing crashes is only tested.
+generated inputs. So is the rest of saving: when it happens, that it goes to the right file, which
+name a rescue takes, that every way out saves the latest plan, and that the plan reads back, as does
+one from before there were sensors. A plan's file is checked when it's read, and arithmetic is
+checked for overflow as it runs. The proofs are about work that finishes, so that nothing crashes is
+only tested.
