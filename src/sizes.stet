@@ -16,6 +16,8 @@ pub table ShotSize | words: Str         | mark: Str {
 pub data Measure { distance: Size, width: Size }
 
 pub fn measure(items: [Item], shot: Shot, seen: Sighting) -> Measure {
+  claim result.width == width_at(result.distance, shot.optics)
+
   distance = centimeters(rounded(shot.sight_line(items, seen).length()))
   Measure { distance, width: width_at(distance, shot.optics) }
 }
