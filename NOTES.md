@@ -1,7 +1,11 @@
 # Notes
 
 ## Open questions
-None.
+- What may `s` replace? The ticket has it save again and again, and rule 7 says that a file that
+  isn't the plan is never overwritten. For now it replaces only a file that holds nothing but setup
+  cards, and refuses any other. A cards file has no room for a mark of its own, so it's known by its
+  shape. That means that `s` also replaces another plan's cards (`day.1` and `day.2` both give
+  `day.txt`), and cards that were edited by hand with their boxes kept in line.
 
 ## Rules that must always hold
 1. Nothing that's wholly behind a wall is in a camera's direct view.
@@ -18,7 +22,8 @@ None.
    - Both shots list another speaker too, the two come in opposite orders, and at least one of the
      four listings is in a mirror.
 6. A setup card says what the screen says, and puts each thing where the sketch has it.
-7. The crew's plan is never lost silently, and a file that isn't that plan is never overwritten.
+7. The crew's plan is never lost silently, and a file that isn't that plan is never overwritten. The
+   one exception is that saving the cards replaces earlier cards.
 8. Two shots never get ✓ if they list a speaker as looking left in one and right in the other.
 9. Rescuing a plan never overwrites or changes any file that's already there.
 10. A person who shows both directly and in a mirror is listed once, and the mirror is named in a
@@ -31,6 +36,8 @@ None.
 12. A smaller sensor shows just what a longer lens would: 50 mm on Super 35 lists the same people,
     sizes and equipment as 75 mm on full frame.
 13. Every plan that opened before cameras had sensors still opens, with its cameras full frame.
+14. When the screen says that the cards were saved, the file that it names holds all the cards of the
+    plan as it stands.
 
 ## Other rules
 - Two cameras get one verdict: ✗ if they cross a line, or else ! if a mirror reverses anyone,
@@ -82,3 +89,11 @@ None.
   says so, and at the end the plan is rescued and printed. That's so even if the plan hasn't changed
   since. The exit code is then 1, unless a signal ended the run.
 - `--cards` refuses a file that's missing.
+- The cards' file is named for the plan, with `.txt` in place of its ending, which starts at the last
+  dot in the file's own name unless that dot comes first. A name with no ending gets `.txt` added.
+- The cards aren't saved if that's the plan's own name, as for `kitchen.txt`, even before the plan is
+  first written. Nor are they if the name is taken by anything but cards or a link to cards, such as
+  notes, cards with notes added, another plan or an empty file.
+- What became of a save of the cards shows under them until the next key. The file isn't watched
+  meanwhile. A failure isn't tried again and doesn't change the exit code, and a save is no step of
+  undo.
