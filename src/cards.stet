@@ -7,6 +7,7 @@ import ./sizes
 import ./wording { meters }
 
 const text_width = 68
+const rule: Text = "─".repeat(text_width + 2)
 
 // What wraps is lined up after the lead.
 data Line { lead: Text = "", text: Text = "" }
@@ -15,6 +16,18 @@ pub fn all(found: Review) -> Text {
   var cards: List<Text> = [room_card(found.layout)]
   cards.append(found.shots.map(shot => camera_card(found, shot)))
   cards.join("\n")
+}
+
+// Whether a file holds some plan's cards and nothing else, going by their shape.
+pub fn is_printout(contents: [u8]) -> Bool {
+  text = contents.utf8() else return false
+  borders: List<Text> = ["", "┌{rule}┐", "├{rule}┤", "└{rule}┘"]
+  text.starts_with("┌{rule}┐\n│ Room, ")
+    and text.lines().all(line => borders.has(line) or is_row(line))
+}
+
+fn is_row(line: Str) -> Bool {
+  line.starts_with("│ ") and line.ends_with(" │") and tui.display_width(line) == text_width + 4
 }
 
 fn room_card(layout: Plan) -> Text {
@@ -78,7 +91,6 @@ fn section(heading: Str, entries: [Text]) -> List<Line> {
 }
 
 fn boxed(title: Str, lines: [Line]) -> Text {
-  rule = "─".repeat(text_width + 2)
   "┌{rule}┐\n{rows(Line { text: title })}├{rule}┤\n{lines.map(line => rows(line)).join("")}└{rule}┘\n"
 }
 

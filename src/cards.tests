@@ -247,3 +247,37 @@ test "a smaller sensor's cards say just what a longer lens's would" (seed: u64) 
     expect cards_on(layout, :micro_four_thirds, 2) == cards_on(layout, :full_frame, 4)
   }
 }
+
+test "any plan's cards are known as cards" (seed: u64) {
+  expect is_printout("{all(Review.of(random_plan(seed)))}\n")
+}
+
+// Some of these join with the space beside them, or change the width of what they follow.
+const odd_chars =
+  "a │田\u{301}\u{600}\u{d4e}\u{903}\u{200d}\u{fe0f}\u{20e3}\u{1100}\u{1161}❤👩🏽🇳\u{a0}"
+
+test "cards are known as cards, whatever names are on them" (picks: [u8; 4], padding: u8) {
+  choices = odd_chars.char_list()
+  odd = picks.map(pick => "{choices[pick % choices.size]}").join("")
+  name = plan.Name.of("{odd}{"n".repeat(1 + padding % 70)}{odd}") else return
+  layout = portrait([item(name, camera(85), 2500, 3000)])
+  expect is_printout("{all(Review.of(layout))}\n")
+}
+
+test "other text isn't taken for cards, and nor are cards with notes on them" {
+  printed = "{all(Review.of(kitchen()))}\n"
+  expect not is_printout(
+    each(
+      "",
+      "\n",
+      "shopping list",
+      "Call at 9\n{printed}",
+      "{printed}Call at 9\n",
+      printed.replace("┘\n\n┌", "┘\nCall at 9\n┌"),
+      printed.replace("│\n├", "│ Call at 9\n├"),
+      printed.replace("│ Camera 2", "│ Camera 2 is Jo's"),
+      printed.replace("Room,", "Menu,"),
+    )
+  )
+  expect not is_printout(concat([printed, [0xff]]))
+}
