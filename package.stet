@@ -4,4 +4,4 @@ stet 55 sha384:26ddffcae810c9e652173bd82c143449b901fbec22662ef3d37be99e9c436ea6b
 limits src/main.stet
   // A plan that can't be saved goes beside its file, in any folder. No narrower line allows that.
   may edit anything
-  only src/plan_file may use files
+  only src/plan_file, src/cards_file may use files
