@@ -6,6 +6,9 @@ import ./review { Review }
 
 pub type Mode = arranging | naming | sizing_room | reading_cards(lines: List<Text>) | reading_help
 
+// How far the last key has got with saving the cards.
+pub type CardsSave = not_asked | asked | saved(name: Text) | failed(reason: Text)
+
 pub type App {
   pub readonly editor: Editor,
   // This is kept because the screen is drawn several times for each key.
@@ -15,6 +18,7 @@ pub type App {
   // Why the last key did nothing.
   pub notice: Text = "",
   pub save_problem: Text = "",
+  pub cards_save: CardsSave = :not_asked,
   pub wants_cards_printed: Bool = false,
 }
   // The screen and the cards never describe an earlier version of the plan.

@@ -29,7 +29,7 @@ pub const help = [
   ("u U", "Undo or redo"),
   ("r", "Change the room's size"),
   ("PgUp PgDn", "Scroll the shots"),
-  ("v", "View the setup cards, and print them"),
+  ("v", "View the setup cards. There, s saves and p prints them"),
   ("q", "Quit"),
 ]
 

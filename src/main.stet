@@ -5,10 +5,12 @@ import cli
 import file_changes { Snapshot }
 import io
 import screen_io { ScreenIo }
+import system { Setting }
 import terminal
 import extra/term_ui as ui
 import ./app { App }
 import ./cards
+import ./cards_file
 import ./plan { Plan }
 import ./plan_file { PlanFile }
 import ./review { Review }
@@ -23,7 +25,12 @@ data Options {
 Options is cli.Cli { file as "FILE" }
 
 // The limits in package.stet can't name a file beside FILE, so this is what keeps others safe.
-claim never uses files except [file_changes.snapshot, Snapshot.replace_if_unchanged, io.save_new]
+claim never uses files except [
+  io.stat,
+  file_changes.snapshot,
+  Snapshot.replace_if_unchanged,
+  io.save_new,
+]
 
 // How long the program has to finish after a signal such as SIGTERM.
 const time_to_stop = 5s
@@ -42,13 +49,26 @@ fn autosave(path: Path, edit state: State) {
   }
 }
 
+// This follows the view in the same pass, so the save is over before the next key is handled.
+fn save_cards_if_asked(plan_name: Setting, edit state: App) {
+  if state.cards_save is not :asked { return }
+
+  name = cards_file.save(plan_name, state.review) catch e {
+    state.cards_save = :failed("{e}")
+    return
+  }
+
+  state.cards_save = :saved("{name}")
+}
+
 // Takes over the terminal, runs the view until it ends, and then puts the terminal back.
-fn run_on_screen(path: Path, edit state: State) -> ui.Ending {
+fn run_on_screen(plan_name: Setting, edit state: State) -> ui.Ending {
   (ending, received) = terminal.full_screen(time_to_stop, screen => with ScreenIo = screen.io() {
     options = ui.Options { uses_mouse: false, uses_alt: false }
     ui.run(edit state, options, (edit draft, edit provider) => with ui.View = edit provider {
       view.show(edit draft.app)
-      autosave(path, edit draft)
+      save_cards_if_asked(plan_name, edit draft.app)
+      autosave("{plan_name}", edit draft)
     })
   })
 
@@ -57,16 +77,16 @@ fn run_on_screen(path: Path, edit state: State) -> ui.Ending {
   ending
 }
 
-fn edit_plan(path: Path, take file: PlanFile) -> u8 {
+fn edit_plan(plan_name: Setting, take file: PlanFile) -> u8 {
   var state = State { app: App.new(file.saved), file }
-  code = exit_code(run_on_screen(path, edit state)) catch e {
+  code = exit_code(run_on_screen(plan_name, edit state)) catch e {
     io.report(1, "camplan: can't use the terminal: {e}")
   }
 
   if state.app.wants_cards_printed { Console.print(cards.all(state.app.review)) }
 
   // The work is saved however it ended, even if the terminal has gone.
-  if save_or_rescue(path, edit state.file, state.app.editor.layout) { code } else { 1 }
+  if save_or_rescue("{plan_name}", edit state.file, state.app.editor.layout) { code } else { 1 }
 }
 
 // Returns whether the plan is in its own file. If it isn't, this has said where it is.
@@ -96,9 +116,10 @@ table exit_code(ending: ui.Ending) -> u8 {
 
 fn main() -> u8 {
   options = cli.read<Options>("camplan") catch e { return cli.report(e) }
-  path: Path = if options.file is some(named) { named.path() } else { "plan.json" }
+  plan_name: Setting = if options.file is some(named) { named.setting() } else { "plan.json" }
+  path: Path = "{plan_name}"
   file = PlanFile.load(path) catch e { return io.report(1, "camplan: can't read the plan: {e}") }
-  if not options.cards { return edit_plan(path, file) }
+  if not options.cards { return edit_plan(plan_name, file) }
 
   if file.is_missing() {
     return io.report(1, "camplan: can't read the plan: {io.error(path, :missing)}")

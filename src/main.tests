@@ -4,6 +4,7 @@ import sockets { FakeSignals }
 import system { FakeDisk, FakeEnv, FakeLog, FakeStdin, FakeStdout }
 import tasks
 import unix { FakeTerminal }
+import extra/tui
 import ./editor
 import ./plan { Plan }
 import ./sets { kitchen, random_plan }
@@ -382,4 +383,155 @@ test "the cards can be printed from the screen, and the plan is still saved" {
   Stdin.after(1s, "pcvp")
   expect main() == 0 and saved_names() == "Person 1, Camera 1"
   expect Stdout.out.ends_with("{cards.all(Review.of(PlanFile.load("plan.json").saved))}\n")
+}
+
+const down = "\x1b[B"
+const escape = "\x1b"
+
+fn open_kitchen(name: Str = "kitchen.json") {
+  Env.arguments = [name]
+  Fs.files[name] = plan_file.encode(kitchen()).into_bytes()
+}
+
+// Runs the program while `crew` works it, and returns its exit code.
+fn run_with(crew: fn()) -> u8 {
+  run_as_written()
+  tasks.all(() => main(), () => crew()).0
+}
+
+// Types the keys with no pause, and returns what's on the screen a second later.
+fn press(typed: Str) -> Text {
+  Stdin.after(1ms, typed)
+  _ = tasks.sleep(1s)
+  var pane = tui.Pane.new(Terminal.columns, Terminal.rows, 0)
+  _ = pane.push(Stdout.out)
+  pane.frame(0).text()
+}
+
+// Returns what `--cards` prints for the plan that the last run opened.
+fn cards_as_printed() -> List<u8> {
+  Env.arguments.push("--cards")
+  Stdout.out.clear()
+  expect main() == 0
+  Stdout.out
+}
+
+test "s saves the cards as --cards prints them, and says so until the next key" {
+  open_kitchen()
+  code = run_with(() => {
+    expect press("vs").contains("Saved the cards in kitchen.txt.")
+    expect press("").contains("Saved the cards in kitchen.txt.")
+    expect not press(down).contains("Saved")
+    _ = press("qq")
+  })
+
+  saved = Fs.files["kitchen.txt"]
+  expect code == 0 and saved == cards_as_printed()
+  boxes = saved.utf8_lossy().split_text("┌").list()[1..]
+  expect boxes.size == 4 and boxes[2].contains("┐\n│ Camera 2 ")
+  expect boxes[2].contains("Ann, 2.51 m away, looks right, medium close-up (1.06 m across)")
+}
+
+test "the saved cards have the latest change, and saving them is no step of undo" {
+  open_kitchen()
+  code = run_with(() => {
+    _ = press("bvs")
+    expect Fs.files["kitchen.txt"].contains("28 mm, 46° wide on Super 35")
+    expect press("{escape}u").contains("Camera 1: 28 mm, 65° wide")
+    expect Fs.files["kitchen.txt"].contains("28 mm, 46° wide on Super 35")
+    expect press("vs").contains("Saved the cards in kitchen.txt.")
+    _ = press("qq")
+  })
+
+  expect code == 0 and Fs.files["kitchen.txt"] == cards_as_printed()
+  expect not Fs.files["kitchen.txt"].contains("Super 35")
+}
+
+test "keys that follow s with no pause don't reach the saved cards" {
+  open_kitchen()
+  expect run_with(() => _ = press("bvs{escape}uq")) == 0
+  expect Fs.files["kitchen.txt"] == "{cards.all(Review.of(kitchen(:super_35)))}\n".bytes
+}
+
+test "the screen names the cards' file with its folder" {
+  (plan_name, name) =
+    each(("shoots/day.2.json", "shoots/day.2.txt"), ("shoots.old/plan", "shoots.old/plan.txt"))
+  open_kitchen(plan_name)
+  code = run_with(() => {
+    expect press("vs").contains("Saved the cards in {name}.")
+    _ = press("qq")
+  })
+
+  expect code == 0 and Fs.files[name] == cards_as_printed()
+}
+
+test "with no file named, an empty room's one card goes in plan.txt" {
+  expect run_with(() => _ = press("vsqq")) == 0 and Fs.files.keys() == ["plan.txt"]
+  saved = Fs.files["plan.txt"].utf8_lossy()
+  expect saved.count("┌") == 1 and saved.contains("Room, 5.00 m × 4.00 m")
+}
+
+test "the cards stay where they were scrolled to, and are all saved" {
+  open_kitchen()
+  (Terminal.columns, Terminal.rows) = each((120, 40), (80, 24), (40, 10))
+  scroll = each(down.repeat(10), "\x1b[F")
+  code = run_with(() => {
+    top = press("v")
+    before = press(scroll)
+    after = press("s")
+    expect before != top and after.contains("Saved the cards in kitchen.txt.")
+
+    // The message covers the last line of the cards, and moves only the scroll bar.
+    kept = Terminal.rows - 2
+    expect before.replace("┃", " ").lines()[..kept] == after.replace("┃", " ").lines()[..kept]
+    _ = press("p")
+  })
+
+  saved = Fs.files["kitchen.txt"]
+  expect code == 0 and Stdout.out.ends_with(saved) and saved == cards_as_printed()
+}
+
+test "cards that can't be saved say why, and can be saved later" {
+  open_kitchen("shoots/kitchen.json")
+  code = run_with(() => {
+    _ = press("v")
+    io.rename("shoots", "moved")
+    expect press("s").contains(`Cards not saved: "shoots/kitchen.txt": no such file or folder`)
+    io.rename("moved", "shoots")
+    screen = press("s")
+    expect screen.contains("Saved the cards in shoots/kitchen.txt.")
+      and not screen.contains("not saved")
+    _ = press("{escape}q")
+  })
+
+  expect code == 0 and Fs.files["shoots/kitchen.txt"] == cards_as_printed()
+}
+
+test "neither notes nor the plan are replaced by cards, and planning goes on" {
+  Fs.files["kitchen.txt"] = copy "shopping list".bytes
+  (plan_name, reason) = each(
+    ("kitchen.json", "kitchen.txt holds something other than cards."),
+    ("day.txt", "day.txt is the plan's own file."),
+  )
+  open_kitchen(plan_name)
+  before = Fs.files
+  code = run_with(() => {
+    expect press("vs").contains("Cards not saved: {reason}") and Fs.files == before
+    expect not press(down).contains("not saved")
+    _ = press("{escape}lq")
+  })
+
+  expect code == 0 and Fs.files[plan_name].contains("Lamp 2") and Fs.files.size == 2
+  expect Fs.files["kitchen.txt"] == "shopping list".bytes
+}
+
+test "on the sketch s adds a stand, and printing the cards writes no file" {
+  open_kitchen()
+  code = run_with(() => {
+    expect press("s").contains("Stand 2: stand")
+    _ = press("vp")
+  })
+
+  printed = Stdout.out
+  expect code == 0 and printed.ends_with(cards_as_printed()) and Fs.files.keys() == ["kitchen.json"]
 }

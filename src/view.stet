@@ -14,6 +14,7 @@ import ./wording
 pub fn show(edit state: App) {
   ui.intercept_keys(_ => {
     state.notice.clear()
+    state.cards_save = :not_asked
     false
   })
 
@@ -144,9 +145,16 @@ fn help_dialog(edit state: App) {
 }
 
 fn cards_dialog(edit state: App, lines: [Text]) {
-  title = "Setup cards (↑ ↓ scroll, p print and quit, Esc back)"
+  title = "Setup cards (↑ ↓ scroll, s save, p print and quit, Esc back)"
   ui.dialog("cards", title, width: :fixed(80), height: :fill, () => {
     ui.scroll_list("lines", lines.size, index => ui.label(lines[index]))
+    match state.cards_save {
+      :not_asked | :asked => {}
+      :saved(name) => ui.text("Saved the cards in {name}.", Style { color: :green })
+      :failed(reason) => ui.text("Cards not saved: {reason}", looks.alarm)
+    }
+
+    if ui.is_pressed(:char('s')) { state.cards_save = :asked }
     if ui.is_pressed(:char('p')) {
       state.wants_cards_printed = true
       ui.quit()

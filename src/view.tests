@@ -158,6 +158,11 @@ test "the cards can be read to their end, and closed" {
   expect not screen_after("vv", kitchen()).contains("Setup cards")
 }
 
+test "the cards' title and the help mention the key that saves them" {
+  expect screen_after("v").contains("Setup cards (↑ ↓ scroll, s save, p print and quit, Esc back)")
+  expect screen_after("?").contains("There, s saves")
+}
+
 test "no keys crash it, on a screen of any size" (picks: [u8; 30], columns: u8, rows: u8) {
   choices = "p c l s m w , > f + - b t n x u U r v ? \t \r {up} {shift_right}"
   pool = choices.split(' ').list()
