@@ -51,6 +51,18 @@ fn autosave(path: Path, edit state: State) {
 
 // This follows the view in the same pass, so the save is over before the next key is handled.
 fn save_cards_if_asked(plan_name: Setting, edit state: App) {
+  // A request is always answered, and with "saved" only once the current plan's cards are written.
+  claim state.cards_save is not :asked
+  claim if old state.cards_save is :asked {
+    (state.cards_save is :saved(_)) == (cards_file.save returned _)
+  }
+
+  claim if old state.cards_save is :asked and state.cards_save is :saved(shown) {
+    any cards_file.save(_, found) returned name {
+      name == shown and found.layout == state.editor.layout
+    }
+  }
+
   if state.cards_save is not :asked { return }
 
   name = cards_file.save(plan_name, state.review) catch e {

@@ -535,3 +535,23 @@ test "on the sketch s adds a stand, and printing the cards writes no file" {
   printed = Stdout.out
   expect code == 0 and printed.ends_with(cards_as_printed()) and Fs.files.keys() == ["kitchen.json"]
 }
+
+test "whenever the screen says saved, the file has the cards of the plan as it stands" (
+  picks: [u8; 8],
+) {
+  choices = ["vs", "vs", "s", "b", "\tx", "u", "U", "c.", down, "v", "{escape}+", "nJo\r"]
+  open_kitchen()
+  Fs.files["kitchen.txt"] = "{cards.all(Review.of(Plan.new()))}\n".into_bytes()
+  _ = run_with(() => {
+    for pick in picks {
+      screen = press(choices[pick % choices.size])
+      expect not screen.contains("Cards not saved")
+      if screen.contains("Saved the cards in kitchen.txt.") {
+        layout = PlanFile.load("kitchen.json").saved
+        expect Fs.files["kitchen.txt"] == "{cards.all(Review.of(layout))}\n".bytes
+      }
+    }
+
+    _ = press("\x03")
+  })
+}
