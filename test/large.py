@@ -1,10 +1,15 @@
 #!/usr/bin/env python3
-"""Prints the cards for the largest room, with far more in it than a crew would bring."""
+"""Prints and saves the cards for the largest room, with far more in it than a crew would bring."""
 import json
 import os
+import pty
 import random
+import select
 import subprocess
 import sys
+import termios
+import time
+from pathlib import Path
 
 count = int(sys.argv[1]) if len(sys.argv) > 1 else 200
 rng = random.Random(1)
@@ -39,3 +44,43 @@ cards = subprocess.check_output(command, encoding="utf-8", timeout=120)
 assert cards.count("┌") == 2 + count // 5
 assert "400 mm, 3° wide on Micro Four Thirds" in cards
 assert " in Huge" in cards
+
+
+def press(terminal, keys, expected):
+    os.write(terminal, keys)
+    drawn, deadline = b"", time.monotonic() + 120
+    while expected not in drawn:
+        assert time.monotonic() < deadline, drawn
+        if select.select([terminal], [], [], 0.05)[0]:
+            drawn += os.read(terminal, 65536)
+
+
+# The plan is outside the working folder, where only the built program is held to its limits.
+program = os.path.abspath(os.environ["PROGRAM"])
+os.mkdir("home")
+child, terminal = pty.fork()
+if child == 0:
+    os.chdir("home")
+    termios.tcsetwinsize(sys.stdin, (24, 80))
+    os.execv(program, [program, "../hall.json"])
+
+press(terminal, b"", b"quit")
+
+# Nobody writes to this pipe, so reading it would never end.
+os.mkfifo("hall.txt")
+press(terminal, b"vs", b"other than cards.")
+os.remove("hall.txt")
+press(terminal, b"s", b"Saved")
+assert Path("hall.txt").read_bytes() == cards.encode()
+
+# These cards replace the first.
+press(terminal, b"vbvsp", b"Watch out")
+while select.select([terminal], [], [], 120)[0]:
+    try:
+        if not os.read(terminal, 65536):
+            break
+    except OSError:  # This is how Linux says that the program has closed the terminal.
+        break
+
+assert os.waitstatus_to_exitcode(os.waitpid(child, 0)[1]) == 0
+assert cards.encode() != Path("hall.txt").read_bytes() == subprocess.check_output(command, timeout=120)
