@@ -40,7 +40,10 @@ Someone who shows both directly and in a mirror is listed and judged by the dire
 if that's a sliver of a shoulder, since a plan can't say which image you mean to film. So the shot
 warns `Ann also shows in Glass.`, and if you mean to film the reflection, don't rely on the verdict.
 
-There's a setup card to print for the room and for each camera.
+There's a setup card to print for the room and for each camera. While they're on the screen, `s`
+saves them all to a text file beside the plan, such as kitchen.txt for kitchen.json. That replaces
+earlier cards, which it knows by their boxes, so keep your own notes in another file. If anything
+else has the name, even the plan itself, it's left alone, and the screen says why.
 
 ## Running it
 
@@ -73,7 +76,7 @@ after a signal.
 | `u`, `U` | Undo, redo |
 | `r` | Change the room's size |
 | PgUp, PgDn | Scroll the shots |
-| `v` | View the cards. There, `p` prints them and quits |
+| `v` | View the cards. There, `s` saves them to a text file, and `p` prints them and quits |
 | `?`, `q` | Help, quit |
 
 ## What's proved
@@ -121,6 +124,12 @@ With nothing new to write, it succeeds only if it has read the file and found it
 **In a rescue.** One is tried exactly when the save on the way out fails. It writes only by the
 library's call that refuses a name that's taken, and succeeds only once that has written the plan
 under the name that it gives back. The program changes files by no calls but those two.
+
+**In a save of the cards.** It counts as saved only once all the cards of the plan as it stands have
+been written, under the name that it gives the screen. It writes only to a free name, or on the
+condition that the file still holds what was taken for cards. Telling cards from other text is only
+tested. So are the choice of the name, that it's never the plan's, that the text is what `--cards`
+prints, and that the message shows until the next key.
 
 ## What's only tested
 
