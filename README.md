@@ -81,6 +81,9 @@ after a signal.
 
 ## What's proved
 
+The proofs are about the shots and cuts that the program works out, and about saving. That the screen
+and the cards show all that was worked out, in the right words, is only tested.
+
 **Along one line of sight.** These are exact, and `src/light.stet` says what seeing means.
 - A line finds just those things whose outline it reaches before it touches any wall or mirror,
   however many there are. From an outer wall, it finds nothing unless it points into the room. A
@@ -96,40 +99,43 @@ one line is traced for each.
   it was found: directly, or with the mirror. Nothing else is listed.
 - Nothing is listed as in direct view if its whole outline is behind a wall or a mirror, or behind
   several together. But an inner wall hides nothing from a camera that stands exactly on it.
-- No subject is listed twice, or in a mirror if they were also found directly. Subjects are in order
-  of their middles, between the first piece that shows them and the last.
-- The mirrors that are looked up for a person are exactly those in which a traced line found them.
-  That these become a warning is only tested.
+- No subject is listed twice, or in a mirror if they were also found directly. Subjects go from left
+  to right, by the middle of what shows of each.
+- A person counts as showing in a mirror exactly when a traced line found them in it. The warning
+  that names the mirror is only tested.
 - A smaller sensor aims its lines just as the longer lens would on full frame, such as 75 mm for 50 mm
   on Super 35, and gives the same width at any distance. That their whole cards agree is only tested.
-- The width at a given distance is that times the sensor's width, divided by the lens, to the nearest
-  centimeter, halves up.
+- The picture's width at a subject is their distance times the sensor's width, divided by the lens, to
+  the nearest centimeter, halves up.
 
-**In the list of cuts** that the screen and the cards draw on.
+**In the list of cuts.**
 - Every two cameras are judged exactly once, and the list is in order of the verdicts.
 - A cut names exactly those pairs of speakers who would swap left and right between the two cameras'
   positions, whatever mirrors there are. It's marked ✗ exactly if there are any.
-- A cut that crosses no line names exactly the speakers whom a mirror reverses, going by the order,
-  the mirrors and the gazes that its two shots list, and exactly the others whose gaze flips. Of the
-  rest, it names exactly those on whom it's a jump cut. It's marked ! if there are any, and else ✓.
+- A cut that crosses no line names exactly the speakers whom a mirror reverses, whose gaze flips, or
+  on whom it's a jump cut, going by what its two shots list. It's marked ! if there are any, and
+  else ✓.
 - Two shots never get ✓ if they're a jump cut on a speaker, going by the angle and the widths that the
   program measures. Measuring the angle and the distances is only tested.
 - Two shots never get ✓ if they list a speaker as looking left in one and right in the other.
 - The shots and the cuts are always those of the plan as it now stands.
 
-**In a save.** A changed plan counts as saved only once it has been written. A save writes only by
-the library's call that refuses a changed file, and gives it what this run last knew to be there.
-With nothing new to write, it succeeds only if it has read the file and found it unchanged.
+**In a save.** A changed plan counts as saved only once it has been written. With nothing new to
+write, a save succeeds only if it has read the file and found it unchanged.
 
-**In a rescue.** One is tried exactly when the save on the way out fails. It writes only by the
-library's call that refuses a name that's taken, and succeeds only once that has written the plan
-under the name that it gives back. The program changes files by no calls but those two.
+**In a rescue.** One is tried exactly when the save on the way out fails. It succeeds only once the
+plan has been written to the new file.
 
-**In a save of the cards.** It counts as saved only once all the cards of the plan as it stands have
-been written, under the name that it gives the screen. It writes only to a free name, or on the
-condition that the file still holds what was taken for cards. Telling cards from other text is only
-tested. So are the choice of the name, that it's never the plan's, that the text is what `--cards`
-prints, and that the message shows until the next key.
+**In a save of the cards.** They count as saved only once a text made from the plan as it stands has
+been written, under the name that's given to the screen. These are only tested:
+- That the text has every card, and is what `--cards` prints.
+- That earlier cards are recognized and replaced, and that nothing else is taken for cards.
+- The choice of the name, that it's never the plan's, and that the message shows until the next key.
+
+**In any write.** The program only makes a file whose name is free, or replaces one that still holds
+what it expects. For the plan, that's what this run last read or wrote there. For the cards, it's text
+that looked like cards. Stet's library checks that just before it writes, so a change that another
+program makes in that instant can be lost.
 
 ## What's only tested
 
