@@ -53,3 +53,59 @@ names.
   runs, and with unknown fields or versions.
 - Keys: pasting, removing everything and undoing it, redo, and shrinking the room. With 60 items, 50
   turns and a save of the cards took 0.6 s.
+
+## 2027-01-07, second review, at 3727641
+
+The code is the same as in the first review, so its bug is still open. Places are in meters, east and
+then south.
+
+### Bug: in a tight shot, one person covers another's middle with no warning
+**Input.** In the 5 m by 4 m room, put a full-frame 100 mm camera at (2.5, 3.1) facing 357°, the
+speaker Ann at (2.5, 1.5) facing 180°, and the speaker Ben at (2.7, 2.3) facing 0°. That's Ann over
+Ben's shoulder, and the shot warns `Ben is in front of Ann.` Select the camera and press `+`, for
+135 mm.
+
+**Right answer.** The same warning. NOTES.md says that a shot warns "if one person covers another's
+middle". Nobody has moved, and the line from the camera to Ann's middle still goes through Ben. Her
+middle is 70% of the way across the picture, and he covers everything from 60% to the right edge.
+
+**What it did.** The warning goes, from the screen and from the card. The card says `Ann, 1.60 m away,
+looks into the lens, extreme close-up (0.43 m across)`, lists Ben after her, and has no "Watch out". So
+the tighter lens seems to have mended the shot. At 358° the warning is back.
+
+It's rare. In random rooms, 3 of 579 people with their middle in frame and covered got no warning, and
+each was partly cut off, by the frame or by a wall.
+
+### For the owner to decide
+Each of these was seen, and none is clearly against the rules as they're written.
+- **A mirror that's turned on an outer wall sinks into it, with no warning.** The buried part reflects
+  nothing, so gear goes unreported. In the kitchen example, turn Mirror 1 to 178°. Camera 1 doesn't
+  list Camera 2. But a real mirror at that angle has to stand 1 cm further out, and with that in the
+  file it lists `Camera 2 in Mirror 1`. After one `.`, nearly half of the mirror is in the wall, and
+  the card still calls it a 1.00 m mirror.
+- **About one distance in 25 is rounded the wrong way,** always up, and by 1 cm. That can decide a
+  close case. Put the speaker Ann at (2.5, 1.0) facing 180°, a 35 mm camera at (1.8, 2.9) facing 20°,
+  and a 70 mm one at (2.5, 3.7) facing 0°. She's 2.0248 m from the first, its card says 2.03 m, and the
+  cut gets ✓. At 2.02 m it would be a jump cut. The rules go by the card's distance, and don't say how
+  that's rounded.
+- **Ctrl-Z right after a change leaves it unsaved while the program is suspended.** `--cards` then
+  prints the plan as it was before. It's saved after `fg`, `kill` or closing the terminal.
+- **Names that start alike get the same label.** `Interviewer` and `Interviewee` are both `Interview…`
+  on the sketch, and both `I` in the strip at 80 by 24. The text under the strip has them in full.
+
+### What else was tried, with no bug found
+- Verdicts: 36,000 cuts and 24,044 subjects in 6,000 random rooms, against a separate model written
+  from NOTES.md. Starting from each card's list and distances, every gaze, width, size and verdict
+  matched, with its names and angles.
+- The screen: 300 runs of 240 random keys, in rooms from 1 m to 50 m, while the terminal was resized.
+  None crashed, and in each, `s`, `p` and `--cards` gave the same cards. Also paging through shots that
+  are taller than the screen, and the help, name and room dialogs at 80 by 24.
+- Ways out: Ctrl-C on the sketch and in the name, room and cards dialogs, SIGTERM, SIGHUP, SIGINT and
+  SIGQUIT, each right after a change. All saved it. It also saves while a key is repeated, and a write
+  that's refused as too large leaves the old file whole.
+- A plan made by the build from before sensors opens with the same shots, and that build refuses it
+  once it's changed.
+- Names: 4,000 plans with long mixes of scripts, marks and odd spaces. `--cards` never crashed or
+  dropped a letter.
+- Size: with six cameras and four mirrors, ten turns and a save of the cards took 0.15 s with 30
+  speakers, 1.9 s with 100 and 15 s with 200.
