@@ -1,3 +1,4 @@
+import ./geometry
 import ./sets {
   camera, interview, item, kitchen, mirrored_portrait, plan_of, portrait, random_plan,
   shoulder_and_reflection, side_and_mirror, side_by_side, sofa,
@@ -173,6 +174,30 @@ test "someone who shows only in a mirror is listed there, with no warning" {
 test "of two people in a mirror, the warning is for the one who's also in direct view" {
   expect entries(west_mirror_room(), "Side", "Watch out").filter(entry => entry.contains("also"))
     == ["Ann also shows in Glass."]
+}
+
+test "every card warns of a mirror that's turned into its wall, before anything else" {
+  var layout = kitchen()
+  layout.replace(7, Item { ..layout.items[7], heading: 195 })
+  warning = "Mirror 1 pokes through a wall."
+  expect entries(layout, "Camera 1", "Watch out") == [warning, "Ann also shows in Mirror 1."]
+  expect entries(layout, each("Camera 2", "Camera 3"), "Watch out").first() == warning
+}
+
+test "a mirror may hang flat on a wall, or touch one, but not go through it" {
+  (x, y, heading, pokes): (geometry.Coordinate, geometry.Coordinate, geometry.Heading, Bool) = each(
+    (2500, 1000, 180, false),
+    (2500, 1000, 195, true),
+    (500, 0, 180, false),
+    (400, 0, 180, true),
+  )
+  layout = plan_of([
+    item("Wide", camera(28), 2500, 3800),
+    item("Wall", :wall(3000), 2500, 1000),
+    item("Glass", :mirror(1000), x, y, heading),
+  ])
+  expect entries(layout, "Wide", "Watch out")
+    == if pokes { ["Glass pokes through a wall."] } else { [] }
 }
 
 test "on Super 35, the kitchen's first camera loses Camera 3, and keeps what's in the mirror" {

@@ -126,6 +126,13 @@ test "the screen warns of someone who also shows in a mirror" {
   expect screen_after("", shoulder_and_reflection(80)).count("Ann also shows in Glass.") == 1
 }
 
+test "every shot warns of a mirror that's turned into its wall, until it's clear" {
+  (typed, count) =
+    each(("", 0), (".", 3), (".{down}", 3), (".{down}{down}", 0), ("<", 0), ("<<", 3))
+  screen = screen_after("\t".repeat(7) + typed, kitchen(), (160, 40))
+  expect screen.count("Mirror 1 pokes through a wall.") == count and screen.count("pokes") == count
+}
+
 test "crossed lines are listed before reversals, and both are counted" {
   layout = interview(side_and_mirror() + [item("Far", camera(35), 500, 700, 107)])
   lines = screen_after("", layout).lines().map(line => "{line}")
