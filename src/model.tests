@@ -214,3 +214,38 @@ pub fn Model.foremost(self, camera: Size, column: Int) -> Seen? {
   direct = people.filter(seen => seen.1 is none)
   (if direct.is_empty() { people } else { direct }).min_by(seen => @distance(camera, seen).round())
 }
+
+// A wall or a mirror's glass where a tape measure would find it, with nothing rounded.
+fn true_panel(item: Item) -> Segment? {
+  (length, ahead) = match item.kind {
+    :wall(size) => (F64(size), 0.0)
+    :mirror(size) => (F64(size), 10.0)
+    else => return none
+  }
+
+  Segment {
+    from: middle(item) + step(item, ahead, length / 2.0),
+    to: middle(item) + step(item, ahead, -length / 2.0),
+  }
+}
+
+// Whether someone who ran a finger along the mirror's glass would leave the room, or meet a wall
+// anywhere but at the end of one or the other.
+pub fn Model.is_buried(self, mirror: Size) -> Bool {
+  glass = true_panel(@items[mirror]) else panic("it's a mirror")
+  for end in [glass.from, glass.to] {
+    if min(end.x, end.y) < -tie or max(end.x - @size.x, end.y - @size.y) > tie { return true }
+  }
+
+  @items.any(item => {
+    if item.kind is not :wall(_) or (item.heading - @items[mirror].heading) % 180 == 0 {
+      return false
+    }
+
+    wall = true_panel(item) else panic("it's a wall")
+    [(glass, wall), (wall, glass)].all(((path, other)) => {
+      along = path.to - path.from
+      other.distance(path.from, along.normalize_or_zero()) is some(d) and d < along.length() - tie
+    })
+  })
+}

@@ -1,5 +1,7 @@
 import vectors { vec2 }
 import ./model { Model, Seen }
+import ./plan { Plan }
+import ./review { Review }
 import ./sets { any_size_plan, camera, item, mirrored_plan, plan_of, random_plan }
 
 fn warned(first: Item, second: Item) -> Text {
@@ -134,4 +136,72 @@ test "a wall that reaches into something is reported from any side, and a clear 
       if gap > radius + 1.5 { expect overlaps(shapes) == [] }
     }
   }
+}
+
+test "every shot's first warnings name just the mirrors that are partly in a wall" (seed: u64) {
+  for layout in [mirrored_plan(seed), random_plan(seed), any_size_plan(seed)] {
+    (found, room) = (Review.of(layout), Model.of(layout))
+    var expected = List<Text>()
+    for index, placed in layout.items {
+      if placed.kind is :mirror(_) and room.is_buried(index) {
+        expected.push("{placed.name} pokes through a wall.")
+      }
+    }
+
+    for shot in found.shots {
+      given = found.warnings_for(shot)
+      expect given == expected + given.filter(warning => not warning.ends_with(" a wall."))
+    }
+  }
+}
+
+fn is_said_to_poke(glass: Item, walls: [Item] = []) -> Bool {
+  var items: List<Item> = [item("Away", camera(400), 4800, 3800, 135), glass]
+  items.extend(walls)
+  found = Review.of(plan_of(items))
+  found.warnings_for(found.shots[0]).has("{glass.name} pokes through a wall.")
+}
+
+// At 1°, the 1.2 m mirror is in by less than half a millimeter.
+test "a mirror that's turned on any wall is warned of as soon as an end is in it" {
+  (length, turn): (plan.Length, Int) = (each(200, 1000, 1200), each(-89..=89))
+  angle = F64(turn).to_radians()
+  is_in = F64(length / 2) * angle.sin().abs() > 10.0 * angle.cos()
+  places: List<(geometry.Coordinate, geometry.Coordinate, geometry.Heading)> = [
+    (2500, 0, 180),
+    (5000, 2000, 270),
+    (2500, 4000, 0),
+    (0, 2000, 90),
+    (2500, 2000, 37),
+  ]
+  for (x, y, flat) in places {
+    glass = item("Glass", :mirror(length), x, y, geometry.turned(flat, turn))
+    expect is_said_to_poke(glass, [item("Wall", :wall(2000), 2500, 2000, 37)]) == is_in
+  }
+}
+
+test "a mirror that faces out of the room has its glass in the wall" {
+  expect is_said_to_poke(item("Glass", :mirror(1000), 2500, 0, 0))
+  expect not is_said_to_poke(item("Glass", :mirror(1000), 2500, 10, 0))
+}
+
+test "a mirror that touches an inner wall isn't in it, until it's a millimeter further" {
+  wall = item("Wall", :wall(2000), 2500, 2000)
+  further = each(0, 1)
+  glass = each(
+    item("Glass", :mirror(1000), 2500, 2500 - further, 90),
+    item("Glass", :mirror(1000), 2500, 1500 + further, 270),
+    item("Glass", :mirror(1000), 3490 - further, 2000, 90),
+    item("Glass", :mirror(1000), 3510 - further, 2000, 270),
+  )
+  expect is_said_to_poke(glass, [wall]) == (further == 1)
+  expect not is_said_to_poke(item("Glass", :mirror(1000), 2500, 2010, 0), [wall])
+}
+
+test "a mirror can't slip through the joint of two walls, but may touch their corner" {
+  (glass, west) =
+    (item("Glass", :mirror(1000), 2490, 2000, 90), item("West", :wall(1000), 2000, 2000))
+  expect is_said_to_poke(glass, [west, item("East", :wall(1000), 3000, 2000)])
+  expect not is_said_to_poke(glass, [west, item("East", :wall(1000), 3000, 2100)])
+  expect not is_said_to_poke(glass, [west, item("South", :wall(1000), 2500, 2500, 90)])
 }
