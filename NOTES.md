@@ -38,6 +38,7 @@
 13. Every plan that opened before cameras had sensors still opens, with its cameras full frame.
 14. When the screen says that the cards were saved, the file that it names holds all the cards of the
     plan as it stands.
+15. A mirror that's partly inside a wall is never left without a warning.
 
 ## Other rules
 - Two cameras get one verdict: ✗ if they cross a line, or else ! if a mirror reverses anyone,
@@ -76,6 +77,11 @@
 - A mirror reflects on the side that it faces, and its back is opaque. One that's put exactly on a
   wall hangs on that side, since its glass is 1 cm in front of its place. A second reflection
   isn't followed.
+- If any of a mirror's glass is beyond an outer wall or crosses an inner one, by however little, every
+  shot warns that it pokes through a wall. That's once for each such mirror, in the order in which
+  they were added, before the other warnings. Passing through the joint of two walls counts, and so
+  does facing out of the room from an outer wall. Touching a wall or hanging flat on it doesn't. The
+  mirror isn't moved, and its buried part reflects nothing.
 - Things may overlap, so that they can be moved past each other. A shot warns if its camera, or
   something in it, pokes through an inner wall or a mirror, or if one person covers another's middle.
   That includes someone in a mirror, on either leg of the way, and the foremost person is named.

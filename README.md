@@ -40,6 +40,9 @@ Someone who shows both directly and in a mirror is listed and judged by the dire
 if that's a sliver of a shoulder, since a plan can't say which image you mean to film. So the shot
 warns `Ann also shows in Glass.`, and if you mean to film the reflection, don't rely on the verdict.
 
+A mirror that's turned where it hangs sinks into its wall, and the buried part reflects nothing. So
+every shot warns `Mirror 1 pokes through a wall.` until you move it clear.
+
 There's a setup card to print for the room and for each camera. While they're on the screen, `s`
 saves them all to a text file beside the plan, such as kitchen.txt for kitchen.json. That replaces
 earlier cards, which it knows by their boxes, so keep your own notes in another file. If anything
@@ -150,6 +153,7 @@ with lenses from 8 mm to 400 mm on every sensor.
 - Each sensor's width, and the name of each shot size.
 - The order of ties and of equipment, and the choice among several mirrors.
 - Who's in front of whom, directly or in a mirror.
+- Which mirrors poke through a wall, and that every shot says so first.
 - The verdicts' words, and that their order is ✗, !, ✓.
 
 In the same rooms, the printed cards are read back. Their subjects, sizes, gear, warnings, cuts and

@@ -13,6 +13,9 @@ pub type Heading = Int where 0 <= it < 360
 
 pub type Vector = Vec2<F64>
 
+// Lengths that differ by no more than this many millimeters are equal, but for floating point.
+pub const hair = 1e-7
+
 pub fn Point.vector(self) -> Vector { vec2(F64(@x), F64(@y)) }
 
 // Rounds to the nearest millimeter.

@@ -1,5 +1,6 @@
 // Everything that's worked out from a plan.
 import ./cuts { Cut }
+import ./mirrors
 import ./plan { Plan }
 import ./scene { Scene }
 import ./shots { Shot }
@@ -10,6 +11,7 @@ pub type Review {
   pub readonly shots: List<Shot>,
   pub readonly cuts: List<Cut>,
   overlaps: List<Overlap>,
+  buried_mirrors: List<Size>,
 }
 
 pub fn Review.of(layout: Plan) -> Review {
@@ -33,9 +35,12 @@ pub fn Review.of(layout: Plan) -> Review {
     cuts: cuts.all(layout.items, taken).sorted_by(cut => Int(cut.verdict())),
     shots: taken,
     overlaps: warnings.overlaps(Scene.of(layout)),
+    buried_mirrors: mirrors.buried(layout),
   }
 }
 
 pub fn Review.warnings_for(self, shot: Shot) -> List<Text> {
-  warnings.about(@layout.items, @overlaps, shot)
+  // Any shot might show more in such a mirror, once it stands clear of the wall.
+  @buried_mirrors.map(mirror => "{@layout.items[mirror].name} pokes through a wall.")
+    + warnings.about(@layout.items, @overlaps, shot)
 }

@@ -1,4 +1,5 @@
 // The shapes that a plan's items have on the floor.
+import vectors { vec2 }
 import ./geometry { Edge, Point, Vector, direction, sweep, turned }
 import ./plan { Item, Kind, Plan, Room }
 
@@ -16,6 +17,25 @@ pub data Barrier { surface: Surface, edge: Edge }
 pub data Body { item: Size, outline: List<Edge> }
 
 pub data Scene { room: Room, barriers: List<Barrier>, bodies: List<Body> }
+
+// A wall or a mirror's glass just where it is. A Barrier's ends are rounded to millimeters, which
+// suits tracing but not measuring. `facing` has a length of 1.
+pub type Panel { middle: Vector, facing: Vector, half_length: F64 }
+
+pub fn Panel.of(item: Item) -> Panel? {
+  :wall(length) | :mirror(length) = item.kind else return none
+  ahead = if item.kind is :mirror(_) { mirror_thickness } else { 0.0 }
+  facing = direction(item.heading)
+  Panel { middle: item.at.vector() + facing.scale(ahead), facing, half_length: F64(length) / 2.0 }
+}
+
+pub fn Panel.ends(self) -> [Vector; 2] {
+  half = vec2(-@facing.y, @facing.x).scale(@half_length)
+  [@middle - half, @middle + half]
+}
+
+// How far the point is in front of the panel's line. It's negative if the point is behind.
+pub fn Panel.height_of(self, point: Vector) -> F64 { (point - @middle).dot(@facing) }
 
 pub table radius(kind: Kind) -> Int? {
   :speaker or :bystander => 220
