@@ -555,3 +555,23 @@ test "whenever the screen says saved, the file has the cards of the plan as it s
     _ = press("\x03")
   })
 }
+
+test "cards with full-width spaces in their names fit their boxes, and save again" {
+  people = ["山田　太郎", "佐藤　花子", "高橋　美咲"].map(name => "pn{name}\r").join("")
+  saved = "Saved the cards in plan.txt."
+  _ = run_with(() => {
+    _ = press("{people}cc{"\x1b[1;2A".repeat(6)}v")
+    expect press("s").contains(saved) and press("s").contains(saved)
+    _ = press("qq")
+  })
+
+  first = Fs.files["plan.txt"].utf8_lossy()
+  expect first.contains("✗ Camera 1 + Camera 2 cross 山田　太郎")
+  expect first.lines().all(line => line.is_empty() or tui.display_width(line) == 72)
+  _ = run_with(() => {
+    expect press("\x1b[1;2Bvs").contains(saved)
+    _ = press("qq")
+  })
+
+  expect Fs.files["plan.txt"] != first.bytes
+}
