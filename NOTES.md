@@ -94,6 +94,7 @@
   and on the way out. If that fails, or another program has changed or removed the file, the screen
   says so, and at the end the plan is rescued and printed. That's so even if the plan hasn't changed
   since. The exit code is then 1, unless a signal ended the run.
+- Every row of a card is 72 columns wide, whatever the names. A soft hyphen counts as one column.
 - `--cards` refuses a file that's missing.
 - The cards' file is named for the plan, with `.txt` in place of its ending, which starts at the last
   dot in the file's own name unless that dot comes first. A name with no ending gets `.txt` added.

@@ -158,6 +158,7 @@ with lenses from 8 mm to 400 mm on every sensor.
 
 In the same rooms, the printed cards are read back. Their subjects, sizes, gear, warnings, cuts and
 marks are compared with the text on the screen, and their marks with the plan and the sketch.
+With random names from many scripts, every row has to fit its box, and lose no letter.
 
 The other warnings, the strip, the keys, undo and names that look alike are tested with examples and
 generated inputs. So is the rest of saving: when it happens, that it goes to the right file, which

@@ -1,4 +1,5 @@
 // The setup cards: one for the room, and one for each camera's operator.
+import unicode
 import extra/tui
 import ./plan { Item, Plan }
 import ./review { Review }
@@ -27,7 +28,12 @@ pub fn is_printout(contents: [u8]) -> Bool {
 }
 
 fn is_row(line: Str) -> Bool {
-  line.starts_with("│ ") and line.ends_with(" │") and tui.display_width(line) == text_width + 4
+  text = line.strip_prefix("│ ")?.strip_suffix(" │") else return false
+  width = tui.display_width(text)
+
+  // Earlier builds printed a row as it was wrapped, with no padding, even if it stuck out.
+  width == text_width
+    or width > text_width and not text.ends_with(" ") and wrapped(text, text_width).size == 1
 }
 
 fn room_card(layout: Plan) -> Text {
@@ -96,16 +102,42 @@ fn boxed(title: Str, lines: [Line]) -> Text {
 
 fn rows(line: Line) -> Text {
   width = text_width - line.lead.size
-  var wrapped = tui.wrap([tui.Run { text: line.text }], width)
-  if wrapped.is_empty() { wrapped.push([]) }
-
   var printed = ""
-  for index, edit runs in wrapped {
-    tui.trim_row_end(edit runs)
+  for index, row in wrapped(line.text, width).flat_map(next => fitted(next, width)) {
     lead = if index == 0 { line.lead } else { " ".repeat(line.lead.size) }
-    padding = " ".repeat(width - tui.row_width(runs))
-    printed.add("│ {lead}{runs.map(run => run.text).join("")}{padding} │\n")
+    printed.add("│ {lead}{unicode.pad_end(row, width)} │\n")
   }
 
   printed
+}
+
+// A row may come out too wide. It may end in wide spaces, have soft hyphens, which are given no
+// room, or be one long run of joined letters.
+fn wrapped(text: Str, width: Size) -> List<Text> {
+  var found = tui.wrap([tui.Run { text }], width)
+  if found.is_empty() { return [""] }
+  for edit runs in found { tui.trim_row_end(edit runs) }
+  found.map(runs => runs.map(run => run.text).join(""))
+}
+
+// Breaks a row wherever it would stick out, and drops the spaces at each break.
+fn fitted(row: Str, width: Size) -> List<Text> {
+  require width >= 2
+
+  var parts = List<Text>(), rest = row
+  while unicode.display_width(rest) > width {
+    var head = unicode.truncate(rest, width, ellipsis: "")
+
+    // Even joined letters have to be parted. None is more than two columns wide.
+    if head.is_empty() {
+      for char in rest.char_list().first_items(width / 2) { head.push_char(char) }
+    }
+
+    rest = unicode.trim(rest[head.size..])
+    parts.push(head)
+    if rest.is_empty() { return parts }
+  }
+
+  parts.push(rest)
+  parts
 }

@@ -1,5 +1,4 @@
 import random
-import unicode
 import ./geometry
 import ./sets {
   camera, interview, item, kitchen, mirrored_portrait, plan_of, portrait, random_plan,
@@ -333,6 +332,15 @@ test "whatever the names, every row fits its box, and nothing but space is left 
   expect ink(printed) == plain
 }
 
+test "cards from an earlier build are known as cards, even with a row that sticks out" {
+  row = each(
+    "│ - ✗ Camera 1 + Camera 2 cross 山田　太郎–佐藤　花子, 佐藤　花子–高橋\u{3000} │",
+    "│ - Kamera\u{ad}{"n".repeat(60)} │",
+  )
+  printed = "{all(Review.of(kitchen()))}\n"
+  expect tui.display_width(row) > 72 and is_printout(printed.replace("┤\n", "┤\n{row}\n"))
+}
+
 test "other text isn't taken for cards, and nor are cards with notes on them" {
   printed = "{all(Review.of(kitchen()))}\n"
   expect not is_printout(
@@ -345,6 +353,7 @@ test "other text isn't taken for cards, and nor are cards with notes on them" {
       printed.replace("┘\n\n┌", "┘\nCall at 9\n┌"),
       printed.replace("│\n├", "│ Call at 9\n├"),
       printed.replace("│ Camera 2", "│ Camera 2 is Jo's"),
+      printed.replace("north-west corner   │", "north-west corner by the door │"),
       printed.replace("Room,", "Menu,"),
     )
   )
