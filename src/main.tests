@@ -575,3 +575,71 @@ test "cards with full-width spaces in their names fit their boxes, and save agai
 
   expect Fs.files["plan.txt"] != first.bytes
 }
+
+fn asks_again(screen: Str, name: Str = "kitchen.txt") -> Bool {
+  screen.contains("Cards not saved: {name} has other cards. Press s again to replace them.")
+}
+
+// Types a note over the first blank row, and keeps the box in line.
+fn with_note(printed: [u8], note: Str) -> List<u8> {
+  text = printed.utf8_lossy()
+  (before, some(after)) = text.cut_text("│{" ".repeat(70)}│") else panic("it has a blank row")
+  "{before}│ {note.pad_end(69)}│{after}".into_bytes()
+}
+
+test "a note on the cards is replaced only by s twice running, with no change between" {
+  open_kitchen()
+  code = run_with(() => {
+    _ = press("vs")
+    saved = Fs.files["kitchen.txt"]
+    Fs.files["kitchen.txt"] = with_note(saved, "Call Ann before 9")
+    expect asks_again(press("s")) and Fs.files["kitchen.txt"].contains("Call Ann before 9")
+    expect asks_again(press("{down}s")) and Fs.files["kitchen.txt"].contains("Call Ann before 9")
+    Fs.files["kitchen.txt"] = with_note(saved, "Call Ann before 8")
+    expect asks_again(press("s")) and Fs.files["kitchen.txt"].contains("Call Ann before 8")
+    expect press("s").contains("Saved the cards in kitchen.txt.")
+    _ = press("qq")
+  })
+
+  expect code == 0 and Fs.files["kitchen.txt"] == cards_as_printed()
+}
+
+test "another plan's cards are left alone, and the plan's own are replaced at once" {
+  open_kitchen("day.1")
+  expect run_with(() => _ = press("bvsqq")) == 0
+
+  open_kitchen("day.2")
+  code = run_with(() => {
+    expect asks_again(press("vs"), "day.txt")
+    _ = press("qq")
+  })
+
+  expect code == 0 and Fs.files["day.txt"].contains("Super 35")
+
+  Env.arguments = ["day.1"]
+  _ = run_with(() => {
+    expect press("bvs").contains("Saved the cards in day.txt.")
+    expect Fs.files["day.txt"].contains("Micro Four Thirds")
+    expect press("{escape}bvs").contains("Saved the cards in day.txt.")
+    _ = press("qq")
+  })
+
+  expect Fs.files["day.txt"] == cards_as_printed()
+}
+
+test "a file that isn't cards, or is the plan, is refused however often s is pressed" {
+  Fs.files["kitchen.txt"] = copy "Call Ann".bytes
+  (plan_name, reason) = each(
+    ("kitchen.json", "kitchen.txt holds something other than cards."),
+    ("day.txt", "day.txt is the plan's own file."),
+  )
+  open_kitchen(plan_name)
+  before = Fs.files
+  _ = run_with(() => {
+    for typed in ["vs", "s", "s"] {
+      expect press(typed).contains("Cards not saved: {reason}") and Fs.files == before
+    }
+
+    _ = press("qq")
+  })
+}
