@@ -1,5 +1,6 @@
 // These tests run the real main on a fake terminal. Time is simulated, so waiting takes no time.
 import file_details
+import random
 import sockets { FakeSignals }
 import system { FakeDisk, FakeEnv, FakeLog, FakeStdin, FakeStdout }
 import tasks
@@ -640,6 +641,107 @@ test "a file that isn't cards, or is the plan, is refused however often s is pre
       expect press(typed).contains("Cards not saved: {reason}") and Fs.files == before
     }
 
+    _ = press("qq")
+  })
+}
+
+// What the crew does at the cards, or someone else does to their file.
+type CardsStep = save | other_key | next_sensor | put(Contents) | remove_file
+type Contents = cards_on(plan.Sensor) | with_note(Bool) | another_plans | shopping_list
+
+fn any_cards_step(edit rng: random.Rng) -> CardsStep {
+  others: List<CardsStep> = [
+    :other_key,
+    :next_sensor,
+    :next_sensor,
+    :put(:cards_on(plan.Sensor.all[rng.below(3)])),
+    :put(:cards_on(plan.Sensor.all[rng.below(3)])),
+    :put(:with_note(rng.chance(0.5))),
+    :put(:another_plans),
+    :put(:shopping_list),
+    :remove_file,
+  ]
+  if rng.chance(0.5) { :save } else { others[rng.below(others.size)] }
+}
+
+fn printout(layout: Plan) -> List<u8> { "{cards.all(Review.of(layout))}\n".into_bytes() }
+
+fn Contents.bytes(self) -> List<u8> {
+  match self {
+    :cards_on(sensor) => printout(kitchen(sensor))
+    :with_note(is_late) => with_note(printout(kitchen()), if is_late { "At 9" } else { "At 8" })
+    :another_plans => printout(Plan.new())
+    :shopping_list => copy "shopping list".bytes
+  }
+}
+
+// What the crew knows, in the ticket's words. `warned_of` is what the last key was refused for.
+data Crew { sensor: Size = 0, last_saved: Contents? = none, warned_of: Contents? = none }
+
+// Presses s, checks the screen, and returns what the file should now hold.
+fn Crew.save(edit self, there: Contents?) -> Contents? {
+  (now, confirmed) = (Contents.cards_on(plan.Sensor.all[@sensor]), @warned_of.take())
+  screen = press("s")
+  if there == :shopping_list {
+    expect screen.contains("Cards not saved: kitchen.txt holds something other than cards.")
+    return there
+  }
+
+  if there is none
+      or there == @last_saved
+      or there == :cards_on(:full_frame)
+      or there == now
+      or there == confirmed {
+    expect screen.contains("Saved the cards in kitchen.txt.")
+    @last_saved = now
+    return now
+  }
+
+  expect asks_again(screen)
+  @warned_of = there
+  there
+}
+
+test "s replaces the plan's own cards at once, other cards if confirmed, and nothing else" (
+  seed: u64,
+) {
+  set_time_limit(120s)
+  open_kitchen()
+  _ = run_with(() => {
+    var rng = random.new(seed), crew = Crew {}, there: Contents? = none
+    _ = press("v")
+    for _ in 0..40 {
+      match any_cards_step(edit rng) {
+        :save => there = crew.save(there)
+        :other_key => {
+          _ = press(down)
+          crew.warned_of = none
+        }
+        :next_sensor => {
+          _ = press("{escape}bv")
+          (crew.sensor, crew.warned_of) = ((crew.sensor + 1) % 3, none)
+        }
+        :put(contents) => (Fs.files["kitchen.txt"], there) = (contents.bytes(), contents)
+        :remove_file => {
+          _ = Fs.files.swap_remove("kitchen.txt")
+          there = none
+        }
+      }
+
+      expect Fs.files.get("kitchen.txt") == there?.bytes()
+    }
+
+    _ = press("qq")
+  })
+}
+
+test "any key between the two presses makes s start over" {
+  open_kitchen()
+  Fs.files["kitchen.txt"] = printout(Plan.new())
+  key = each(down, "\t", "S", "z", "vv", "\x0c", "\x13", "\x1b[15~", "\x1b[200~s\x1b[201~")
+  _ = run_with(() => {
+    expect asks_again(press("vs")) and not asks_again(press(key)) and asks_again(press("s"))
+    expect Fs.files["kitchen.txt"] == printout(Plan.new())
     _ = press("qq")
   })
 }
