@@ -1,11 +1,7 @@
 # Notes
 
 ## Open questions
-- What may `s` replace? The ticket has it save again and again, and rule 7 says that a file that
-  isn't the plan is never overwritten. For now it replaces only a file that holds nothing but setup
-  cards, and refuses any other. A cards file has no room for a mark of its own, so it's known by its
-  shape. That means that `s` also replaces another plan's cards (`day.1` and `day.2` both give
-  `day.txt`), and cards that were edited by hand with their boxes kept in line.
+None.
 
 ## Rules that must always hold
 1. Nothing that's wholly behind a wall is in a camera's direct view.
@@ -23,7 +19,7 @@
      four listings is in a mirror.
 6. A setup card says what the screen says, and puts each thing where the sketch has it.
 7. The crew's plan is never lost silently, and a file that isn't that plan is never overwritten. The
-   one exception is that saving the cards replaces earlier cards.
+   one exception is that saving the cards replaces cards, as rule 16 allows.
 8. Two shots never get ✓ if they list a speaker as looking left in one and right in the other.
 9. Rescuing a plan never overwrites or changes any file that's already there.
 10. A person who shows both directly and in a mirror is listed once, and the mirror is named in a
@@ -39,6 +35,8 @@
 14. When the screen says that the cards were saved, the file that it names holds all the cards of the
     plan as it stands.
 15. A mirror that's partly inside a wall is never left without a warning.
+16. Unless the crew confirms it, `s` replaces nothing but this plan's own unedited cards. It always
+    recognizes those, whatever the names.
 
 ## Other rules
 - Two cameras get one verdict: ✗ if they cross a line, or else ! if a mirror reverses anyone,
@@ -100,7 +98,10 @@
   dot in the file's own name unless that dot comes first. A name with no ending gets `.txt` added.
 - The cards aren't saved if that's the plan's own name, as for `kitchen.txt`, even before the plan is
   first written. Nor are they if the name is taken by anything but cards or a link to cards, such as
-  notes, cards with notes added, another plan or an empty file.
+  notes, another plan or an empty file. Cards are known by their boxes, so a note that's outside a
+  box, or pushes its side out of line, makes the file something other than cards.
+- When `s` is pressed again to replace other cards, the file counts as unchanged if it has the same
+  bytes. A paste counts as another key, and a resize doesn't.
 - What became of a save of the cards shows under them until the next key. The file isn't watched
   meanwhile. A failure isn't tried again and doesn't change the exit code, and a save is no step of
   undo.

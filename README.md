@@ -44,9 +44,17 @@ A mirror that's turned where it hangs sinks into its wall, and the buried part r
 every shot warns `Mirror 1 pokes through a wall.` until you move it clear.
 
 There's a setup card to print for the room and for each camera. While they're on the screen, `s`
-saves them all to a text file beside the plan, such as kitchen.txt for kitchen.json. That replaces
-earlier cards, which it knows by their boxes, so keep your own notes in another file. If anything
-else has the name, even the plan itself, it's left alone, and the screen says why.
+saves them all to a text file beside the plan, such as kitchen.txt for kitchen.json. It saves at once
+only if the name is free, or the file holds exactly one of these:
+- what this run last saved there
+- the cards of the plan as it was opened
+- the plan's cards now
+
+A file can't tell whose cards it holds. So any other cards are left alone, whether they're another
+plan's, have a note typed in them, or are this plan's from further back. The screen then says
+`Cards not saved: kitchen.txt has other cards. Press s again to replace them.` If the very next key
+is `s`, and the file hasn't changed meanwhile, it's replaced. Otherwise the next `s` starts over. A
+file that isn't cards, or is the plan, is refused however often you press, and the screen says why.
 
 ## Running it
 
@@ -130,14 +138,16 @@ write, a save succeeds only if it has read the file and found it unchanged.
 plan has been written to the new file.
 
 **In a save of the cards.** They count as saved only once a text made from the plan as it stands has
-been written, under the name that's given to the screen. These are only tested:
+been written, under the name that's given to the screen. A file is replaced only if it holds one of
+the three texts above, or else looks like cards and is just what was confirmed. These are only tested:
 - That the text has every card, and is what `--cards` prints.
-- That earlier cards are recognized and replaced, and that nothing else is taken for cards.
+- That the plan's own cards are always replaced, and that nothing but cards is taken for cards.
+- That only a second `s` in a row confirms, and that the plan as opened is the one that's remembered.
 - The choice of the name, that it's never the plan's, and that the message shows until the next key.
 
 **In any write.** The program only makes a file whose name is free, or replaces one that still holds
-what it expects. For the plan, that's what this run last read or wrote there. For the cards, it's text
-that looked like cards. Stet's library checks that just before it writes, so a change that another
+what it expects. For the plan, that's what this run last read or wrote there. For the cards, it's the
+text that was just read there. Stet's library checks that just before it writes, so a change that another
 program makes in that instant can be lost.
 
 ## What's only tested

@@ -5,40 +5,68 @@ import system { Setting }
 import ./cards
 import ./review { Review }
 
-// The cards' name belongs to something that they mustn't replace.
-pub type NameTaken = by_plan(name: Text) | by_other(name: Text)
+// The cards' name belongs to something that they mustn't replace, or in the case of other cards,
+// not until that's confirmed.
+pub type NameTaken =
+  | by_plan(name: Text)
+  | by_cards(name: Text, contents: List<u8>)
+  | by_other(name: Text)
 
 pub NameTaken is Shown {
   fn text(self) -> Text {
     match self {
       :by_plan(name) => "{name} is the plan's own file."
+      :by_cards(name, _) => "{name} has other cards. Press s again to replace them."
       :by_other(name) => "{name} holds something other than cards."
     }
   }
 }
 
-// Writes the cards as `--cards` prints them, and returns the name of their file.
-pub fn save(plan_name: Setting, found: Review) -> Setting {
-  claim never uses files except [write]
+// A file can't tell whose cards it holds, so this run knows its own by what they say.
+pub type CardsFile { opened: Frozen<Review>, last_saved: List<u8>? = none }
+
+pub fn CardsFile.new(opened: Frozen<Review>) -> CardsFile { CardsFile { opened } }
+
+// Writes the cards as `--cards` prints them, and returns the name of their file. `confirmed` is
+// what the file held when the crew was asked, if they've agreed to replace that.
+pub fn CardsFile.save(edit self, plan_name: Setting, found: Review, confirmed: [u8]?) -> Setting {
+  claim never uses files except [CardsFile.write]
   claim if succeeds {
-    any write(path, _, text) returned _ {
-      path.bytes == path_of(result).bytes and text == "{cards.all(found)}\n"
+    any CardsFile.write(_, path, _, text, _) returned _ {
+      path.bytes == path_of(result).bytes and text == printout(found)
     }
   }
+
+  // Unless it's confirmed, only the plan's own unedited cards are replaced.
+  claim before Snapshot.replace_if_unchanged(expected, _, _, _) {
+    if expected.bytes is some(bytes) {
+      bytes == old @last_saved
+        or bytes == printout(old @opened).bytes
+        or bytes == printout(found).bytes
+        or bytes == confirmed and cards.is_printout(bytes)
+    }
+  }
+
+  // Nothing else comes to count as the plan's own.
+  claim identical(@opened, old @opened)
+  claim if succeeds { @last_saved == printout(found).bytes } else { @last_saved == old @last_saved }
 
   name = plan_name.with_extension("txt") else fail io.error(path_of(plan_name), :invalid)
 
   // This goes by the name, since a new plan has no file until it's changed.
   if name == plan_name { fail NameTaken.by_plan(copy Str(name)) }
 
-  write(path_of(name), name, "{cards.all(found)}\n")
+  text = printout(found)
+  @write(path_of(name), name, text, confirmed)
+  @last_saved = text.into_bytes()
   name
 }
 
 fn path_of(name: Setting) -> Path { "{name}" }
 
-// Replaces nothing but earlier cards.
-fn write(path: Path, name: Str, text: Str) {
+fn printout(found: Review) -> Text { "{cards.all(found)}\n" }
+
+fn CardsFile.write(self, path: Path, name: Str, text: Str, confirmed: [u8]?) {
   claim if succeeds {
     any io.save_new(to, written, _) returned _ { to.bytes == path.bytes and written == text.bytes }
       or any Snapshot.replace_if_unchanged(_, to, written, _) returned _ {
@@ -53,9 +81,6 @@ fn write(path: Path, name: Str, text: Str) {
     io.save_new,
     Snapshot.replace_if_unchanged,
   ]
-  claim before Snapshot.replace_if_unchanged(expected, _, _, _) {
-    if expected.bytes is some(bytes) { cards.is_printout(bytes) }
-  }
 
   there = io.stat(path) else return io.save_new(path, text)
 
@@ -63,6 +88,15 @@ fn write(path: Path, name: Str, text: Str) {
   if there.kind is not :file { fail NameTaken.by_other(name) }
 
   earlier = file_changes.snapshot(path)
-  if earlier.bytes is some(bytes) and not cards.is_printout(bytes) { fail NameTaken.by_other(name) }
+  if earlier.bytes is some(bytes) and not @is_own(bytes, text) {
+    if not cards.is_printout(bytes) { fail NameTaken.by_other(name) }
+    if bytes != confirmed { fail NameTaken.by_cards(name, bytes) }
+  }
+
   earlier.replace_if_unchanged(path, text)
+}
+
+// `text` is the plan's cards now.
+fn CardsFile.is_own(self, contents: [u8], text: Str) -> Bool {
+  contents == @last_saved or contents == text.bytes or contents == printout(@opened).bytes
 }

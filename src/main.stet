@@ -10,7 +10,7 @@ import terminal
 import extra/term_ui as ui
 import ./app { App }
 import ./cards
-import ./cards_file
+import ./cards_file { CardsFile, NameTaken }
 import ./plan { Plan }
 import ./plan_file { PlanFile }
 import ./review { Review }
@@ -36,7 +36,7 @@ claim never uses files except [
 const time_to_stop = 5s
 const save_interval = 500ms
 
-type State { app: App, file: PlanFile }
+type State { app: App, file: PlanFile, cards: CardsFile }
 
 // This runs even if the plan hasn't changed, since its file may have. Planning goes on after a
 // failure, and the save is tried again.
@@ -50,23 +50,23 @@ fn autosave(path: Path, edit state: State) {
 }
 
 // This follows the view in the same pass, so the save is over before the next key is handled.
-fn save_cards_if_asked(plan_name: Setting, edit state: App) {
+fn save_cards_if_asked(plan_name: Setting, edit file: CardsFile, edit state: App) {
   // A request is always answered, and with "saved" only once the current plan's cards are written.
-  claim state.cards_save is not :asked
-  claim if old state.cards_save is :asked {
-    (state.cards_save is :saved(_)) == (cards_file.save returned _)
+  claim state.cards_save is not :asked(_)
+  claim if old state.cards_save is :asked(_) {
+    (state.cards_save is :saved(_)) == (CardsFile.save returned _)
   }
 
-  claim if old state.cards_save is :asked and state.cards_save is :saved(shown) {
-    any cards_file.save(_, found) returned name {
+  claim if old state.cards_save is :asked(_) and state.cards_save is :saved(shown) {
+    any CardsFile.save(_, _, found, _) returned name {
       name == shown and found.layout == state.editor.layout
     }
   }
 
-  if state.cards_save is not :asked { return }
-
-  name = cards_file.save(plan_name, state.review) catch e {
-    state.cards_save = :failed("{e}")
+  :asked(confirmed) = state.cards_save else return
+  name = file.save(plan_name, state.review, confirmed) catch e {
+    other_cards = if e is NameTaken(:by_cards(_, contents)) { contents } else { none }
+    state.cards_save = :failed("{e}", other_cards)
     return
   }
 
@@ -79,7 +79,7 @@ fn run_on_screen(plan_name: Setting, edit state: State) -> ui.Ending {
     options = ui.Options { uses_mouse: false, uses_alt: false }
     ui.run(edit state, options, (edit draft, edit provider) => with ui.View = edit provider {
       view.show(edit draft.app)
-      save_cards_if_asked(plan_name, edit draft.app)
+      save_cards_if_asked(plan_name, edit draft.cards, edit draft.app)
       autosave("{plan_name}", edit draft)
     })
   })
@@ -90,7 +90,8 @@ fn run_on_screen(plan_name: Setting, edit state: State) -> ui.Ending {
 }
 
 fn edit_plan(plan_name: Setting, take file: PlanFile) -> u8 {
-  var state = State { app: App.new(file.saved), file }
+  opened = App.new(file.saved)
+  var state = State { cards: CardsFile.new(opened.review), app: opened, file }
   code = exit_code(run_on_screen(plan_name, edit state)) catch e {
     io.report(1, "camplan: can't use the terminal: {e}")
   }

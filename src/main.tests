@@ -542,7 +542,7 @@ test "whenever the screen says saved, the file has the cards of the plan as it s
 ) {
   choices = ["vs", "vs", "s", "b", "\tx", "u", "U", "c.", down, "v", "{escape}+", "nJo\r"]
   open_kitchen()
-  Fs.files["kitchen.txt"] = "{cards.all(Review.of(Plan.new()))}\n".into_bytes()
+  Fs.files["kitchen.txt"] = printout(kitchen())
   _ = run_with(() => {
     for pick in picks {
       screen = press(choices[pick % choices.size])

@@ -12,9 +12,11 @@ import ./strip
 import ./wording
 
 pub fn show(edit state: App) {
-  ui.intercept_keys(_ => {
+  ui.intercept_keys(event => {
     state.notice.clear()
-    state.cards_save = :not_asked
+
+    // Only a second s in a row can confirm a save of the cards.
+    if event is not :key(:char('s'), :plain) { state.cards_save = :not_asked }
     false
   })
 
@@ -149,12 +151,12 @@ fn cards_dialog(edit state: App, lines: [Text]) {
   ui.dialog("cards", title, width: :fixed(80), height: :fill, () => {
     ui.scroll_list("lines", lines.size, index => ui.label(lines[index]))
     match state.cards_save {
-      :not_asked | :asked => {}
+      :not_asked | :asked(_) => {}
       :saved(name) => ui.text("Saved the cards in {name}.", Style { color: :green })
-      :failed(reason) => ui.text("Cards not saved: {reason}", looks.alarm)
+      :failed(reason, _) => ui.text("Cards not saved: {reason}", looks.alarm)
     }
 
-    if ui.is_pressed(:char('s')) { state.cards_save = :asked }
+    if ui.is_pressed(:char('s')) { state.ask_to_save_cards() }
     if ui.is_pressed(:char('p')) {
       state.wants_cards_printed = true
       ui.quit()

@@ -73,6 +73,14 @@ os.remove("hall.txt")
 press(terminal, b"s", b"Saved")
 assert Path("hall.txt").read_bytes() == cards.encode()
 
+# Cards with a note in them take a second press.
+noted = cards.replace("│" + " " * 70, "│" + " Call Ann".ljust(70), 1).encode()
+Path("hall.txt").write_bytes(noted)
+press(terminal, b"s", b"again")
+assert Path("hall.txt").read_bytes() == noted
+press(terminal, b"s", b"Saved")
+assert Path("hall.txt").read_bytes() == cards.encode()
+
 # These cards replace the first.
 press(terminal, b"vbvsp", b"Watch out")
 while select.select([terminal], [], [], 120)[0]:
