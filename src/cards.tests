@@ -201,6 +201,15 @@ test "a mirror may hang flat on a wall, or touch one, but not go through it" {
     == if pokes { ["Glass pokes through a wall."] } else { [] }
 }
 
+test "a card warns that Ben covers Ann's middle through any lens, while that's in the picture" {
+  expect entries(sets.over_shoulder(each(100, 135, 200), 357), "Close", "Watch out")
+    == ["Ben is in front of Ann."]
+
+  aside = sets.over_shoulder(135, 350)
+  expect entries(aside, "Close", "Subjects").map(entry => "{entry.cut(',').0}") == ["Ann"]
+  expect entries(aside, "Close", "Watch out") == []
+}
+
 test "on Super 35, the kitchen's first camera loses Camera 3, and keeps what's in the mirror" {
   layout = kitchen(:super_35)
   expect all(Review.of(layout)).contains("│ Lens   28 mm, 46° wide on Super 35 ")

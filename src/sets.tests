@@ -93,6 +93,15 @@ pub fn shoulder_and_reflection(side_heading: Heading) -> Plan {
   ])
 }
 
+// Ann is filmed over Ben's shoulder.
+pub fn over_shoulder(lens: Lens, heading: Heading) -> Plan {
+  plan_of([
+    item("Close", camera(lens), 2500, 3100, heading),
+    item("Ann", :speaker, 2500, 1500, 180),
+    item("Ben", :speaker, 2700, 2300, 0),
+  ])
+}
+
 fn any_sensor(edit rng: random.Rng) -> Sensor { Sensor.all[rng.below(Sensor.all.size)] }
 
 // Returns a cluttered room. Half of them are laid out on a coarse grid, where things line up,

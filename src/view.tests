@@ -133,6 +133,12 @@ test "every shot warns of a mirror that's turned into its wall, until it's clear
   expect screen.count("Mirror 1 pokes through a wall.") == count and screen.count("pokes") == count
 }
 
+test "a tighter lens keeps the warning that one person is in front of another" {
+  (typed, lens) = each(("", 100), ("+", 135), ("++", 200))
+  screen = screen_after(typed, sets.over_shoulder(100, 357))
+  expect screen.contains("┌ Close: {lens} mm") and screen.contains("Ben is in front of Ann.")
+}
+
 test "crossed lines are listed before reversals, and both are counted" {
   layout = interview(side_and_mirror() + [item("Far", camera(35), 500, 700, 107)])
   lines = screen_after("", layout).lines().map(line => "{line}")
