@@ -86,13 +86,20 @@ fn Model.is_indoors(self, place: Place) -> Bool {
   0.0 < place.x < @size.x and 0.0 < place.y < @size.y
 }
 
-fn Model.shine(self, from: Place, toward: Place, via: Size?) -> List<Seen> {
+// Where light stops, and how far it has come.
+fn Model.first_obstacle(self, from: Place, toward: Place) -> (F64, Obstacle?) {
   var limit = F64.infinity(), nearest: Obstacle? = none
   for obstacle in @obstacles {
     if obstacle.segment.distance(from, toward) is some(distance) and distance < limit - tie {
       (limit, nearest) = (distance, obstacle)
     }
   }
+
+  (limit, nearest)
+}
+
+fn Model.shine(self, from: Place, toward: Place, via: Size?) -> List<Seen> {
+  (limit, nearest) = @first_obstacle(from, toward)
 
   // Nothing is lit outside the room.
   end = from + toward.scale(limit)
@@ -207,12 +214,35 @@ pub fn Model.angle(self, camera: Size, other: Size, seen: Seen) -> F64 {
   min(turn, 360.0 - turn)
 }
 
-// The person who's first along the line of sight in this column, by the millimeters to their
-// middle. Light meets all that's on this side of a mirror before anything that's in it.
-pub fn Model.foremost(self, camera: Size, column: Int) -> Seen? {
-  people = @seen_at(camera, column).filter(seen => @items[seen.0].kind is :speaker | :bystander)
+// The person who's first of those along a line of sight, by the millimeters to their middle. Light
+// meets all that's on this side of a mirror before anything that's in it.
+pub fn Model.foremost(self, camera: Size, there: [Seen]) -> Seen? {
+  people = there.filter(seen => @items[seen.0].kind is :speaker | :bystander)
   direct = people.filter(seen => seen.1 is none)
   (if direct.is_empty() { people } else { direct }).min_by(seen => @distance(camera, seen).round())
+}
+
+// All that's on the line of sight to someone's own middle, or none if that isn't in the picture.
+// The line is turned by `nudge` radians.
+pub fn Model.seen_with_middle(self, camera: Size, seen: Seen, nudge: F64) -> List<Seen>? {
+  _ = try @column_of(camera, seen)
+  eye = middle(@items[camera])
+  sight = (@apparent(middle(@items[seen.0]), seen.1) - eye).normalize_or_zero()
+  toward = sight + vec2(-sight.y, sight.x).scale(nudge)
+  var (reach, obstacle) = @first_obstacle(eye, toward)
+  if not @is_indoors(eye + toward.scale(reach / 2.0)) { return none }
+
+  // A nudge moves the end of the line a little, and a middle that's right on a wall still shows.
+  (distance, slack) = (@distance(camera, seen), 0.01)
+  if seen.1 is not none {
+    glass = try obstacle
+    if glass.mirror != seen.1 or reach > distance + slack { return none }
+    normal = glass.segment.normal()
+    bounced = toward - normal.scale(2.0 * toward.dot(normal))
+    reach += @first_obstacle(eye + toward.scale(reach), bounced).0
+  }
+
+  if reach < distance - slack { none } else { @shine(eye, toward, none) }
 }
 
 // A wall or a mirror's glass where a tape measure would find it, with nothing rounded.

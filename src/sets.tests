@@ -199,7 +199,25 @@ pub fn mirrored_plan(seed: u64) -> Plan {
   plan_of(items)
 }
 
-// One of those with its cameras huddled round the first, and much like it, so that they often jump.
+// One of those, or a cluttered room, with a crowd in it and longer lenses. So people often cover
+// each other, and are cut off by the frame, a wall or a mirror's edge.
+pub fn crowded_plan(seed: u64) -> Plan {
+  var rng = random.new(seed)
+  var items = (if rng.chance(0.5) { mirrored_plan(seed) } else { random_plan(seed) }).items
+  for edit next in items {
+    if next.kind is :camera(_) { next.kind = camera(rng.between(24, 135), any_sensor(edit rng)) }
+  }
+
+  for number in 0..8 {
+    kind: Kind = if number < 2 { :wall(rng.between(200, 1000)) } else { :bystander }
+    (x, y) = (rng.between(0, 5000), rng.between(0, 4000))
+    items.push(item("Extra {number}", kind, x, y, rng.below(360)))
+  }
+
+  plan_of(items)
+}
+
+// A mirrored plan with its cameras huddled round the first, and much like it, so that they often jump.
 pub fn huddled_plan(seed: u64) -> Plan {
   var rng = random.new(seed), items = mirrored_plan(seed).items
   lead = copy (items.first_where(next => next.kind is :camera(_)) else return plan_of(items))

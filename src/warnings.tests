@@ -2,7 +2,7 @@ import vectors { vec2 }
 import ./model { Model, Seen }
 import ./plan { Plan }
 import ./review { Review }
-import ./sets { any_size_plan, camera, item, mirrored_plan, plan_of, random_plan }
+import ./sets { any_size_plan, camera, crowded_plan, item, mirrored_plan, plan_of, random_plan }
 
 fn warned(first: Item, second: Item) -> Text {
   layout = plan_of([item("Wide", camera(18), 2500, 3800), first, second])
@@ -44,26 +44,43 @@ fn named(items: [Item], seen: Seen) -> Text {
   items[seen.0].name + if seen.1 is some(mirror) { " in {items[mirror].name}" } else { "" }
 }
 
-test "there's a warning exactly if light from a subject's middle meets someone else" (seed: u64) {
-  layout = if seed % 2 == 0 { mirrored_plan(seed) } else { random_plan(seed) }
-  (items, room) = (layout.items, Model.of(layout))
-  for shot in shots.all(layout) {
+// What's on the line of sight that decides whether the subject is covered. That's the one to their
+// own middle if it's in the picture, and else to the middle of what shows. Returns none if the line
+// is so near an edge of something that it may be rounded either way.
+fn deciding_line(room: Model, camera: Size, subject: Sighting) -> List<Seen>? {
+  far: Seen = (subject.item, subject.mirror)
+  own = room.seen_with_middle(camera, far, 0.0)
+  nudge = if subject.mirror is none { 1e-9 } else { 1e-6 }
+  if [-nudge, nudge].any(angle => room.seen_with_middle(camera, far, angle) != own) { return none }
+  if own is not none { return own }
+
+  middle = (subject.span.left + subject.span.right) / 2
+  there = room.seen_at(camera, middle)
+  is_clear = every step in -2..=2 { room.seen_at(camera, middle + step) == there }
+  if is_clear { there } else { none }
+}
+
+fn check_covering(layout: Plan) {
+  (items, room, found) = (layout.items, Model.of(layout), Review.of(layout))
+  for shot in found.shots {
     for subject in shot.subjects {
       far: Seen = (subject.item, subject.mirror)
-      middle = (subject.span.left + subject.span.right) / 2
+      there = deciding_line(room, shot.camera, subject) else continue
+      if not there.has(far) { continue }
 
-      // An edge of something that's within two columns may be rounded either way.
-      there = room.seen_at(shot.camera, middle)
-      is_clear = every step in -2..=2 { room.seen_at(shot.camera, middle + step) == there }
-      if not (is_clear and there.has(far)) { continue }
-
-      near = room.foremost(shot.camera, middle) else panic("the subject is there")
+      near = room.foremost(shot.camera, there) else panic("the subject is there")
       is_level = near.1 == far.1
         and room.distance(shot.camera, far).round() == room.distance(shot.camera, near).round()
       ending = " is in front of {named(items, far)}."
-      given = about(items, [], shot).filter(warning => warning.ends_with(ending))
+      given = found.warnings_for(shot).filter(warning => warning.ends_with(ending))
       expect given == if is_level { [] } else { [named(items, near) + ending] }
     }
+  }
+}
+
+test "there's a warning exactly if light from a subject's middle meets someone else" (seed: u64) {
+  for layout in [crowded_plan(seed), mirrored_plan(seed), random_plan(seed), any_size_plan(seed)] {
+    check_covering(layout)
   }
 }
 
