@@ -1,7 +1,9 @@
 # Notes
 
 ## Open questions
-None.
+- Does rule 17 cover the reflection of someone who's also in direct view? For now it doesn't. They're
+  listed and judged by the direct view alone, so a covered reflection gets only `Ann also shows in
+  Glass.`, even if the direct view is a sliver of a shoulder.
 
 ## Rules that must always hold
 1. Nothing that's wholly behind a wall is in a camera's direct view.
@@ -37,6 +39,7 @@ None.
 15. A mirror that's partly inside a wall is never left without a warning.
 16. Unless the crew confirms it, `s` replaces nothing but this plan's own unedited cards. It always
     recognizes those, whatever the names.
+17. A person whose middle is in the picture, and is covered by another person, always gets the warning.
 
 ## Other rules
 - Two cameras get one verdict: ✗ if they cross a line, or else ! if a mirror reverses anyone,
@@ -83,6 +86,9 @@ None.
 - Things may overlap, so that they can be moved past each other. A shot warns if its camera, or
   something in it, pokes through an inner wall or a mirror, or if one person covers another's middle.
   That includes someone in a mirror, on either leg of the way, and the foremost person is named.
+- Where someone's own middle is in the picture, the line of sight to it decides who covers them. Where
+  the frame, a wall or a mirror's edge cuts it off, the middle of what shows decides. Of two people
+  whose middles are equally far away, to the millimeter, neither is in front.
 - A room is a rectangle with sides from 1 m to 50 m, which is what exact tracing has room for. It
   can't shrink past the middle of something that's in it. Lenses are 8 to 400 mm, on any sensor.
 - No two things have the same name. A new name is also refused if it shows as nothing, or differs

@@ -162,7 +162,7 @@ with lenses from 8 mm to 400 mm on every sensor.
 - Which way someone looks, how far away they are, and how many degrees apart they see two cameras.
 - Each sensor's width, and the name of each shot size.
 - The order of ties and of equipment, and the choice among several mirrors.
-- Who's in front of whom, directly or in a mirror.
+- Who's in front of whom, directly or in a mirror, and whether someone's own middle is in the picture.
 - Which mirrors poke through a wall, and that every shot says so first.
 - The verdicts' words, and that their order is ✗, !, ✓.
 

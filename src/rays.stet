@@ -1,15 +1,22 @@
 // Follows one line of sight through a scene. The arithmetic is exact, so that no rounding lets a
 // ray through a wall or through the joint of two.
-import ./geometry { Edge, Point }
+import ./geometry { Edge, Point, Vector, rounded }
 import ./plan { Room }
 import ./scene { Barrier, Body, Scene }
 
 part light, proofs/rays, proofs/light
 
 // Wide enough for the aim of the longest lens on the smallest sensor.
-type Step = Int where -2_000_000 <= it <= 2_000_000
+const max_step = 2_000_000
+type Step = Int where -max_step <= it <= max_step
 
 pub data Aim { x: Step, y: Step }
+
+// This is exact for an offset in whole millimeters. Any other is scaled up to lose little.
+pub fn Aim.along(offset: Vector) -> Aim {
+  step = offset.scale((F64(max_step) / offset.length().ceil()).floor())
+  Aim { x: rounded(step.x), y: rounded(step.y) }
+}
 
 // How far along a ray something is, as an exact fraction of the ray's step.
 data Reach { over: i128, under: i128 } where under > 0

@@ -10,6 +10,7 @@ pub type Review {
   pub readonly layout: Plan,
   pub readonly shots: List<Shot>,
   pub readonly cuts: List<Cut>,
+  shapes: Scene,
   overlaps: List<Overlap>,
   buried_mirrors: List<Size>,
 }
@@ -29,12 +30,13 @@ pub fn Review.of(layout: Plan) -> Review {
 
   claim every cut in result.cuts { cuts.has_no_false_tick(layout.items, result.shots, cut) }
 
-  taken = shots.all(layout)
+  (taken, shapes) = (shots.all(layout), Scene.of(layout))
   Review {
     layout,
     cuts: cuts.all(layout.items, taken).sorted_by(cut => Int(cut.verdict())),
     shots: taken,
-    overlaps: warnings.overlaps(Scene.of(layout)),
+    overlaps: warnings.overlaps(shapes),
+    shapes,
     buried_mirrors: mirrors.buried(layout),
   }
 }
@@ -42,5 +44,5 @@ pub fn Review.of(layout: Plan) -> Review {
 pub fn Review.warnings_for(self, shot: Shot) -> List<Text> {
   // Any shot might show more in such a mirror, once it stands clear of the wall.
   @buried_mirrors.map(mirror => "{@layout.items[mirror].name} pokes through a wall.")
-    + warnings.about(@layout.items, @overlaps, shot)
+    + warnings.about(@layout.items, @shapes, @overlaps, shot)
 }

@@ -205,7 +205,9 @@ pub fn crowded_plan(seed: u64) -> Plan {
   var rng = random.new(seed)
   var items = (if rng.chance(0.5) { mirrored_plan(seed) } else { random_plan(seed) }).items
   for edit next in items {
-    if next.kind is :camera(_) { next.kind = camera(rng.between(24, 135), any_sensor(edit rng)) }
+    if next.kind is :camera(_) {
+      next.kind = camera(rng.between(24, 135), any_sensor(edit rng))
+    }
   }
 
   for number in 0..8 {
@@ -217,7 +219,8 @@ pub fn crowded_plan(seed: u64) -> Plan {
   plan_of(items)
 }
 
-// A mirrored plan with its cameras huddled round the first, and much like it, so that they often jump.
+// A mirrored plan with its cameras huddled round the first, and much like it, so that they often
+// jump.
 pub fn huddled_plan(seed: u64) -> Plan {
   var rng = random.new(seed), items = mirrored_plan(seed).items
   lead = copy (items.first_where(next => next.kind is :camera(_)) else return plan_of(items))

@@ -1,8 +1,9 @@
 // What a shot's lists leave unexplained.
-import ./geometry { Edge, rounded, sweep }
+import ./covering
+import ./geometry { Edge, sweep }
 import ./plan { Item }
 import ./scene { Body, Scene }
-import ./shots { Shot, Sighting }
+import ./shots { Shot }
 import ./wording
 
 // Both are indexes into the plan's items.
@@ -33,10 +34,10 @@ fn is_cut(body: Body, edge: Edge) -> Bool {
     )
 }
 
-pub fn about(items: [Item], stuck: [Overlap], shot: Shot) -> List<Text> {
+pub fn about(items: [Item], shapes: Scene, stuck: [Overlap], shot: Shot) -> List<Text> {
   var found = List<Text>()
   for far in shot.subjects {
-    near = blocker(items, shot, far) else continue
+    near = covering.blocker(items, shapes, shot, far) else continue
     found.push("{wording.sighting(items, near)} is in front of {wording.sighting(items, far)}.")
   }
 
@@ -56,27 +57,4 @@ pub fn about(items: [Item], stuck: [Overlap], shot: Shot) -> List<Text> {
   }
 
   found
-}
-
-// Returns the foremost of the people who cover the subject's middle, or if a wall hides that, the
-// nearest part that shows. It may be the reflection of someone who's listed elsewhere.
-fn blocker(items: [Item], shot: Shot, subject: Sighting) -> Sighting? {
-  middle = (subject.span.left + subject.span.right) / 2
-  showing = shot.pieces.filter(piece => piece.shows(subject))
-  piece = showing.min_by(next => max(next.span.left - middle, middle - next.span.right))
-    else panic("a subject is in the picture")
-
-  var there = piece.direct.map(item => Sighting { item, mirror: none, span: piece.span })
-  if piece.reflection is some(image) {
-    there.append(image.items.map(item => Sighting { item, mirror: image.mirror, span: piece.span }))
-  }
-
-  there.retain(seen => items[seen.item].kind.is_person())
-  foremost = there.min_by(seen => depth(items, shot, seen)) else panic("the subject is there")
-  if depth(items, shot, foremost) < depth(items, shot, subject) { foremost } else { none }
-}
-
-// Whatever is on this side of a mirror is in front of all that's in it.
-fn depth(items: [Item], shot: Shot, seen: Sighting) -> (Bool, Int) {
-  (seen.mirror is not none, rounded(shot.sight_line(items, seen).length()))
 }

@@ -3,10 +3,11 @@ import ./model { Model, Seen }
 import ./plan { Plan }
 import ./review { Review }
 import ./sets { any_size_plan, camera, crowded_plan, item, mirrored_plan, plan_of, random_plan }
+import ./shots { Sighting }
 
 fn warned(first: Item, second: Item) -> Text {
   layout = plan_of([item("Wide", camera(18), 2500, 3800), first, second])
-  about(layout.items, overlaps(Scene.of(layout)), shots.all(layout)[0]).join(" ")
+  about(layout.items, Scene.of(layout), overlaps(Scene.of(layout)), shots.all(layout)[0]).join(" ")
 }
 
 test "a person who covers another's face is named, but not one who covers a shoulder" {
@@ -26,7 +27,7 @@ test "someone in a mirror can be covered on the way to the glass, or on the way 
     item("Ben", :speaker, 4000, 3000),
     ann,
   ])
-  expect about(layout.items, [], shots.all(layout)[0]) == [warning]
+  expect about(layout.items, Scene.of(layout), [], shots.all(layout)[0]) == [warning]
 }
 
 test "someone who stands behind a small mirror doesn't cover anyone in it" {
@@ -37,7 +38,34 @@ test "someone who stands behind a small mirror doesn't cover anyone in it" {
     item("Ben", :speaker, 3000, 3000),
   ])
   shot = shots.all(layout)[0]
-  expect shot.subjects.size == 2 and about(layout.items, [], shot) == []
+  expect shot.subjects.size == 2 and about(layout.items, Scene.of(layout), [], shot) == []
+}
+
+fn covering_warnings(items: [Item]) -> List<Text> {
+  found = Review.of(plan_of(items))
+  found.warnings_for(found.shots[0]).filter(warning => warning.contains(" is in front of "))
+}
+
+test "someone's own middle decides in a mirror too, however tight the shot" {
+  expect covering_warnings([
+    item("Close", camera(each(100, 200, 300)), 1000, 3000, 26),
+    item("Glass", :mirror(1000), 2500, 0, 180),
+    item("Ann", :speaker, 4000, 3000),
+    item("Ben", :speaker, 2130, 1200),
+  ]) == ["Ben is in front of Ann in Glass."]
+}
+
+test "a wall that leaves only Ann's middle and one side changes nothing" {
+  var items = sets.over_shoulder(50, 0).items
+  items.push(item("Wall", :wall(1000), each(1990, 3010), 1900))
+  expect covering_warnings(items) == ["Ben is in front of Ann."]
+}
+
+test "if a wall hides Ann's middle, the middle of what shows decides" {
+  var items = sets.over_shoulder(50, 0).items
+  (x, expected): (geometry.Coordinate, Int) = each((2010, 1), (2990, 0))
+  items.push(item("Wall", :wall(1000), x, 1900))
+  expect covering_warnings(items).size == expected
 }
 
 fn named(items: [Item], seen: Seen) -> Text {
@@ -109,7 +137,7 @@ test "the last warnings name each mirror that shows someone who's also in direct
         }
       }
 
-      given = about(items, stuck, shot)
+      given = about(items, Scene.of(layout), stuck, shot)
       expect given == given.filter(warning => not warning.contains(" also shows in ")) + expected
     }
   }
@@ -122,7 +150,8 @@ test "a silent person's mirrors are named in the order in which they were added"
     item("East", :mirror(4000), 3500, 2000, 270),
     item("West", :mirror(4000), 1800, 2000, 90),
   ])
-  expect about(layout.items, [], shots.all(layout)[0]) == ["Cy also shows in East, West."]
+  expect about(layout.items, Scene.of(layout), [], shots.all(layout)[0])
+    == ["Cy also shows in East, West."]
 }
 
 test "a lamp that shows because it stands in a wall is explained" {
