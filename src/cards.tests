@@ -259,6 +259,16 @@ test "a jump cut is on both cards, with the widths that decide it" {
   check_verdict(layout, verdict)
 }
 
+test "a distance of 2.0248 m is 2.02 m, which makes a jump cut, and one of 2.025 m is 2.03 m" {
+  layout = portrait([item("Near", camera(35), 1800, 2900, 20), item("Far", camera(70), 2500, 3700)])
+  expect entries(layout, "Near", "Subjects")
+    == ["Ann, 2.02 m away, looks right, medium shot (2.08 m across)"]
+  check_verdict(layout, "! Near + Far: a jump cut on Ann (20°)")
+
+  half = portrait([item("A", camera(35), 2500, 3025)])
+  expect entries(half, "A", "Subjects")[0].starts_with("Ann, 2.03 m away")
+}
+
 test "someone on the camera's own spot has a size too" {
   expect entries(portrait([item("A", camera(35), 2500, 1000)]), "A", "Subjects")
     == ["Ann, 0.00 m away, is seen from behind, extreme close-up (0.00 m across)"]
