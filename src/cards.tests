@@ -269,6 +269,21 @@ test "a distance of 2.0248 m is 2.02 m, which makes a jump cut, and one of 2.025
   expect entries(half, "A", "Subjects")[0].starts_with("Ann, 2.03 m away")
 }
 
+test "a half goes up by way of a mirror too, whichever way that faces" {
+  (east, south, heading): (Int, Int, geometry.Heading) =
+    each((0, -1, 0), (1, 0, 90), (0, 1, 180), (-1, 0, 270))
+
+  // The light goes 1 m along the glass, and 1.875 m to it and back, which makes 2.125 m.
+  (ahead, printed) = each((885, "2.13"), (884, "2.12"))
+  (x, y) = (2500 + 500 * south, 2000 + 500 * east)
+  layout = plan_of([
+    item("Glass", :mirror(2000), 2500, 2000, heading),
+    item("A", camera(24), x + 1010 * east, y + 1010 * south, geometry.turned(heading, 180)),
+    item("Ann", :speaker, 5000 - x + ahead * east, 4000 - y + ahead * south),
+  ])
+  expect entries(layout, "A", "Subjects")[0].starts_with("Ann in Glass, {printed} m away")
+}
+
 test "someone on the camera's own spot has a size too" {
   expect entries(portrait([item("A", camera(35), 2500, 1000)]), "A", "Subjects")
     == ["Ann, 0.00 m away, is seen from behind, extreme close-up (0.00 m across)"]

@@ -170,7 +170,7 @@ test "a card names what its shot has, with each mirror, distance, width and size
       == shot.subjects.map(seen => named(items, seen))
     for place, seen in shot.subjects {
       distance = millimeters(between(subjects[place], ", ", " m away"))
-      expect (distance - room.distance(shot.camera, (seen.item, seen.mirror)).round()).abs() <= 5.0
+      expect distance == room.centimeters(shot.camera, (seen.item, seen.mirror)) * 10.0
 
       entry = subjects[place].replace("\n", " ")
       width = millimeters(between(entry, "(", " m across)"))

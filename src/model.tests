@@ -200,9 +200,23 @@ pub fn Model.distance(self, camera: Size, seen: Seen) -> F64 {
   (@apparent(middle(@items[seen.0]), seen.1) - middle(@items[camera])).length()
 }
 
+// The true distance, to the nearest centimeter and halves up. A reflection's way is unfolded, as
+// a step along the glass and the two steps across to it.
+pub fn Model.centimeters(self, camera: Size, seen: Seen) -> F64 {
+  (eye, there) = (middle(@items[camera]), middle(@items[seen.0]))
+  var way = there - eye
+  if seen.1 is some(mirror) {
+    (along, across) = (step(@items[mirror], 0.0, 1.0), step(@items[mirror], 1.0, 0.0))
+    glass = middle(@items[mirror]) + across.scale(10.0)
+    way = vec2(way.dot(along), (eye - glass).dot(across) + (there - glass).dot(across))
+  }
+
+  ((way.length() + 5.0 + tie / 10.0) / 10.0).floor()
+}
+
 // The picture's width at the item in centimeters, from the distance that a card gives.
 pub fn Model.width(self, camera: Size, seen: Seen) -> F64 {
-  printed = (@distance(camera, seen).round() / 10.0).round()
+  printed = @centimeters(camera, seen)
   (printed * sensor_width(@items[camera]) / F64(optics_of(@items[camera]).lens)).round()
 }
 

@@ -1,5 +1,5 @@
 // How tightly a shot frames a subject. A plan has no heights, so this goes by width alone.
-import ./geometry { centimeters, rounded }
+import ./geometry { Point, centimeters, rounded }
 import ./plan { Item, Optics }
 import ./shots { Shot, Sighting }
 
@@ -17,9 +17,19 @@ pub data Measure { distance: Size, width: Size }
 
 pub fn measure(items: [Item], shot: Shot, seen: Sighting) -> Measure {
   claim result.width == width_at(result.distance, shot.optics)
+  claim if seen.mirror is none {
+    is_nearest_centimeter(result.distance, items[shot.camera].at, items[seen.item].at)
+  }
 
   distance = centimeters(rounded(shot.sight_line(items, seen).length()))
   Measure { distance, width: width_at(distance, shot.optics) }
+}
+
+// The points are less than 5 mm further apart than that, and at most 5 mm closer together.
+spec fn is_nearest_centimeter(distance: Int, from: Point, to: Point) -> Bool {
+  squared = (to.x - from.x) * (to.x - from.x) + (to.y - from.y) * (to.y - from.y)
+  (least, limit) = (max(10 * distance - 5, 0), 10 * distance + 5)
+  least * least <= squared < limit * limit
 }
 
 pub fn Measure.size(self) -> ShotSize { size_for(@width) }
