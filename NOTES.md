@@ -50,6 +50,8 @@
 - A ! names those whom a mirror reverses, then those whose gaze flips, and then those with a jump
   cut, each in the order in which they were added. A speaker is named once, in the first part that
   applies. A jump cut's angle is rounded down. A ✗ names none of these.
+- A subject's distance is the true one from the camera's middle to theirs, directly or by way of the
+  mirror's glass, to the nearest centimeter, halves up.
 - A subject's width is their distance as the card prints it, in whole centimeters, times the sensor's
   width, divided by the lens. It's rounded to the nearest centimeter, halves up, and that figure
   decides the size. Someone on the camera's own spot is 0.00 m across, so they make no jump cut.

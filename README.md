@@ -116,6 +116,7 @@ one line is traced for each.
   that names the mirror is only tested.
 - A smaller sensor aims its lines just as the longer lens would on full frame, such as 75 mm for 50 mm
   on Super 35, and gives the same width at any distance. That their whole cards agree is only tested.
+- The distance to someone in direct view is the true one, to the nearest centimeter, halves up.
 - The picture's width at a subject is their distance times the sensor's width, divided by the lens, to
   the nearest centimeter, halves up.
 
@@ -127,7 +128,7 @@ one line is traced for each.
   on whom it's a jump cut, going by what its two shots list. It's marked ! if there are any, and
   else ✓.
 - Two shots never get ✓ if they're a jump cut on a speaker, going by the angle and the widths that the
-  program measures. Measuring the angle and the distances is only tested.
+  program measures. Measuring the angle, and a distance by way of a mirror, is only tested.
 - Two shots never get ✓ if they list a speaker as looking left in one and right in the other.
 - The shots and the cuts are always those of the plan as it now stands.
 
@@ -159,7 +160,8 @@ with lenses from 8 mm to 400 mm on every sensor.
 - That each line is aimed at its piece of the picture, and that one line a piece is enough to find
   everything in view. Something that shows for less than about 1/10,000 of the picture's width may
   be missed.
-- Which way someone looks, how far away they are, and how many degrees apart they see two cameras.
+- Which way someone looks, how far away they are by way of a mirror, and how many degrees apart they
+  see two cameras.
 - Each sensor's width, and the name of each shot size.
 - The order of ties and of equipment, and the choice among several mirrors.
 - Who's in front of whom, directly or in a mirror, and whether someone's own middle is in the picture.

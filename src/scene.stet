@@ -37,6 +37,11 @@ pub fn Panel.ends(self) -> [Vector; 2] {
 // How far the point is in front of the panel's line. It's negative if the point is behind.
 pub fn Panel.height_of(self, point: Vector) -> F64 { (point - @middle).dot(@facing) }
 
+// Returns where the point appears to be, if this is a mirror.
+pub fn Panel.image_of(self, point: Vector) -> Vector {
+  point - @facing.scale(2.0 * @height_of(point))
+}
+
 pub table radius(kind: Kind) -> Int? {
   :speaker or :bystander => 220
   :camera(_) or :lamp    => 150

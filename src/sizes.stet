@@ -1,6 +1,7 @@
 // How tightly a shot frames a subject. A plan has no heights, so this goes by width alone.
-import ./geometry { Point, centimeters, rounded }
+import ./geometry { Point, centimeters, hair, rounded }
 import ./plan { Item, Optics }
+import ./scene { Panel }
 import ./shots { Shot, Sighting }
 
 pub table ShotSize | words: Str         | mark: Str {
@@ -21,8 +22,20 @@ pub fn measure(items: [Item], shot: Shot, seen: Sighting) -> Measure {
     is_nearest_centimeter(result.distance, items[shot.camera].at, items[seen.item].at)
   }
 
-  distance = centimeters(rounded(shot.sight_line(items, seen).length()))
+  distance = centimeters(whole_millimeters(items, items[shot.camera].at, seen))
   Measure { distance, width: width_at(distance, shot.optics) }
+}
+
+// The true distance, rounded down, which never takes it past a half centimeter.
+fn whole_millimeters(items: [Item], eye: Point, seen: Sighting) -> Size {
+  at = items[seen.item].at
+  if seen.mirror is some(mirror) {
+    glass = Panel.of(items[mirror]) else panic("a mirror has glass")
+    return rounded(((glass.image_of(at.vector()) - eye.vector()).length() + hair).floor())
+  }
+
+  (east, south) = (at.x - eye.x, at.y - eye.y)
+  (east * east + south * south).isqrt()
 }
 
 // The points are less than 5 mm further apart than that, and at most 5 mm closer together.
