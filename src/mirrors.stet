@@ -1,5 +1,4 @@
 // Finds the mirrors that are partly inside a wall, where no real one could be.
-import arrays
 import ./geometry { Vector, hair }
 import ./plan { Plan, Room }
 import ./scene { Panel }
@@ -41,7 +40,8 @@ fn contact(glass: Panel, wall: Panel) -> Contact? {
   (before, after) = (wall.height_of(left), wall.height_of(right))
   if min(before, after) >= -hair or max(before, after) <= hair { return none }
 
-  [first, second] = arrays.map(wall.ends(), end => glass.height_of(end))
+  [start, end] = wall.ends()
+  (first, second) = (glass.height_of(start), glass.height_of(end))
   (back, front) = (min(first, second), max(first, second))
   if back > hair or front < -hair { return none }
 
