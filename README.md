@@ -139,17 +139,18 @@ write, a save succeeds only if it has read the file and found it unchanged.
 plan has been written to the new file.
 
 **In a save of the cards.** They count as saved only once a text made from the plan as it stands has
-been written, under the name that's given to the screen. A file is replaced only if it holds one of
-the three texts above, or else looks like cards and is just what was confirmed. These are only tested:
+been written, under the name that's given to the screen. A file is replaced only if it holds what
+this run last saved, the cards of the plan as it was opened or as it stands, or else text that looks
+like cards and is just what was confirmed. These are only tested:
 - That the text has every card, and is what `--cards` prints.
 - That the plan's own cards are always replaced, and that nothing but cards is taken for cards.
 - That only a second `s` in a row confirms, and that the plan as opened is the one that's remembered.
 - The choice of the name, that it's never the plan's, and that the message shows until the next key.
 
 **In any write.** The program only makes a file whose name is free, or replaces one that still holds
-what it expects. For the plan, that's what this run last read or wrote there. For the cards, it's the
-text that was just read there. Stet's library checks that just before it writes, so a change that another
-program makes in that instant can be lost.
+what it expects. For the plan, that's what this run last read or wrote there. For the cards, it's a
+text that the rule above allows. Stet's library checks that just before it writes, so a change that
+another program makes in that instant can be lost.
 
 ## What's only tested
 
