@@ -39,6 +39,7 @@ width is less than one and a half times the smaller.
 Someone who shows both directly and in a mirror is listed and judged by the direct view alone, even
 if that's a sliver of a shoulder, since a plan can't say which image you mean to film. So the shot
 warns `Ann also shows in Glass.`, and if you mean to film the reflection, don't rely on the verdict.
+Nor is there an "in front of" warning if someone covers only that reflection.
 
 A mirror that's turned where it hangs sinks into its wall, and the buried part reflects nothing. So
 every shot warns `Mirror 1 pokes through a wall.` until you move it clear.
