@@ -45,6 +45,14 @@ test "it says so if there's no terminal" {
   expect main() == 1 and Log.lines.any(line => line.contains("can't use the terminal"))
 }
 
+test "a second file, or an unknown option, is refused with code 2" {
+  (arguments, reason): (List<Text>, Str) =
+    each((["a.json", "b.json"], "too many arguments"), (["--nope"], "unknown option --nope"))
+  Env.arguments = arguments
+  expect main() == 2 and Stdout.out.is_empty()
+  expect Log.lines.size == 1 and Log.lines[0].contains(reason)
+}
+
 fn saved_names() -> Text {
   PlanFile.load("plan.json").saved.items.map(item => item.name).join(", ")
 }
@@ -744,4 +752,20 @@ test "any key between the two presses makes s start over" {
     expect Fs.files["kitchen.txt"] == printout(Plan.new())
     _ = press("qq")
   })
+}
+
+test "a resize between the two presses leaves the question open" {
+  open_kitchen()
+  Fs.files["kitchen.txt"] = printout(kitchen()).replace("Ann", "Amy")
+  _ = run_with(() => {
+    expect asks_again(press("vs"))
+    Terminal.after(1ms, 100, 30)
+    Signals.after(1ms, :winch)
+    screen = press("")
+    expect not screen.lines()[29].is_blank() and asks_again(screen)
+    expect press("s").contains("Saved the cards in kitchen.txt.")
+    _ = press("qq")
+  })
+
+  expect Fs.files["kitchen.txt"] == cards_as_printed()
 }

@@ -16,7 +16,10 @@ const down = "\x1b[B"
 const left = "\x1b[D"
 const right = "\x1b[C"
 const shift_right = "\x1b[1;2C"
+const shift_left = "\x1b[1;2D"
+const shift_up = "\x1b[1;2A"
 const shift_tab = "\x1b[Z"
+const delete = "\x1b[3~"
 
 test "an empty room says how to start" { expect screen_after("").contains("Type p p c c") }
 
@@ -66,6 +69,33 @@ test "a removal can be undone and redone" {
 
 test "the room is resized with the arrows" {
   expect screen_after("r{right}{up}\r").contains("Room 5.10 m × 3.90 m")
+}
+
+test "a room can't shrink below 1 m or past what's in it, and a refusal is no step of undo" {
+  narrowest = "r{shift_left.repeat(8)}"
+  expect screen_after(narrowest).contains("Room 1.00 m × 4.00 m")
+  expect screen_after("{narrowest}{left}").contains("A room's sides are from 1 m to 50 m.")
+  expect screen_after("{narrowest}{left}\ru").contains("Room 1.50 m × 4.00 m")
+
+  screen = screen_after("r{shift_up}", kitchen())
+  expect screen.contains("Something would be left outside the room. Move it first.")
+  expect screen.contains("Room 5.00 m × 4.00 m")
+}
+
+test "= lengthens a lens and Delete removes, and refused keys between them change nothing" {
+  (typed, status) = each(
+    ("c=", "Camera 1: 40 mm, 48° wide"),
+    ("c=t", "Only a person can speak."),
+    ("c=tU", "There's nothing to redo."),
+    ("c=tU{delete}", "The room is empty."),
+    ("c=tU{delete}u", "Camera 1: 40 mm, 48° wide"),
+  )
+  expect screen_after(typed).lines()[21].starts_with(status)
+}
+
+test "f faces a silent person too, but makes no stop between them and a speaker" {
+  (presses, heading) = each((0, "NE 38°"), (1, "NE 51°"), (2, "N 14°"), (3, "NE 51°"))
+  expect screen_after("pptc{"f".repeat(presses)}").contains("· facing {heading}")
 }
 
 test "the help opens and closes" {

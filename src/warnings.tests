@@ -10,6 +10,53 @@ fn warned(first: Item, second: Item) -> Text {
   about(layout.items, Scene.of(layout), overlaps(Scene.of(layout)), shots.all(layout)[0]).join(" ")
 }
 
+// Returns Wide's warnings.
+fn warned_among(others: [Item]) -> List<Text> {
+  var items: List<Item> = [item("Wide", camera(18), 2500, 3800)]
+  items.extend(others)
+  found = Review.of(plan_of(items))
+  found.warnings_for(found.shots[0])
+}
+
+test "the four kinds of warning come in order" {
+  expect warned_among([
+    item("Ann", :speaker, 2500, 1500, 180),
+    item("Ben", :speaker, 2500, 2500, 0),
+    item("Wall", :wall(1000), 4000, 1000),
+    item("Key", :lamp, 4000, 1000),
+    item("Glass", :mirror(1000), 2500, 0, 180),
+    item("Hall", :mirror(1000), 5000, 3500, 285),
+  ])
+    == [
+      "Hall pokes through a wall.",
+      "Ben is in front of Ann.",
+      "Key pokes through Wall.",
+      "Ann also shows in Glass.",
+      "Ben also shows in Glass.",
+    ]
+}
+
+test "someone in direct view is judged by that alone, even if their reflection is covered" {
+  layout = plan_of([
+    item("Wide", camera(18), 2500, 3800),
+    item("Glass", :mirror(3000), 2500, 0, 180),
+    item("Ann", :speaker, 1500, 2000, 90),
+    item("Ben", :speaker, 2100, 1500, 270),
+  ])
+  expect Model.of(layout).seen_with_middle(0, (2, 1), 0.0)?.has((3, none)) == true
+
+  found = Review.of(layout)
+  expect found.shots[0].subjects.map(seen => (seen.item, seen.mirror)) == [(2, none), (3, none)]
+  expect found.warnings_for(found.shots[0])
+    == ["Ann also shows in Glass.", "Ben also shows in Glass."]
+}
+
+test "of two people who overlap and are equally far away, neither is in front" {
+  ann = item("Ann", :speaker, 2400, 1500, 180)
+  expect warned_among([ann, item("Ben", :speaker, 2600, 1500, 180)]) == []
+  expect warned_among([ann, item("Ben", :speaker, 2600, 1600, 180)]) == ["Ben is in front of Ann."]
+}
+
 test "a person who covers another's face is named, but not one who covers a shoulder" {
   ben = item("Ben", :speaker, 2500, 1000)
   expect warned(item("Ann", :speaker, 2400, 2800), ben) == "Ann is in front of Ben."
