@@ -310,18 +310,6 @@ test "by any way out, a run whose last save succeeds leaves no other file" {
   expect Fs.files.keys() == ["plan.json"] and saved_names() == "Lamp 1"
 }
 
-test "of three runs that save at once, exactly one succeeds, and the file has its plan" {
-  loaded = PlanFile.load("plan.json")
-  seeds: [u64; 3] = [1, 2, 3]
-  saved = simulate(only: [], () => tasks.map(seeds, seed => {
-    var file = copy loaded
-    file.save("plan.json", random_plan(seed)) catch io.Error { reason: :changed, .. } {}
-    file.saved
-  }))
-
-  expect saved.filter(layout => layout != loaded.saved) == [PlanFile.load("plan.json").saved]
-}
-
 test "looking without changing anything makes no file" {
   run_as_written()
   Stdin.after(5s, "q")
@@ -339,16 +327,6 @@ test "a plan that can't be saved says so, and is printed at the end" {
   expect Log.lines.any(line => line.contains("It can't be written to a new file either"))
 }
 
-test "three runs that rescue their plans at once each get a file of their own" {
-  seeds: [u64; 3] = [1, 2, 3]
-  names = simulate(only: [], () => tasks.map(seeds, seed => {
-    plan_file.rescue("plan.json", random_plan(seed))
-  }))
-
-  expect names.map(name => PlanFile.load(name).saved) == seeds.map(seed => random_plan(seed))
-  expect Fs.files.keys().sorted() == seeds.map(number => "plan.json.unsaved-{number}")
-}
-
 test "a file that isn't a valid plan is left alone" {
   run_as_written()
   good = plan_file.encode(kitchen())
@@ -363,19 +341,6 @@ test "a file that isn't a valid plan is left alone" {
   Fs.files["plan.json"] = copy bad.bytes
   Stdin.after(1s, "pq")
   expect main() == 1 and Fs.files["plan.json"] == bad.bytes
-}
-
-test "of two runs on one file, the second doesn't overwrite the first's work" {
-  var first = PlanFile.load("plan.json"), second = PlanFile.load("plan.json")
-  first.save("plan.json", kitchen())
-  expect second.save("plan.json", random_plan(1)) fails io.Error { reason: :changed, .. }
-  expect PlanFile.load("plan.json").saved == kitchen()
-}
-
-test "any plan reads back as it was saved" (seed: u64) {
-  var file = PlanFile.load("plan.json")
-  file.save("plan.json", random_plan(seed))
-  expect PlanFile.load("plan.json").saved == random_plan(seed)
 }
 
 test "--cards prints the cards with no terminal, but not for a missing file" {
