@@ -18,25 +18,43 @@ with Env = FakeEnv.new(),
   Stdout, Console = FakeStdout.new(),
   Terminal = FakeTerminal.new()
 
-test "q quits, and the terminal is put back" {
-  // If the q were lost, the program would rightly keep running.
-  run_as_written()
-  Stdin.after(1s, "p")
-  Stdin.after(2s, "q")
-  expect main() == 0 and Terminal.mode is :normal
-  expect Stdout.out.contains("speaker")
+// Runs the program while `crew` works it, from a second after it starts. Returns its exit code.
+fn run_with(crew: fn()) -> u8 {
+  run_as_written()  // If a key or a signal were lost, the program would rightly keep running.
+  tasks.all(
+    () => main(),
+    () => {
+      _ = tasks.sleep(1s)
+      crew()
+    },
+  ).0
 }
 
-test "Ctrl-C isn't a success" {
-  run_as_written()
-  Stdin.after(1s, "\x03")
-  expect main() == 130
+// Types the keys with no pause, and returns what's on the screen after the wait.
+fn press(typed: Str, wait: Duration = 1s) -> Text {
+  Stdin.after(1ms, typed)
+  _ = tasks.sleep(wait)
+  var pane = tui.Pane.new(Terminal.columns, Terminal.rows, 0)
+  _ = pane.push(Stdout.out)
+  pane.frame(0).text()
 }
+
+// Runs the program on keys that end by quitting.
+fn run_on(typed: Str) -> u8 { run_with(() => _ = press(typed)) }
+
+test "q quits, and the terminal is put back" {
+  code = run_with(() => {
+    expect press("p").contains("speaker")
+    _ = press("q")
+  })
+
+  expect code == 0 and Terminal.mode is :normal
+}
+
+test "Ctrl-C isn't a success" { expect run_on("\x03") == 130 }
 
 test "the terminal is put back after SIGTERM" {
-  run_as_written()  // If the signal were lost, the program would rightly keep running.
-  Signals.after(1s, :term)
-  _ = main()
+  _ = run_with(() => leave(:sigterm))
   expect Terminal.mode is :normal and Signals.exit_signal == :term
 }
 
@@ -58,126 +76,97 @@ fn saved_names() -> Text {
 }
 
 test "the plan is saved at a quit or Ctrl-C, and the next run carries on with it" {
-  run_as_written()
-  Stdin.after(1s, "pnZoë\rc{each("q", "\x03")}")
-  _ = main()
-  Stdin.after(1s, "lq")
-  expect main() == 0 and saved_names() == "Zoë, Camera 1, Lamp 1"
+  _ = run_on("pnZoë\rc{each("q", "\x03")}")
+  expect run_on("lq") == 0 and saved_names() == "Zoë, Camera 1, Lamp 1"
 }
 
 test "a sensor is there in the next run, with the last change undone" {
-  run_as_written()
-  Stdin.after(1s, "cbbuq")
-  expect main() == 0
-  Env.arguments = ["--cards"]
-  expect main() == 0 and Stdout.out.contains("35 mm, 38° wide on Super 35")
+  expect run_on("cbbuq") == 0
+  expect cards_as_printed().contains("35 mm, 38° wide on Super 35")
 }
 
 test "the plan is saved at SIGTERM" {
-  run_as_written()
-  Stdin.after(1s, "m")
-  Signals.after(1100ms, :term)
-  _ = main()
+  _ = run_with(() => {
+    _ = press("m", wait: 100ms)
+    leave(:sigterm)
+  })
+
   expect saved_names() == "Mirror 1"
 }
 
-// Returns the names that are in the file after a wait.
-fn saved_after(wait: Duration) -> Text {
-  _ = tasks.sleep(wait)
-  saved_names()
-}
-
 test "a change is saved in about half a second, even while the keys keep coming" {
-  run_as_written()
-  Stdin.after(1s, "l")
-  for step in 1..20 { Stdin.after(1s + 100ms * step, ".") }
-  Stdin.after(5s, "q")
-  expect tasks.all(() => main(), () => saved_after(1650ms)) == (0, "Lamp 1")
+  code = run_with(() => {
+    _ = press("l", wait: 50ms)
+    for _ in 0..6 { _ = press(".", wait: 100ms) }
+    expect saved_names() == "Lamp 1"
+    _ = press("q")
+  })
+
+  expect code == 0
 }
 
 test "a save that failed is tried again, with no key pressed" {
-  run_as_written()
   Fs.free_bytes = 0
-  Stdin.after(1s, "l")
-  Stdin.after(9s, "q")
-  (code, names) = tasks.all(
-    () => main(),
-    () => {
-      before = saved_after(3s)
-      Fs.free_bytes = 1_000_000
-      (before, saved_after(650ms))
-    },
-  )
+  code = run_with(() => {
+    _ = press("l", wait: 2s)
+    expect saved_names() == ""
+    Fs.free_bytes = 1_000_000
+    _ = press("", wait: 650ms)
+    expect saved_names() == "Lamp 1"
+    _ = press("q")
+  })
 
-  expect code == 0 and names == ("", "Lamp 1")
+  expect code == 0
 }
 
 test "if another run saves while this one is open, neither plan is lost" {
-  run_as_written()
-  Stdin.after(1s, "l")
-  Stdin.after(3s, "s")
-  Stdin.after(5s, "q")
-  (code, _) = tasks.all(
-    () => main(),
-    () => {
-      _ = tasks.sleep(2s)
-      var other = PlanFile.load("plan.json")
-      other.save("plan.json", kitchen())
-    },
-  )
+  code = run_with(() => {
+    _ = press("l")
+    var other = PlanFile.load("plan.json")
+    other.save("plan.json", kitchen())
+    expect press("s").contains("Not saved")
+    _ = press("q")
+  })
 
   expect code == 1 and PlanFile.load("plan.json").saved == kitchen()
-  expect Stdout.out.contains("Not saved") and Stdout.out.contains(`"name": "Stand 1"`)
+  expect Stdout.out.contains(`"name": "Stand 1"`)
 }
 
 test "a plan whose file is replaced after its last change isn't lost" {
-  run_as_written()
-  Stdin.after(1s, "l")
-  Stdin.after(5s, "q")
-  (code, _) = tasks.all(
-    () => main(),
-    () => {
-      _ = tasks.sleep(2s)
-      Fs.files["plan.json"] = plan_file.encode(Plan.new()).into_bytes()
-    },
-  )
+  code = run_with(() => {
+    _ = press("l")
+    Fs.files["plan.json"] = plan_file.encode(Plan.new()).into_bytes()
+    expect press("").contains("Not saved")
+    _ = press("q")
+  })
 
-  expect code == 1 and saved_names() == ""
-  expect Stdout.out.contains("Not saved") and Stdout.out.contains(`"name": "Lamp 1"`)
+  expect code == 1 and saved_names() == "" and Stdout.out.contains(`"name": "Lamp 1"`)
 }
 
-// Types `pp`, puts other text in the file once that's saved, and types `cc`. The caller ends the
-// run.
-fn run_with_file_replaced() -> u8 {
-  Stdin.after(1s, "pp")
-  Stdin.after(3s, "cc")
-  (code, _) = tasks.all(
-    () => main(),
-    () => {
-      _ = tasks.sleep(2s)
-      Fs.files["plan.json"] = copy "shopping list".bytes
-    },
-  )
+// Types `pp`, puts other text in the file once that's saved, types `cc` and leaves.
+fn run_with_file_replaced(way: WayOut) -> u8 {
+  code = run_with(() => {
+    _ = press("pp")
+    Fs.files["plan.json"] = copy "shopping list".bytes
+    _ = press("cc")
+    leave(way)
+  })
 
   expect Fs.files["plan.json"] == "shopping list".bytes
   code
 }
 
 test "a plan that can't be saved outlives its terminal" {
-  run_as_written()
-  Signals.after(5s, :hup)
-  _ = run_with_file_replaced()
+  _ = run_with_file_replaced(:sighup)
   expect Signals.exit_signal == :hup
   expect PlanFile.load("plan.json.unsaved-1").saved.items.map(item => item.name).join(", ")
     == "Person 1, Person 2, Camera 1, Camera 2"
 }
 
 test "a second plan that can't be saved goes to a second file, which the message names" {
-  run_as_written()
   earlier = plan_file.encode(kitchen())
   Fs.files["plan.json.unsaved-1"] = copy earlier.bytes
-  Stdin.after(5s, "q")
-  expect run_with_file_replaced() == 1 and Fs.files["plan.json.unsaved-1"] == earlier.bytes
+  expect run_with_file_replaced(:quit) == 1 and Fs.files["plan.json.unsaved-1"] == earlier.bytes
 
   rescued = PlanFile.load("plan.json.unsaved-2").saved
   expect rescued.items.size == 4 and Stdout.out.contains(plan_file.encode(rescued))
@@ -190,34 +179,29 @@ type Happenings = List<Happening> where it.size <= 6
 test "whatever happens to the file, a run ends with its plan there or else rescued" (
   happenings: Happenings,
 ) {
-  run_as_written()
-  Fs.files["plan.json"] = plan_file.encode(kitchen()).into_bytes()
+  open_kitchen("plan.json")
+  code = run_with(() => {
+    for next in happenings {
+      match next {
+        :add_lamp | :undo => {}
+        :file_replaced => Fs.files["plan.json"] = plan_file.encode(Plan.new()).into_bytes()
+        :file_emptied => Fs.files["plan.json"] = []
+        :file_removed => _ = Fs.files.swap_remove("plan.json")
+      }
+
+      _ = press(if next is :add_lamp { "l" } else if next is :undo { "u" } else { "" })
+    }
+
+    _ = press("q")
+  })
+
   var desk = editor.Editor.new(kitchen())
-  for second, next in happenings {
-    if next is :add_lamp {
-      Stdin.after(1s * (second + 1), "l")
-      desk.apply(:add(:lamp))
-    } else if next is :undo {
-      Stdin.after(1s * (second + 1), "u")
+  for next in happenings {
+    if next is :add_lamp { desk.apply(:add(:lamp)) }
+    if next is :undo {
       desk.undo() catch :nothing_to_undo {}
     }
   }
-
-  Stdin.after(8s, "q")
-  (code, _) = tasks.all(
-    () => main(),
-    () => {
-      for next in happenings {
-        _ = tasks.sleep(1s)
-        match next {
-          :add_lamp | :undo => {}
-          :file_replaced => Fs.files["plan.json"] = plan_file.encode(Plan.new()).into_bytes()
-          :file_emptied => Fs.files["plan.json"] = []
-          :file_removed => _ = Fs.files.swap_remove("plan.json")
-        }
-      }
-    },
-  )
 
   text = plan_file.encode(desk.layout)
   is_disturbed = happenings.any(next => next is not :add_lamp | :undo)
@@ -231,19 +215,19 @@ test "whatever happens to the file, a run ends with its plan there or else rescu
 
 type WayOut = quit | ctrl_c | print_cards | input_closed | sighup | sigint | sigquit | sigterm
 
-fn leave_after(wait: Duration, way: WayOut) {
+fn leave(way: WayOut) {
   match way {
-    :quit => Stdin.after(wait, "q")
-    :ctrl_c => Stdin.after(wait, "\x03")
-    :print_cards => Stdin.after(wait, "vp")
+    :quit => _ = press("q")
+    :ctrl_c => _ = press("\x03")
+    :print_cards => _ = press("vp")
     :input_closed => {
-      Stdin.after(wait, "\t")
       Stdin.stays_open = false
+      _ = press("\t")
     }
-    :sighup => Signals.after(wait, :hup)
-    :sigint => Signals.after(wait, :int)
-    :sigquit => Signals.after(wait, :quit)
-    :sigterm => Signals.after(wait, :term)
+    :sighup => Signals.after(1ms, :hup)
+    :sigint => Signals.after(1ms, :int)
+    :sigquit => Signals.after(1ms, :quit)
+    :sigterm => Signals.after(1ms, :term)
   }
 }
 
@@ -268,25 +252,20 @@ test "by any way out, a plan is rescued to the first free name, and no other fil
   way: WayOut,
   occupants: Occupants,
 ) {
-  run_as_written()
-  Env.arguments = ["shoot/day.json"]
-  Fs.files["shoot/day.json"] = plan_file.encode(kitchen()).into_bytes()
+  open_kitchen("shoot/day.json")
   for index, occupant in occupants { occupy("shoot/day.json.unsaved-{index + 1}", occupant) }
 
-  Stdin.after(2s, "l")
-  leave_after(3s, way)
-  (code, before) = tasks.all(
-    () => main(),
-    () => {
-      _ = tasks.sleep(1s)
-      Fs.files["shoot/day.json"] = copy "shopping list".bytes
-      Fs.files
-    },
-  )
+  var expected = copy Fs.files
+  code = run_with(() => {
+    Fs.files["shoot/day.json"] = copy "shopping list".bytes
+    _ = press("l")
+    leave(way)
+  })
 
-  var desk = editor.Editor.new(kitchen()), expected = before
+  var desk = editor.Editor.new(kitchen())
   desk.apply(:add(:lamp))
   name = "shoot/day.json.unsaved-{(occupants.find(:nothing) else occupants.size) + 1}"
+  expected["shoot/day.json"] = copy "shopping list".bytes
   expected[name] = plan_file.encode(desk.layout).into_bytes()
   expect Fs.files == expected
   expect code == 1 and Stdout.out.contains(expected[name])
@@ -294,41 +273,39 @@ test "by any way out, a plan is rescued to the first free name, and no other fil
 }
 
 test "by any way out, a run whose last save succeeds leaves no other file" {
-  run_as_written()
+  way = each(WayOut.all)
   Fs.free_bytes = 0
-  Stdin.after(1s, "l")
-  leave_after(3200ms, each(WayOut.all))
-  _ = tasks.all(
-    () => main(),
-    () => {
-      _ = tasks.sleep(3100ms)
-      Fs.free_bytes = 1_000_000
-    },
-  )
+  _ = run_with(() => {
+    // This ends between two tries, so only the save on the way out can succeed.
+    expect press("l", wait: 2100ms).contains("Not saved")
+    Fs.free_bytes = 1_000_000
+    leave(way)
+  })
 
-  expect Stdout.out.contains("Not saved")
   expect Fs.files.keys() == ["plan.json"] and saved_names() == "Lamp 1"
 }
 
 test "looking without changing anything makes no file" {
-  run_as_written()
-  Stdin.after(5s, "q")
-  expect main() == 0 and not Fs.files.has("plan.json")
+  code = run_with(() => {
+    _ = press("", wait: 4s)
+    _ = press("q")
+  })
+
+  expect code == 0 and not Fs.files.has("plan.json")
 }
 
 test "a plan that can't be saved says so, and is printed at the end" {
-  run_as_written()
   Fs.free_bytes = 0
-  Stdin.after(1s, "l")
-  Stdin.after(3s, "q")
-  expect main() == 1
-  expect Stdout.out.contains("Not saved") and Stdout.out.contains(`"name": "Lamp 1"`)
-  expect Fs.files.is_empty()
+  code = run_with(() => {
+    expect press("l").contains("Not saved")
+    _ = press("q")
+  })
+
+  expect code == 1 and Stdout.out.contains(`"name": "Lamp 1"`) and Fs.files.is_empty()
   expect Log.lines.any(line => line.contains("It can't be written to a new file either"))
 }
 
 test "a file that isn't a valid plan is left alone" {
-  run_as_written()
   good = plan_file.encode(kitchen())
   bad = each(
     "",
@@ -339,8 +316,7 @@ test "a file that isn't a valid plan is left alone" {
     good.replace("299", "360"),
   )
   Fs.files["plan.json"] = copy bad.bytes
-  Stdin.after(1s, "pq")
-  expect main() == 1 and Fs.files["plan.json"] == bad.bytes
+  expect run_on("pq") == 1 and Fs.files["plan.json"] == bad.bytes
 }
 
 test "--cards prints the cards with no terminal, but not for a missing file" {
@@ -353,9 +329,7 @@ test "--cards prints the cards with no terminal, but not for a missing file" {
 }
 
 test "the cards can be printed from the screen, and the plan is still saved" {
-  run_as_written()
-  Stdin.after(1s, "pcvp")
-  expect main() == 0 and saved_names() == "Person 1, Camera 1"
+  expect run_on("pcvp") == 0 and saved_names() == "Person 1, Camera 1"
   expect Stdout.out.ends_with("{cards.all(Review.of(PlanFile.load("plan.json").saved))}\n")
 }
 
@@ -365,21 +339,6 @@ const escape = "\x1b"
 fn open_kitchen(name: Str = "kitchen.json") {
   Env.arguments = [name]
   Fs.files[name] = plan_file.encode(kitchen()).into_bytes()
-}
-
-// Runs the program while `crew` works it, and returns its exit code.
-fn run_with(crew: fn()) -> u8 {
-  run_as_written()
-  tasks.all(() => main(), () => crew()).0
-}
-
-// Types the keys with no pause, and returns what's on the screen a second later.
-fn press(typed: Str) -> Text {
-  Stdin.after(1ms, typed)
-  _ = tasks.sleep(1s)
-  var pane = tui.Pane.new(Terminal.columns, Terminal.rows, 0)
-  _ = pane.push(Stdout.out)
-  pane.frame(0).text()
 }
 
 // Returns what `--cards` prints for the plan that the last run opened.
@@ -423,7 +382,7 @@ test "the saved cards have the latest change, and saving them is no step of undo
 
 test "keys that follow s with no pause don't reach the saved cards" {
   open_kitchen()
-  expect run_with(() => _ = press("bvs{escape}uq")) == 0
+  expect run_on("bvs{escape}uq") == 0
   expect Fs.files["kitchen.txt"] == "{cards.all(Review.of(kitchen(:super_35)))}\n".bytes
 }
 
@@ -440,7 +399,7 @@ test "the screen names the cards' file with its folder" {
 }
 
 test "with no file named, an empty room's one card goes in plan.txt" {
-  expect run_with(() => _ = press("vsqq")) == 0 and Fs.files.keys() == ["plan.txt"]
+  expect run_on("vsqq") == 0 and Fs.files.keys() == ["plan.txt"]
   saved = Fs.files["plan.txt"].utf8_lossy()
   expect saved.count("┌") == 1 and saved.contains("Room, 5.00 m × 4.00 m")
 }
@@ -580,7 +539,7 @@ test "a note on the cards is replaced only by s twice running, with no change be
 
 test "another plan's cards are left alone, and the plan's own are replaced at once" {
   open_kitchen("day.1")
-  expect run_with(() => _ = press("bvsqq")) == 0
+  expect run_on("bvsqq") == 0
 
   open_kitchen("day.2")
   code = run_with(() => {
