@@ -105,7 +105,7 @@ test "cards that can't be saved say why, and can be saved later" {
   expect code == 0 and Fs.files["shoots/kitchen.txt"] == cards_as_printed()
 }
 
-test "neither notes nor the plan are replaced by cards, and planning goes on" {
+test "notes and the plan are refused however often s is pressed, and planning goes on" {
   Fs.files["kitchen.txt"] = copy "shopping list".bytes
   (plan_name, reason) = each(
     ("kitchen.json", "kitchen.txt holds something other than cards."),
@@ -114,7 +114,10 @@ test "neither notes nor the plan are replaced by cards, and planning goes on" {
   open_kitchen(plan_name)
   before = Fs.files
   code = run_with(() => {
-    expect press("vs").contains("Cards not saved: {reason}") and Fs.files == before
+    for typed in ["vs", "s", "s"] {
+      expect press(typed).contains("Cards not saved: {reason}") and Fs.files == before
+    }
+
     expect not press(down).contains("not saved")
     _ = press("{escape}lq")
   })
@@ -225,23 +228,6 @@ test "another plan's cards are left alone, and the plan's own are replaced at on
   expect Fs.files["day.txt"] == cards_as_printed()
 }
 
-test "a file that isn't cards, or is the plan, is refused however often s is pressed" {
-  Fs.files["kitchen.txt"] = copy "Call Ann".bytes
-  (plan_name, reason) = each(
-    ("kitchen.json", "kitchen.txt holds something other than cards."),
-    ("day.txt", "day.txt is the plan's own file."),
-  )
-  open_kitchen(plan_name)
-  before = Fs.files
-  _ = run_with(() => {
-    for typed in ["vs", "s", "s"] {
-      expect press(typed).contains("Cards not saved: {reason}") and Fs.files == before
-    }
-
-    _ = press("qq")
-  })
-}
-
 // What the crew does at the cards, or someone else does to their file.
 type CardsStep = save | other_key | next_sensor | put(Contents) | remove_file
 type Contents = cards_on(plan.Sensor) | with_note(Bool) | another_plans | shopping_list
@@ -272,7 +258,8 @@ fn Contents.bytes(self) -> List<u8> {
   }
 }
 
-// What the crew knows, in the ticket's words. `warned_of` is what the last key was refused for.
+// A model of what `s` may replace, as README.md gives it. It goes by what the crew knows: the
+// plan's sensor, what this run last saved, and in `warned_of` what the last key was refused for.
 data Crew { sensor: Size = 0, last_saved: Contents? = none, warned_of: Contents? = none }
 
 // Presses s, checks the screen, and returns what the file should now hold.
