@@ -25,7 +25,7 @@ pub fn blocker(items: [Item], shapes: Scene, shot: Shot, subject: Sighting) -> S
 fn at_own_middle(items: [Item], shapes: Scene, shot: Shot, subject: Sighting) -> Piece? {
   (camera, middle) = (items[shot.camera], items[subject.item].at)
   eye = camera.at.vector()
-  glass = subject.mirror.map(mirror => glass_of(items[mirror]))
+  glass = subject.mirror.map(mirror => scene.glass_of(items[mirror]).traced_edge().line())
   apparent = glass?.image_of(middle.vector()) else middle.vector()
   column = try Framing.new(camera.at, camera.heading, shot.optics).column_of(apparent)
 
@@ -39,7 +39,7 @@ fn at_own_middle(items: [Item], shapes: Scene, shot: Shot, subject: Sighting) ->
     }
 
     onward = rays.reflected(shapes, camera.at, aim, end.edge)
-    if is_between((try onward.barrier).edge, end.edge.image_of(eye), middle.vector()) {
+    if is_between((try onward.barrier).edge, end.edge.line().image_of(eye), middle.vector()) {
       return none
     }
 
@@ -50,11 +50,6 @@ fn at_own_middle(items: [Item], shapes: Scene, shot: Shot, subject: Sighting) ->
 
   span = Span { left: column, right: column }
   Piece { span, direct: leg.items, backdrop: end.surface, reflection }
-}
-
-fn glass_of(mirror: Item) -> Edge {
-  :mirror(length) = mirror.kind else panic("only a mirror reflects")
-  scene.glass(mirror, length)
 }
 
 // Whether the points are on opposite sides of the edge's line.

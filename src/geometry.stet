@@ -13,6 +13,9 @@ pub type Heading = Int where 0 <= it < 360
 
 pub type Vector = Vec2<F64>
 
+// A line that has no ends, and needn't pass through whole millimeters.
+pub data Line { through: Vector, along: Vector }
+
 // Lengths that differ by no more than this many millimeters are equal, but for floating point.
 pub const hair = 1e-7
 
@@ -61,10 +64,13 @@ pub fn Edge.crossing(self, other: Edge) -> Vector? {
   @from.vector() + (@to.vector() - @from.vector()).scale(F64(before) / F64(before - after))
 }
 
-// Returns where the point appears to be, if this edge is a mirror.
-pub fn Edge.image_of(self, point: Vector) -> Vector {
-  along = @to.vector() - @from.vector()
-  foot = @from.vector() + along.scale((point - @from.vector()).dot(along) / along.length_squared())
+pub fn Edge.line(self) -> Line {
+  Line { through: @from.vector(), along: @to.vector() - @from.vector() }
+}
+
+// Returns where the point appears to be, in a mirror on this line.
+pub fn Line.image_of(self, point: Vector) -> Vector {
+  foot = @through + @along.scale((point - @through).dot(@along) / @along.length_squared())
   foot + foot - point
 }
 

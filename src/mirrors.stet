@@ -13,7 +13,7 @@ pub fn buried(layout: Plan) -> List<Size> {
   for index, item in layout.items {
     if item.kind is :mirror(_)
         and Panel.of(item) is some(glass)
-        and (glass.ends().any(end => is_beyond(layout.room, end)) or crosses(glass, walls)) {
+        and (glass.true_ends().any(end => is_beyond(layout.room, end)) or crosses(glass, walls)) {
       found.push(index)
     }
   }
@@ -36,11 +36,11 @@ fn crosses(glass: Panel, walls: [Panel]) -> Bool {
 
 // Returns none unless the glass goes on past the wall on both sides.
 fn contact(glass: Panel, wall: Panel) -> Contact? {
-  [left, right] = glass.ends()
+  [left, right] = glass.true_ends()
   (before, after) = (wall.height_of(left), wall.height_of(right))
   if min(before, after) >= -hair or max(before, after) <= hair { return none }
 
-  [start, end] = wall.ends()
+  [start, end] = wall.true_ends()
   (first, second) = (glass.height_of(start), glass.height_of(end))
   (back, front) = (min(first, second), max(first, second))
   if back > hair or front < -hair { return none }

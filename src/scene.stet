@@ -1,6 +1,5 @@
 // The shapes that a plan's items have on the floor.
-import vectors { vec2 }
-import ./geometry { Edge, Point, Vector, direction, sweep, turned }
+import ./geometry { Edge, Line, Point, Vector, direction, sweep, turned }
 import ./plan { Item, Kind, Plan, Room }
 
 // The glass is this far in front of a mirror's place, so one that's put on a wall hangs clear of
@@ -18,29 +17,42 @@ pub data Body { item: Size, outline: List<Edge> }
 
 pub data Scene { room: Room, barriers: List<Barrier>, bodies: List<Body> }
 
-// A wall or a mirror's glass just where it is. A Barrier's ends are rounded to millimeters, which
-// suits tracing but not measuring. `facing` has a length of 1.
-pub type Panel { middle: Vector, facing: Vector, half_length: F64 }
+// A wall or a mirror's glass, just where it is. It's `ahead` of its item's place, and `half` runs
+// from its middle to the end on the item's own right. `facing` has a length of 1.
+pub type Panel { place: Point, facing: Vector, ahead: Vector, half: Vector }
 
 pub fn Panel.of(item: Item) -> Panel? {
-  :wall(length) | :mirror(length) = item.kind else return none
-  ahead = if item.kind is :mirror(_) { mirror_thickness } else { 0.0 }
+  match item.kind {
+    :wall(length) => Panel.new(item, length, 0.0)
+    :mirror(length) => Panel.new(item, length, mirror_thickness)
+    :speaker | :bystander | :camera(_) | :lamp | :stand => none
+  }
+}
+
+pub fn glass_of(mirror: Item) -> Panel { Panel.of(mirror) else panic("a mirror has glass") }
+
+fn Panel.new(item: Item, length: Int, ahead: F64) -> Panel {
   facing = direction(item.heading)
-  Panel { middle: item.at.vector() + facing.scale(ahead), facing, half_length: F64(length) / 2.0 }
+  half = direction(turned(item.heading, 90)).scale(F64(length) / 2.0)
+  Panel { place: item.at, facing, ahead: facing.scale(ahead), half }
 }
 
-pub fn Panel.ends(self) -> [Vector; 2] {
-  half = vec2(-@facing.y, @facing.x).scale(@half_length)
-  [@middle - half, @middle + half]
+// Rays are exact, so the edge that they meet has its ends rounded to millimeters. Whatever has to
+// agree with the picture goes by this too: gazes, angles, and who's in front of whom.
+pub fn Panel.traced_edge(self) -> Edge {
+  Edge { from: @place.offset(@ahead - @half), to: @place.offset(@ahead + @half) }
 }
 
-// How far the point is in front of the panel's line. It's negative if the point is behind.
-pub fn Panel.height_of(self, point: Vector) -> F64 { (point - @middle).dot(@facing) }
+// Rounding turns an edge a little, which can change a distance by a centimeter, or hide an end
+// that's just inside a wall. So whatever a tape measure could check goes by the true line and ends.
+pub fn Panel.true_line(self) -> Line { Line { through: @middle(), along: @half } }
 
-// Returns where the point appears to be, if this is a mirror.
-pub fn Panel.image_of(self, point: Vector) -> Vector {
-  point - @facing.scale(2.0 * @height_of(point))
-}
+pub fn Panel.true_ends(self) -> [Vector; 2] { [@middle() - @half, @middle() + @half] }
+
+// How far the point is in front of the true line. It's negative if the point is behind.
+pub fn Panel.height_of(self, point: Vector) -> F64 { (point - @middle()).dot(@facing) }
+
+fn Panel.middle(self) -> Vector { @place.vector() + @ahead }
 
 pub table radius(kind: Kind) -> Int? {
   :speaker or :bystander => 220
@@ -66,10 +78,13 @@ pub fn Scene.of(layout: Plan) -> Scene {
 
   var walls = outer_walls(layout.room), mirrors = List<Barrier>(), bodies = List<Body>()
   for index, item in layout.items {
-    if item.kind is :wall(length) {
-      walls.push(Barrier { surface: :wall(index), edge: face(item, length, 0.0) })
-    } else if item.kind is :mirror(length) {
-      mirrors.push(Barrier { surface: :mirror(index), edge: glass(item, length) })
+    if Panel.of(item) is some(panel) {
+      edge = panel.traced_edge()
+      if item.kind is :mirror(_) {
+        mirrors.push(Barrier { surface: :mirror(index), edge })
+      } else {
+        walls.push(Barrier { surface: :wall(index), edge })
+      }
     } else if radius(item.kind) is some(size) {
       bodies.push(Body { item: index, outline: octagon(item.at, size) })
     }
@@ -93,10 +108,10 @@ spec fn is_barrier_of(layout: Plan, barrier: Barrier) -> Bool {
     :outer_wall => outer_walls(layout.room).has(barrier)
     :wall(index) => layout.items.get(index) is some(item)
       and item.kind is :wall(length)
-      and barrier.edge == face(item, length, 0.0)
+      and barrier.edge == Panel.new(item, length, 0.0).traced_edge()
     :mirror(index) => layout.items.get(index) is some(item)
       and item.kind is :mirror(length)
-      and barrier.edge == glass(item, length)
+      and barrier.edge == Panel.new(item, length, mirror_thickness).traced_edge()
   }
 }
 
@@ -130,15 +145,6 @@ fn outer_walls(room: Room) -> List<Barrier> {
   polygon(corners).map(edge => Barrier { surface: :outer_wall, edge })
 }
 
-pub fn glass(mirror: Item, length: Int) -> Edge { face(mirror, length, mirror_thickness) }
-
-// The edge runs from the item's own left to its right.
-fn face(item: Item, length: Int, ahead: F64) -> Edge {
-  middle = direction(item.heading).scale(ahead)
-  half = direction(turned(item.heading, 90)).scale(F64(length) / 2.0)
-  Edge { from: item.at.offset(middle - half), to: item.at.offset(middle + half) }
-}
-
 fn octagon(middle: Point, size: Int) -> List<Edge> {
   polygon(List.filled_by(8, i => middle.offset(direction(i * 45).scale(F64(size)))))
 }
@@ -150,7 +156,7 @@ fn polygon(corners: [Point]) -> List<Edge> {
 test "rounding its ends turns even the smallest mirror by less than half a degree" {
   heading = each(0..360)
   mirror = Item { name: "Hand", kind: :mirror(200), at: Point { x: 0, y: 0 }, heading }
-  edge = glass(mirror, 200)
+  edge = glass_of(mirror).traced_edge()
   skew = (edge.to.vector() - edge.from.vector()).dot(direction(heading)) / 200.0
   expect skew.abs().to_degrees() < 0.5
 }

@@ -63,8 +63,8 @@ pub fn Shot.mirrors_showing(self, item: Size) -> List<Size> {
 // Returns the vector to the item from the camera, or for a reflection from the camera's image.
 pub fn Shot.sight_line(self, items: [Item], seen: Sighting) -> Vector {
   var eye = items[@camera].at.vector()
-  if seen.mirror is some(mirror) and items[mirror].kind is :mirror(length) {
-    eye = scene.glass(items[mirror], length).image_of(eye)
+  if seen.mirror is some(mirror) {
+    eye = scene.glass_of(items[mirror]).traced_edge().line().image_of(eye)
   }
 
   items[seen.item].at.vector() - eye
@@ -139,8 +139,9 @@ fn spans_between(shapes: Scene, frame: Framing, landmarks: [Vector]) -> List<Spa
   columns.append(landmarks.filter_map(point => frame.column_of(point)))
   for barrier in shapes.barriers {
     if barrier.mirror_facing(frame.eye) is none { continue }
+    glass = barrier.edge.line()
     for point in landmarks {
-      image = barrier.edge.image_of(point)
+      image = glass.image_of(point)
       if is_toward(frame.eye, barrier.edge, image) and frame.column_of(image) is some(column) {
         columns.push(column)
       }

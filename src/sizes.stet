@@ -1,7 +1,7 @@
 // How tightly a shot frames a subject. A plan has no heights, so this goes by width alone.
 import ./geometry { Point, centimeters, hair, rounded }
 import ./plan { Item, Optics }
-import ./scene { Panel }
+import ./scene
 import ./shots { Shot, Sighting }
 
 pub table ShotSize | words: Str         | mark: Str {
@@ -30,8 +30,8 @@ pub fn measure(items: [Item], shot: Shot, seen: Sighting) -> Measure {
 fn whole_millimeters(items: [Item], eye: Point, seen: Sighting) -> Size {
   at = items[seen.item].at
   if seen.mirror is some(mirror) {
-    glass = Panel.of(items[mirror]) else panic("a mirror has glass")
-    return rounded(((glass.image_of(at.vector()) - eye.vector()).length() + hair).floor())
+    image = scene.glass_of(items[mirror]).true_line().image_of(at.vector())
+    return rounded(((image - eye.vector()).length() + hair).floor())
   }
 
   (east, south) = (at.x - eye.x, at.y - eye.y)
