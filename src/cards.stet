@@ -65,7 +65,7 @@ fn camera_card(found: Review, shot: Shot) -> Text {
   lines += section("Subjects, left to right", shot.subjects.map(seen => subject(items, shot, seen)))
   lines += section(
     "Equipment in the shot",
-    shot.equipment.map(seen => wording.sighting(items, seen)),
+    shot.equipment.map(seen => wording.name_as_seen(items, seen.glimpse())),
   )
 
   own_cuts =
@@ -83,7 +83,7 @@ fn camera_card(found: Review, shot: Shot) -> Text {
 fn subject(items: [Item], shot: Shot, seen: shots.Sighting) -> Text {
   measure = sizes.measure(items, shot, seen)
   [
-    wording.sighting(items, seen),
+    wording.name_as_seen(items, seen.glimpse()),
     "{meters(measure.distance * 10)} away",
     shot.gaze(items, seen).words,
     "{measure.size().words} ({meters(measure.width * 10)} across)",

@@ -1,72 +1,57 @@
 // Who's in front of whom in a shot.
-import ./framing { Framing, Span }
-import ./geometry { Edge, Vector, rounded }
+import ./framing { Framing }
+import ./geometry { rounded }
 import ./plan { Item }
-import ./rays { Aim }
+import ./rays { Aim, Reflection }
 import ./scene { Scene }
-import ./shots { Piece, Reflection, Shot, Sighting }
+import ./shots { Glimpse, Shot, Sighting }
 
 // Returns the foremost of the people who cover the subject's middle. If that isn't in the picture,
 // it goes by the middle of what shows. It may be the reflection of someone who's listed elsewhere.
-pub fn blocker(items: [Item], shapes: Scene, shot: Shot, subject: Sighting) -> Sighting? {
-  piece = at_own_middle(items, shapes, shot, subject) else at_visible_middle(shot, subject)
-  var there = piece.direct.map(item => Sighting { item, mirror: none, span: piece.span })
-  if piece.reflection is some(image) {
-    there.append(image.items.map(item => Sighting { item, mirror: image.mirror, span: piece.span }))
-  }
-
-  there.retain(seen => items[seen.item].kind.is_person())
-  foremost = try there.min_by(seen => depth(items, shot, seen))
-  if depth(items, shot, foremost) < depth(items, shot, subject) { foremost } else { none }
+pub fn blocker(items: [Item], shapes: Scene, shot: Shot, subject: Sighting) -> Glimpse? {
+  there = at_own_middle(items, shapes, shot, subject) else at_visible_middle(shot, subject)
+  people = there.filter(seen => items[seen.item].kind.is_person())
+  foremost = try people.min_by(seen => depth(items, shot, seen))
+  if depth(items, shot, foremost) < depth(items, shot, subject.glimpse()) { foremost } else { none }
 }
 
 // Returns what's on the line of sight to the subject's middle, or none if the frame, a wall or the
 // mirror's edge cuts that off. It traces that very line, so the lens has no say in what's found.
-fn at_own_middle(items: [Item], shapes: Scene, shot: Shot, subject: Sighting) -> Piece? {
-  (camera, middle) = (items[shot.camera], items[subject.item].at)
-  eye = camera.at.vector()
-  glass = subject.mirror.map(mirror => scene.glass_of(items[mirror]).traced_edge().line())
-  apparent = glass?.image_of(middle.vector()) else middle.vector()
-  column = try Framing.new(camera.at, camera.heading, shot.optics).column_of(apparent)
+fn at_own_middle(items: [Item], shapes: Scene, shot: Shot, subject: Sighting) -> List<Glimpse>? {
+  aim = try aim_at_middle(items, shot, subject)
+  sight = rays.look(shapes, items[shot.camera].at, aim, follows_mirror: subject.mirror is not none)
+  if not sight.gets_to(items[subject.item].at, subject.mirror) { return none }
+  glimpses(sight.direct.items, sight.reflection())
+}
 
-  aim = Aim.along(apparent - eye)
-  leg = rays.direct(shapes, camera.at, aim)
-  end = try leg.barrier
-  var reflection: Reflection? = none
+// Returns none if the middle is out of frame.
+fn aim_at_middle(items: [Item], shot: Shot, subject: Sighting) -> Aim? {
+  var middle = items[subject.item].at.vector()
   if subject.mirror is some(mirror) {
-    if end.mirror_facing(camera.at) != mirror or end.edge.separates(camera.at, middle) {
-      return none
-    }
-
-    onward = rays.reflected(shapes, camera.at, aim, end.edge)
-    if is_between((try onward.barrier).edge, end.edge.line().image_of(eye), middle.vector()) {
-      return none
-    }
-
-    reflection = Reflection { mirror, items: onward.items }
-  } else if end.edge.separates(camera.at, middle) {
-    return none
+    middle = scene.glass_of(items[mirror]).traced_edge().line().image_of(middle)
   }
 
-  span = Span { left: column, right: column }
-  Piece { span, direct: leg.items, backdrop: end.surface, reflection }
+  camera = items[shot.camera]
+  _ = try Framing.new(camera.at, camera.heading, shot.optics).column_of(middle)
+  Aim.along(middle - camera.at.vector())
 }
 
-// Whether the points are on opposite sides of the edge's line.
-fn is_between(edge: Edge, point: Vector, other: Vector) -> Bool {
-  along = edge.to.vector() - edge.from.vector()
-  along.cross(point - edge.from.vector()) * along.cross(other - edge.from.vector()) < 0.0
-}
-
-// Returns the piece at the middle of what shows, or if a wall hides that, the nearest that shows.
-fn at_visible_middle(shot: Shot, subject: Sighting) -> Piece {
+// Returns what's at the middle of what shows, or if a wall hides that, at the nearest that shows.
+fn at_visible_middle(shot: Shot, subject: Sighting) -> List<Glimpse> {
   middle = (subject.span.left + subject.span.right) / 2
   showing = shot.pieces.filter(piece => piece.shows(subject))
-  showing.min_by(next => max(next.span.left - middle, middle - next.span.right))
+  nearest = showing.min_by(next => max(next.span.left - middle, middle - next.span.right))
     else panic("a subject is in the picture")
+  glimpses(nearest.direct, nearest.reflection)
+}
+
+fn glimpses(direct: [Size], reflection: Reflection?) -> List<Glimpse> {
+  near = direct.map(item => Glimpse { item, mirror: none })
+  image = reflection else return near
+  near + image.items.map(item => Glimpse { item, mirror: image.mirror })
 }
 
 // Whatever is on this side of a mirror is in front of all that's in it.
-fn depth(items: [Item], shot: Shot, seen: Sighting) -> (Bool, Int) {
+fn depth(items: [Item], shot: Shot, seen: Glimpse) -> (Bool, Int) {
   (seen.mirror is not none, rounded(shot.sight_line(items, seen).length()))
 }

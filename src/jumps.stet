@@ -58,7 +58,8 @@ fn are_alike(width: Size, other: Size) -> Bool { 2 * max(width, other) < 3 * min
 // The angle between the cameras as the speaker sees them, rounded down. In a mirror, the speaker
 // sees the cameras' images at the same angle as the speaker's image sees the cameras.
 fn degrees_apart(items: [Item], shot: Shot, seen: Sighting, other: Shot, again: Sighting) -> Int {
-  (sight, other_sight) = (shot.sight_line(items, seen), other.sight_line(items, again))
+  sight = shot.sight_line(items, seen.glimpse())
+  other_sight = other.sight_line(items, again.glimpse())
   rounded(sight.cross(other_sight).abs().atan2(sight.dot(other_sight)).to_degrees().floor())
 }
 

@@ -121,13 +121,7 @@ spec fn is_bounce(ray: Ray, mirror: Edge, onward: Ray) -> Bool {
 }
 
 // These are exactly the items that the line of sight finds once it has bounced off the mirror.
-pub spec fn are_reflected(
-  shapes: Scene,
-  eye: Point,
-  aim: Aim,
-  mirror: Edge,
-  items: [Size],
-) -> Bool {
+spec fn are_reflected(shapes: Scene, eye: Point, aim: Aim, mirror: Edge, items: [Size]) -> Bool {
   opaque
   any onward: Ray {
     is_bounce(line_of_sight(eye, aim), mirror, onward)
@@ -136,4 +130,22 @@ pub spec fn are_reflected(
 }
 
 // The eye is on the side that reflects.
-pub spec fn is_in_front(eye: Point, mirror: Edge) -> Bool { turn(mirror.from, mirror.to, eye) < 0 }
+spec fn is_in_front(eye: Point, mirror: Edge) -> Bool { turn(mirror.from, mirror.to, eye) < 0 }
+
+// There's a reflection exactly if the line of sight ends on the front of a mirror, and it names
+// that mirror.
+pub spec fn is_true_reflection(
+  shapes: Scene,
+  eye: Point,
+  aim: Aim,
+  end: Barrier?,
+  reflection: Reflection?,
+) -> Bool {
+  if end is some(glass) and glass.surface is :mirror(mirror) and is_in_front(eye, glass.edge) {
+    reflection is some(image)
+      and image.mirror == mirror
+      and are_reflected(shapes, eye, aim, glass.edge, image.items)
+  } else {
+    reflection is none
+  }
+}

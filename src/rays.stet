@@ -1,6 +1,6 @@
 // Follows one line of sight through a scene. The arithmetic is exact, so that no rounding lets a
 // ray through a wall or through the joint of two.
-import ./geometry { Edge, Point, Vector, rounded }
+import ./geometry { Edge, Point, Vector, rounded, sweep }
 import ./plan { Room }
 import ./scene { Barrier, Body, Scene }
 
@@ -28,7 +28,14 @@ data Stop { barrier: Barrier, reach: Reach }
 
 // The items that a ray passes through, and the barrier that ends it. There are neither if it starts
 // on an outer wall, and doesn't go into the room.
-pub data Leg { items: List<Size>, barrier: Barrier? }
+pub type Leg { pub readonly items: List<Size>, pub readonly barrier: Barrier?, ray: Ray }
+
+// A whole line of sight. It has a second leg if the first ends on the front of a mirror.
+pub type Sight { pub readonly direct: Leg, bounce: Bounce? }
+
+data Bounce { mirror: Size, leg: Leg }
+
+pub data Reflection { mirror: Size, items: List<Size> }
 
 // Positive if the path through the three points bends to the right.
 spec fn turn(a: Point, b: Point, c: Point) -> Int {
@@ -63,6 +70,47 @@ pub spec fn is_exposed(shapes: Scene, eye: Point, item: Size) -> Bool {
   }
 }
 
+// A caller that has no use for the second leg can save tracing it.
+pub fn look(shapes: Scene, eye: Point, aim: Aim, follows_mirror: Bool = true) -> Sight {
+  claim every item in result.direct.items { is_exposed(shapes, eye, item) }
+  claim every item: Size {
+    result.direct.items.has(item) == sees(shapes, eye, aim, item)
+  }
+
+  claim sight_ends_on(shapes, eye, aim, result.direct.barrier)
+  claim if follows_mirror {
+    is_true_reflection(shapes, eye, aim, result.direct.barrier, result.reflection())
+  }
+
+  leg = direct(shapes, eye, aim)
+  var bounce: Bounce? = none
+  if follows_mirror and leg.barrier is some(end) and end.mirror_facing(eye) is some(mirror) {
+    bounce = Bounce { mirror, leg: reflected(shapes, eye, aim, end.edge) }
+  }
+
+  Sight { direct: leg, bounce }
+}
+
+pub fn Sight.reflection(take self) -> Reflection? {
+  bounce = try take @bounce
+  Reflection { mirror: bounce.mirror, items: take bounce.leg.items }
+}
+
+// Whether it gets as far as the point that it was aimed at, directly or else by way of `mirror`.
+// The first leg counts either way, since a point that's behind the glass isn't reflected.
+pub fn Sight.gets_to(self, point: Point, mirror: Size?) -> Bool {
+  if not @direct.gets_to(point) { return false }
+  mirror is none
+    or @bounce is some(bounce) and bounce.mirror == mirror and bounce.leg.gets_to(point)
+}
+
+// Whether the point is on this side of the barrier that ends the leg, or right on it.
+fn Leg.gets_to(self, point: Point) -> Bool {
+  edge = @barrier?.edge else return false
+  far_side = cross(edge.to.x - edge.from.x, edge.to.y - edge.from.y, @ray.dx, @ray.dy)
+  sweep(edge.from, edge.to, point).sign() != far_side.sign()
+}
+
 pub fn direct(shapes: Scene, eye: Point, aim: Aim) -> Leg {
   require shapes.room.holds(eye)
 
@@ -73,10 +121,11 @@ pub fn direct(shapes: Scene, eye: Point, aim: Aim) -> Leg {
   claim every item: Size { result.items.has(item) == sees(shapes, eye, aim, item) }
   claim sight_ends_on(shapes, eye, aim, result.barrier)
 
-  // A wall that the eye is on can't stop a ray, which would go round the ends of the inner walls.
-  if not points_inward(shapes.room, eye, aim) { return Leg { items: [], barrier: none } }
-
   ray = Ray.new(eye, aim)
+
+  // A wall that the eye is on can't stop a ray, which would go round the ends of the inner walls.
+  if not points_inward(shapes.room, eye, aim) { return Leg { items: [], barrier: none, ray } }
+
   prove every body in shapes.bodies {
     if reaches(ray, body, shapes.barriers) { not is_hidden(eye, body, shapes.barriers) }
   } by {
@@ -97,7 +146,7 @@ fn points_inward(room: Room, eye: Point, aim: Aim) -> Bool {
 }
 
 // Follows the same line of sight onward from `mirror`, which is where `direct` said that it ends.
-pub fn reflected(shapes: Scene, eye: Point, aim: Aim, mirror: Edge) -> Leg {
+fn reflected(shapes: Scene, eye: Point, aim: Aim, mirror: Edge) -> Leg {
   claim are_reflected(shapes, eye, aim, mirror, result.items)
 
   start = Ray.new(eye, aim).reach_of(mirror) else panic("the ray reaches the mirror")
@@ -138,7 +187,7 @@ fn Ray.follow(self, shapes: Scene) -> Leg {
     if @passes_through(body, stop?.reach) { items.push(body.item) }
   }
 
-  Leg { items, barrier: stop?.barrier }
+  Leg { items, barrier: stop?.barrier, ray: self }
 }
 
 fn Ray.first_stop(self, barriers: [Barrier]) -> Stop? {

@@ -45,3 +45,15 @@ test "a mirror that's put on a wall hangs on the side that it faces" {
   expect looking_north([wall, item("Glass", :mirror(600), 2500, 3000, 0)]).barrier?.surface
     == :wall(0)
 }
+
+test "a line of sight gets as far as the barrier that ends each leg, and no further" {
+  shapes = Scene.of(plan_of([
+    item("Glass", :mirror(1000), 2500, 990, 180),
+    item("Wall", :wall(1000), 2500, 3500, each(0, 180)),
+  ]))
+  sight = look(shapes, Point { x: 2500, y: 3000 }, Aim { x: 0, y: -1 })
+  places = [999, 1000, 3500, 3501].map(y => Point { x: 2500, y })
+  expect places[..2].map(place => sight.gets_to(place, none)) == [false, true]
+  expect places.map(place => sight.gets_to(place, 0)) == [false, true, true, false]
+  expect not sight.gets_to(places[1], 1)
+}

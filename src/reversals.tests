@@ -8,7 +8,7 @@ fn compared(layout: plan.Plan) -> (List<Text>, Text, Text) {
   (items, taken) = (layout.items, shots.all(layout))
   listed = taken.map(shot => {
     shot.subjects
-      .map(seen => "{wording.sighting(items, seen)} {shot.gaze(items, seen).mark}")
+      .map(seen => "{wording.name_as_seen(items, seen.glimpse())} {shot.gaze(items, seen).mark}")
       .join(", ")
   })
 

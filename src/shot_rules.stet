@@ -47,26 +47,8 @@ spec fn is_true_piece(shapes: Scene, camera: Size, eye: Point, aim: Aim, piece: 
     and any end: Barrier? {
       rays.sight_ends_on(shapes, eye, aim, end)
         and piece.backdrop == end?.surface
-        and is_true_reflection(shapes, eye, aim, end, piece.reflection)
+        and rays.is_true_reflection(shapes, eye, aim, end, piece.reflection)
     }
-}
-
-// There's a reflection exactly if the line of sight ends on the front of a mirror, and it names
-// that mirror.
-spec fn is_true_reflection(
-  shapes: Scene,
-  eye: Point,
-  aim: Aim,
-  end: Barrier?,
-  reflection: Reflection?,
-) -> Bool {
-  if end is some(glass) and glass.surface is :mirror(mirror) and rays.is_in_front(eye, glass.edge) {
-    reflection is some(image)
-      and image.mirror == mirror
-      and rays.are_reflected(shapes, eye, aim, glass.edge, image.items)
-  } else {
-    reflection is none
-  }
 }
 
 // Nothing that's listed as in direct view is wholly behind a wall.

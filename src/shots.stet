@@ -5,7 +5,7 @@
 import ./framing { Column, Framing, Span, frame_width }
 import ./geometry { Edge, Point, Vector }
 import ./plan { Item, Optics, Plan }
-import ./rays { Aim }
+import ./rays { Aim, Reflection }
 import ./scene { Barrier, Scene, Surface }
 
 part shot_rules
@@ -13,11 +13,14 @@ part shot_rules
 // A piece of the picture, the items in it, and what's behind them.
 pub data Piece { span: Span, direct: List<Size>, backdrop: Surface?, reflection: Reflection? }
 
-pub data Reflection { mirror: Size, items: List<Size> }
+// An item as one line of sight meets it, directly or in one mirror.
+pub data Glimpse { item: Size, mirror: Size? }
 
-// An item in the picture, seen directly or in one mirror. `span` runs from its leftmost visible
-// point to its rightmost.
+// All that the picture has of an item, directly or in one mirror. `span` runs from its leftmost
+// visible point to its rightmost.
 pub data Sighting { item: Size, mirror: Size?, span: Span }
+
+pub fn Sighting.glimpse(self) -> Glimpse { Glimpse { item: @item, mirror: @mirror } }
 
 // Each list runs from left to right. `camera` and the items are indexes into the plan's items.
 pub data Shot {
@@ -61,7 +64,7 @@ pub fn Shot.mirrors_showing(self, item: Size) -> List<Size> {
 }
 
 // Returns the vector to the item from the camera, or for a reflection from the camera's image.
-pub fn Shot.sight_line(self, items: [Item], seen: Sighting) -> Vector {
+pub fn Shot.sight_line(self, items: [Item], seen: Glimpse) -> Vector {
   var eye = items[@camera].at.vector()
   if seen.mirror is some(mirror) {
     eye = scene.glass_of(items[mirror]).traced_edge().line().image_of(eye)
@@ -71,7 +74,8 @@ pub fn Shot.sight_line(self, items: [Item], seen: Sighting) -> Vector {
 }
 
 pub fn Shot.gaze(self, items: [Item], seen: Sighting) -> Gaze {
-  (sight, facing) = (@sight_line(items, seen), geometry.direction(items[seen.item].heading))
+  sight = @sight_line(items, seen.glimpse())
+  facing = geometry.direction(items[seen.item].heading)
   if sight.length_squared() == 0.0 { return :away }
 
   degrees = sight.cross(facing).atan2(sight.dot(facing)).to_degrees()
@@ -166,23 +170,14 @@ fn piece_at(shapes: Scene, camera: Size, frame: Framing, span: Span) -> Piece {
   claim result.span == span
   claim is_true_piece(shapes, camera, frame.eye, frame.aim(span), result)
 
-  aim = frame.aim(span)
-  leg = rays.direct(shapes, frame.eye, aim)
+  sight = rays.look(shapes, frame.eye, frame.aim(span))
   Piece {
     span,
     // A camera sees itself only in a mirror.
-    direct: leg.items.filter(item => item != camera),
-    backdrop: leg.barrier?.surface,
-    reflection: reflection_in(shapes, frame.eye, aim, leg.barrier),
+    direct: sight.direct.items.filter(item => item != camera),
+    backdrop: sight.direct.barrier?.surface,
+    reflection: sight.reflection(),
   }
-}
-
-fn reflection_in(shapes: Scene, eye: Point, aim: Aim, backdrop: Barrier?) -> Reflection? {
-  claim is_true_reflection(shapes, eye, aim, backdrop, result)
-
-  barrier = try backdrop
-  mirror = try barrier.mirror_facing(eye)
-  Reflection { mirror, items: rays.reflected(shapes, eye, aim, barrier.edge).items }
 }
 
 fn subjects(items: [Item], pieces: [Piece]) -> List<Sighting> {

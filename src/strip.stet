@@ -47,7 +47,7 @@ fn draw_row(
   // The furthest is painted first, so that nearer ones cover it.
   var cells = List<Sighting?>()
   cells.grow_to(width, none)
-  for seen in found.sorted_by(seen => -shot.sight_line(items, seen).length()) {
+  for seen in found.sorted_by(seen => -shot.sight_line(items, seen.glimpse()).length()) {
     for piece in shot.pieces {
       if piece.shows(seen) { paint(edit cells, piece.span, seen) }
     }

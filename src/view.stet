@@ -95,13 +95,13 @@ fn shot_entry(found: Review, shot: Shot, is_selected: Bool) {
 
   subjects = shot.subjects.map(seen => {
     size = sizes.measure(items, shot, seen).size()
-    "{wording.sighting(items, seen)} {shot.gaze(items, seen).mark} {size.mark}"
+    "{wording.name_as_seen(items, seen.glimpse())} {shot.gaze(items, seen).mark} {size.mark}"
   })
 
   ui.column(padding: (1, 0), () => {
     ui.text(if subjects.is_empty() { "Nobody is in the shot." } else { subjects.join(", ") })
     if not shot.equipment.is_empty() {
-      gear = shot.equipment.map(seen => wording.sighting(items, seen))
+      gear = shot.equipment.map(seen => wording.name_as_seen(items, seen.glimpse()))
       ui.text("Gear: {gear.join(", ")}", Style { color: :yellow })
     }
 

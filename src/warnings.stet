@@ -38,7 +38,9 @@ pub fn about(items: [Item], shapes: Scene, stuck: [Overlap], shot: Shot) -> List
   var found = List<Text>()
   for far in shot.subjects {
     near = covering.blocker(items, shapes, shot, far) else continue
-    found.push("{wording.sighting(items, near)} is in front of {wording.sighting(items, far)}.")
+    found.push(
+      "{wording.name_as_seen(items, near)} is in front of {wording.name_as_seen(items, far.glimpse())}."
+    )
   }
 
   shown = shot.subjects + shot.equipment

@@ -3,7 +3,7 @@ import ./cuts { Cut }
 import ./geometry { Heading }
 import ./framing { field_of_view }
 import ./plan { Item, Kind, Optics, Room }
-import ./shots { Sighting }
+import ./shots { Glimpse }
 
 const compass_points = ["N", "NE", "E", "SE", "S", "SW", "W", "NW"]
 
@@ -45,7 +45,7 @@ pub fn place(item: Item) -> Text { "{meters(item.at.x)} east, {meters(item.at.y)
 pub fn title(item: Item) -> Text { "{item.name}: {kind(item.kind)}" }
 pub fn mark(item: Item) -> Text { "{place(item)} · facing {bearing(item.heading)}" }
 
-pub fn sighting(items: [Item], seen: Sighting) -> Text {
+pub fn name_as_seen(items: [Item], seen: Glimpse) -> Text {
   mirror = seen.mirror else return items[seen.item].name
   "{items[seen.item].name} in {items[mirror].name}"
 }
