@@ -275,7 +275,7 @@ fn true_panel(item: Item) -> Segment? {
 
 // Whether someone who ran a finger along the mirror's glass would leave the room, or meet a wall
 // anywhere but at the end of one or the other.
-pub fn Model.is_buried(self, mirror: Size) -> Bool {
+pub fn Model.pokes_through_wall(self, mirror: Size) -> Bool {
   glass = true_panel(@items[mirror]) else panic("it's a mirror")
   for end in [glass.from, glass.to] {
     if min(end.x, end.y) < -tie or max(end.x - @size.x, end.y - @size.y) > tie { return true }

@@ -1,18 +1,17 @@
 // Everything that's worked out from a plan.
 import ./cuts { Cut }
-import ./mirrors
 import ./plan { Plan }
+import ./poking { Poking }
 import ./scene { Scene }
 import ./shots { Shot }
-import ./warnings { Overlap }
+import ./warnings
 
 pub type Review {
   pub readonly layout: Plan,
   pub readonly shots: List<Shot>,
   pub readonly cuts: List<Cut>,
   shapes: Scene,
-  overlaps: List<Overlap>,
-  buried_mirrors: List<Size>,
+  pokes: Poking,
 }
 
 pub fn Review.of(layout: Plan) -> Review {
@@ -35,14 +34,11 @@ pub fn Review.of(layout: Plan) -> Review {
     layout,
     cuts: cuts.all(layout.items, taken).sorted_by(cut => Int(cut.verdict())),
     shots: taken,
-    overlaps: warnings.overlaps(shapes),
+    pokes: Poking.of(layout, shapes),
     shapes,
-    buried_mirrors: mirrors.buried(layout),
   }
 }
 
 pub fn Review.warnings_for(self, shot: Shot) -> List<Text> {
-  // Any shot might show more in such a mirror, once it stands clear of the wall.
-  @buried_mirrors.map(mirror => "{@layout.items[mirror].name} pokes through a wall.")
-    + warnings.about(@layout.items, @shapes, @overlaps, shot)
+  warnings.about(@layout.items, @shapes, @pokes, shot)
 }

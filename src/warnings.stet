@@ -1,62 +1,43 @@
-// What a shot's lists leave unexplained.
+// A shot's warnings, which say what its lists leave unexplained.
 import ./covering
-import ./geometry { Edge, sweep }
 import ./plan { Item }
-import ./scene { Body, Scene }
+import ./poking { Poking }
+import ./scene { Scene }
 import ./shots { Shot }
 import ./wording
 
-// Both are indexes into the plan's items.
-pub data Overlap { item: Size, barrier: Size }
-
-// Returns whatever stands in a wall or a mirror. Its middle may look hidden on the sketch, but part
-// of it is on the other side.
-pub fn overlaps(shapes: Scene) -> List<Overlap> {
-  var found = List<Overlap>()
-  for next in shapes.barriers {
-    if next.surface is :wall(barrier) | :mirror(barrier) {
-      for body in shapes.bodies {
-        if is_cut(body, next.edge) { found.push(Overlap { item: body.item, barrier }) }
-      }
-    }
-  }
-
-  found
+// Returns them all, in the order in which the screen and the cards give them.
+pub fn about(items: [Item], shapes: Scene, pokes: Poking, shot: Shot) -> List<Text> {
+  about_poking_mirrors(items, pokes)
+    + about_covering(items, shapes, shot)
+    + about_poking_bodies(items, pokes, shot)
+    + about_reflections(items, shot)
 }
 
-// An outline is convex and runs clockwise. So an edge goes inside it if there are corners on both
-// sides of the edge's line, and no side of the outline has the whole edge to its left.
-fn is_cut(body: Body, edge: Edge) -> Bool {
-  body.outline.any(side => sweep(edge.from, edge.to, side.from) < 0)
-    and body.outline.any(side => sweep(edge.from, edge.to, side.from) > 0)
-    and body.outline.all(
-      side => [edge.from, edge.to].any(end => sweep(side.from, side.to, end) > 0)
-    )
+// Every shot has these, since any might show more in such a mirror once it's clear of the wall.
+fn about_poking_mirrors(items: [Item], pokes: Poking) -> List<Text> {
+  pokes.mirrors.map(mirror => "{items[mirror].name} pokes through a wall.")
 }
 
-pub fn about(items: [Item], shapes: Scene, stuck: [Overlap], shot: Shot) -> List<Text> {
-  var found = List<Text>()
-  for far in shot.subjects {
-    near = covering.blocker(items, shapes, shot, far) else continue
-    found.push(
-      "{wording.name_as_seen(items, near)} is in front of {wording.name_as_seen(items, far.glimpse())}."
-    )
-  }
+fn about_covering(items: [Item], shapes: Scene, shot: Shot) -> List<Text> {
+  shot.subjects.filter_map(subject => {
+    near = wording.name_as_seen(items, try covering.blocker(items, shapes, shot, subject))
+    "{near} is in front of {wording.name_as_seen(items, subject.glimpse())}."
+  })
+}
 
+fn about_poking_bodies(items: [Item], pokes: Poking, shot: Shot) -> List<Text> {
   shown = shot.subjects + shot.equipment
-  for overlap in stuck {
-    if overlap.item == shot.camera or shown.any(seen => seen.item == overlap.item) {
-      found.push("{items[overlap.item].name} pokes through {items[overlap.barrier].name}.")
-    }
-  }
+  pokes.bodies
+    .filter(poke => poke.item == shot.camera or shown.any(seen => seen.item == poke.item))
+    .map(poke => "{items[poke.item].name} pokes through {items[poke.barrier].name}.")
+}
 
-  for seen in shot.subjects {
-    if seen.mirror is not none { continue }
+fn about_reflections(items: [Item], shot: Shot) -> List<Text> {
+  shot.subjects.filter_map(seen => {
+    if seen.mirror is not none { return none }
     mirrors = shot.mirrors_showing(seen.item)
-    if not mirrors.is_empty() {
-      found.push("{items[seen.item].name} also shows in {wording.names(items, mirrors)}.")
-    }
-  }
-
-  found
+    if mirrors.is_empty() { return none }
+    "{items[seen.item].name} also shows in {wording.names(items, mirrors)}."
+  })
 }

@@ -1,25 +1,21 @@
-import vectors { vec2 }
 import ./model { Model, Seen }
 import ./plan { Plan }
 import ./review { Review }
 import ./sets { any_size_plan, camera, crowded_plan, item, mirrored_plan, plan_of, random_plan }
 import ./shots { Sighting }
+import ./geometry
 
-fn warned(first: Item, second: Item) -> Text {
-  layout = plan_of([item("Wide", camera(18), 2500, 3800), first, second])
-  about(layout.items, Scene.of(layout), overlaps(Scene.of(layout)), shots.all(layout)[0]).join(" ")
-}
-
-// Returns Wide's warnings.
-fn warned_among(others: [Item]) -> List<Text> {
-  var items: List<Item> = [item("Wide", camera(18), 2500, 3800)]
-  items.extend(others)
+// Returns the first camera's warnings.
+fn warned(items: [Item]) -> List<Text> {
   found = Review.of(plan_of(items))
   found.warnings_for(found.shots[0])
 }
 
+fn wide() -> Item { item("Wide", camera(18), 2500, 3800) }
+
 test "the four kinds of warning come in order" {
-  expect warned_among([
+  expect warned([
+    wide(),
     item("Ann", :speaker, 2500, 1500, 180),
     item("Ben", :speaker, 2500, 2500, 0),
     item("Wall", :wall(1000), 4000, 1000),
@@ -38,7 +34,7 @@ test "the four kinds of warning come in order" {
 
 test "someone in direct view is judged by that alone, even if their reflection is covered" {
   layout = plan_of([
-    item("Wide", camera(18), 2500, 3800),
+    wide(),
     item("Glass", :mirror(3000), 2500, 0, 180),
     item("Ann", :speaker, 1500, 2000, 90),
     item("Ben", :speaker, 2100, 1500, 270),
@@ -53,14 +49,15 @@ test "someone in direct view is judged by that alone, even if their reflection i
 
 test "of two people who overlap and are equally far away, neither is in front" {
   ann = item("Ann", :speaker, 2400, 1500, 180)
-  expect warned_among([ann, item("Ben", :speaker, 2600, 1500, 180)]) == []
-  expect warned_among([ann, item("Ben", :speaker, 2600, 1600, 180)]) == ["Ben is in front of Ann."]
+  expect warned([wide(), ann, item("Ben", :speaker, 2600, 1500, 180)]) == []
+  expect warned([wide(), ann, item("Ben", :speaker, 2600, 1600, 180)])
+    == ["Ben is in front of Ann."]
 }
 
 test "a person who covers another's face is named, but not one who covers a shoulder" {
   ben = item("Ben", :speaker, 2500, 1000)
-  expect warned(item("Ann", :speaker, 2400, 2800), ben) == "Ann is in front of Ben."
-  expect warned(item("Ann", :speaker, 2250, 2800), ben) == ""
+  expect warned([wide(), item("Ann", :speaker, 2400, 2800), ben]) == ["Ann is in front of Ben."]
+  expect warned([wide(), item("Ann", :speaker, 2250, 2800), ben]) == []
 }
 
 test "someone in a mirror can be covered on the way to the glass, or on the way back" {
@@ -68,13 +65,12 @@ test "someone in a mirror can be covered on the way to the glass, or on the way 
     (item("Ann", :speaker, 1500, 2000), "Ann is in front of Ben in Glass."),
     (item("Ann", :speaker, 3500, 2000), "Ann in Glass is in front of Ben in Glass."),
   )
-  layout = plan_of([
+  expect warned([
     item("Close", camera(85), 1000, 3000, 27),
     item("Glass", :mirror(1000), 2500, 0, 180),
     item("Ben", :speaker, 4000, 3000),
     ann,
-  ])
-  expect about(layout.items, Scene.of(layout), [], shots.all(layout)[0]) == [warning]
+  ]) == [warning]
 }
 
 test "someone who stands behind a small mirror doesn't cover anyone in it" {
@@ -84,13 +80,11 @@ test "someone who stands behind a small mirror doesn't cover anyone in it" {
     item("Ann", :speaker, 2150, 700),
     item("Ben", :speaker, 3000, 3000),
   ])
-  shot = shots.all(layout)[0]
-  expect shot.subjects.size == 2 and about(layout.items, Scene.of(layout), [], shot) == []
+  expect shots.all(layout)[0].subjects.size == 2 and warned(layout.items) == []
 }
 
 fn covering_warnings(items: [Item]) -> List<Text> {
-  found = Review.of(plan_of(items))
-  found.warnings_for(found.shots[0]).filter(warning => warning.contains(" is in front of "))
+  warned(items).filter(warning => warning.contains(" is in front of "))
 }
 
 test "someone's own middle decides in a mirror too, however tight the shot" {
@@ -162,8 +156,8 @@ test "there's a warning exactly if light from a subject's middle meets someone e
 // The pieces of a picture are held against the model of light in shots_model.tests.
 test "the last warnings name each mirror that shows someone who's also in direct view" (seed: u64) {
   for layout in [mirrored_plan(seed), random_plan(seed), any_size_plan(seed)] {
-    (items, stuck) = (layout.items, overlaps(Scene.of(layout)))
-    for shot in shots.all(layout) {
+    (items, found) = (layout.items, Review.of(layout))
+    for shot in found.shots {
       var expected = List<Text>()
       for person in shot.subjects.map(seen => seen.item) {
         if not shot.pieces.any(piece => piece.direct.has(person)) { continue }
@@ -184,51 +178,31 @@ test "the last warnings name each mirror that shows someone who's also in direct
         }
       }
 
-      given = about(items, Scene.of(layout), stuck, shot)
+      given = found.warnings_for(shot)
       expect given == given.filter(warning => not warning.contains(" also shows in ")) + expected
     }
   }
 }
 
 test "a silent person's mirrors are named in the order in which they were added" {
-  layout = plan_of([
-    item("Wide", camera(18), 2500, 3800),
+  expect warned([
+    wide(),
     item("Cy", :bystander, 2500, 2000),
     item("East", :mirror(4000), 3500, 2000, 270),
     item("West", :mirror(4000), 1800, 2000, 90),
-  ])
-  expect about(layout.items, Scene.of(layout), [], shots.all(layout)[0])
-    == ["Cy also shows in East, West."]
+  ]) == ["Cy also shows in East, West."]
 }
 
 test "a lamp that shows because it stands in a wall is explained" {
   wall = item("Wall", :wall(2000), 2500, 2000)
-  expect warned(wall, item("Key", :lamp, 2500, each(1900, 2000))) == "Key pokes through Wall."
-  expect warned(wall, item("Key", :lamp, 2500, each(1850, 2150))) == ""
+  expect warned([wide(), wall, item("Key", :lamp, 2500, each(1900, 2000))])
+    == ["Key pokes through Wall."]
+  expect warned([wide(), wall, item("Key", :lamp, 2500, each(1850, 2150))]) == []
 }
 
 test "a person who stands on the very end of a wall pokes through it" {
   wall = item("Wall", :wall(1000), 3200, each(1999, 2000, 2001))
-  expect warned(wall, item("Ann", :speaker, 2500, 2000)) == "Ann pokes through Wall."
-}
-
-// An octagon lies between two circles, and the inner one is 92% of its size.
-test "a wall that reaches into something is reported from any side, and a clear one isn't" {
-  (kind, radius): (plan.Kind, F64) = each((:speaker, 220.0), (:lamp, 150.0), (:stand, 80.0))
-  heading = each(0..12) * 15
-  along = geometry.direction(heading + 90)
-  for x in -360..=360 by 20 {
-    for y in -360..=360 by 20 {
-      wall = item("Wall", :wall(200), 2000, 2000, heading)
-      shapes = Scene.of(plan_of([wall, item("Thing", kind, 2000 + x, 2000 + y)]))
-      middle = vec2(F64(x), F64(y))
-      gap = (middle - along.scale(middle.dot(along).clamp(-100.0, 100.0))).length()
-
-      // The ends and the corners are rounded to millimeters.
-      if gap < 0.92 * radius - 1.5 { expect overlaps(shapes) == [Overlap { item: 1, barrier: 0 }] }
-      if gap > radius + 1.5 { expect overlaps(shapes) == [] }
-    }
-  }
+  expect warned([wide(), wall, item("Ann", :speaker, 2500, 2000)]) == ["Ann pokes through Wall."]
 }
 
 test "every shot's first warnings name just the mirrors that are partly in a wall" (seed: u64) {
@@ -236,7 +210,7 @@ test "every shot's first warnings name just the mirrors that are partly in a wal
     (found, room) = (Review.of(layout), Model.of(layout))
     var expected = List<Text>()
     for index, placed in layout.items {
-      if placed.kind is :mirror(_) and room.is_buried(index) {
+      if placed.kind is :mirror(_) and room.pokes_through_wall(index) {
         expected.push("{placed.name} pokes through a wall.")
       }
     }
@@ -251,8 +225,7 @@ test "every shot's first warnings name just the mirrors that are partly in a wal
 fn is_said_to_poke(glass: Item, walls: [Item] = []) -> Bool {
   var items: List<Item> = [item("Away", camera(400), 4800, 3800, 135), glass]
   items.extend(walls)
-  found = Review.of(plan_of(items))
-  found.warnings_for(found.shots[0]).has("{glass.name} pokes through a wall.")
+  warned(items).has("{glass.name} pokes through a wall.")
 }
 
 // At 1°, the 1.2 m mirror is in by less than half a millimeter.
