@@ -1,39 +1,15 @@
-// The setup cards: one for the room, and one for each camera's operator.
-import unicode
-import extra/tui
+// What the setup cards say. There's one for the room, and one for each camera's operator.
+import ./boxes { Line, boxed }
 import ./plan { Item, Plan }
 import ./review { Review }
 import ./shots { Shot }
 import ./sizes
 import ./wording { meters }
 
-const text_width = 68
-const rule: Text = "─".repeat(text_width + 2)
-
-// What wraps is lined up after the lead.
-data Line { lead: Text = "", text: Text = "" }
-
 pub fn all(found: Review) -> Text {
   var cards: List<Text> = [room_card(found.layout)]
   cards.append(found.shots.map(shot => camera_card(found, shot)))
   cards.join("\n")
-}
-
-// Whether a file holds some plan's cards and nothing else, going by their shape.
-pub fn is_printout(contents: [u8]) -> Bool {
-  text = contents.utf8() else return false
-  borders: List<Text> = ["", "┌{rule}┐", "├{rule}┤", "└{rule}┘"]
-  text.starts_with("┌{rule}┐\n│ Room, ")
-    and text.lines().all(line => borders.has(line) or is_row(line))
-}
-
-fn is_row(line: Str) -> Bool {
-  text = line.strip_prefix("│ ")?.strip_suffix(" │") else return false
-  width = tui.display_width(text)
-
-  // Earlier builds printed a row as it was wrapped, with no padding, even if it stuck out.
-  width == text_width
-    or width > text_width and not text.ends_with(" ") and wrapped(text, text_width).size == 1
 }
 
 fn room_card(layout: Plan) -> Text {
@@ -94,50 +70,4 @@ fn section(heading: Str, entries: [Text]) -> List<Line> {
   var lines: List<Line> = [Line {}, Line { text: heading }]
   if entries.is_empty() { lines.push(Line { lead: "  ", text: "None" }) }
   lines + entries.map(text => Line { lead: "- ", text })
-}
-
-fn boxed(title: Str, lines: [Line]) -> Text {
-  "┌{rule}┐\n{rows(Line { text: title })}├{rule}┤\n{lines.map(line => rows(line)).join("")}└{rule}┘\n"
-}
-
-fn rows(line: Line) -> Text {
-  width = text_width - line.lead.size
-  var printed = ""
-  for index, row in wrapped(line.text, width).flat_map(next => fitted(next, width)) {
-    lead = if index == 0 { line.lead } else { " ".repeat(line.lead.size) }
-    printed.add("│ {lead}{unicode.pad_end(row, width)} │\n")
-  }
-
-  printed
-}
-
-// A row may come out too wide. It may end in wide spaces, have soft hyphens, which are given no
-// room, or be one long run of joined letters.
-fn wrapped(text: Str, width: Size) -> List<Text> {
-  var found = tui.wrap([tui.Run { text }], width)
-  if found.is_empty() { return [""] }
-  for edit runs in found { tui.trim_row_end(edit runs) }
-  found.map(runs => runs.map(run => run.text).join(""))
-}
-
-// Breaks a row wherever it would stick out, and drops the spaces at each break.
-fn fitted(row: Str, width: Size) -> List<Text> {
-  require width >= 2
-
-  var parts = List<Text>(), rest = row
-  while unicode.display_width(rest) > width {
-    var head = unicode.truncate(rest, width, ellipsis: "")
-
-    // Even joined letters have to be parted. None is more than two columns wide.
-    if head.is_empty() {
-      for char in rest.char_list().first_items(width / 2) { head.push_char(char) }
-    }
-
-    rest = unicode.trim(rest[head.size..])
-    parts.push(head)
-    if rest.is_empty() { return parts }
-  }
-
-  parts.push(rest)
-  parts
 }

@@ -1,4 +1,3 @@
-import random
 import ./geometry
 import ./sets {
   camera, interview, item, kitchen, mirrored_portrait, plan_of, portrait, random_plan,
@@ -40,15 +39,6 @@ test "the room's card gives everything a mark" {
   expect card.contains(
     "{"- Lamp 1: lamp".pad_end(68)} │\n│   3.30 m east, 3.20 m south · facing NW 315°"
   )
-}
-
-test "long and wide names stay inside the card" {
-  name = each("田中 さん", "田".repeat(90), "Ann".repeat(40))
-  printed = all(Review.of(plan_of([
-    item("Wide", camera(18), 2500, 3800),
-    item(name, :speaker, 2500, 1000),
-  ])))
-  expect printed.lines().all(line => line.is_empty() or tui.display_width(line) == 72)
 }
 
 test "any plan has a card for the room, and one for each camera" (seed: u64) {
@@ -306,90 +296,4 @@ test "a smaller sensor's cards say just what a longer lens's would" (seed: u64) 
     expect cards_on(layout, :super_35, 2) == cards_on(layout, :full_frame, 3)
     expect cards_on(layout, :micro_four_thirds, 2) == cards_on(layout, :full_frame, 4)
   }
-}
-
-test "any plan's cards are known as cards" (seed: u64) {
-  expect is_printout("{all(Review.of(random_plan(seed)))}\n")
-}
-
-// Some of these join with the space beside them, or change the width of what they follow.
-const odd_chars =
-  "a │田\u{301}\u{600}\u{d4e}\u{903}\u{200d}\u{fe0f}\u{20e3}\u{1100}\u{1161}❤👩🏽🇳\u{a0}"
-
-test "cards are known as cards, whatever names are on them" (picks: [u8; 4], padding: u8) {
-  choices = odd_chars.char_list()
-  odd = picks.map(pick => "{choices[pick % choices.size]}").join("")
-  name = plan.Name.of("{odd}{"n".repeat(1 + padding % 70)}{odd}") else return
-  layout = portrait([item(name, camera(85), 2500, 3000)])
-  expect is_printout("{all(Review.of(layout))}\n")
-}
-
-// Every kind of space and break, and letters that join into one of any width.
-const wrapping_chars =
-  "-\u{3000}\u{1680}\u{2003}\u{2007}\u{202f}\u{205f}\u{ad}\u{200b}\u{2060}क\u{94d}"
-
-// Runs of a few characters, which are often longer than a row, so any of them may be at its edge.
-fn odd_name(edit rng: random.Rng) -> Text {
-  choices = "{odd_chars}{wrapping_chars}".char_list()
-  var name = "N"
-  for _ in 0..rng.between(1, 12) {
-    var unit = ""
-    for _ in 0..rng.between(1, 3) {
-      unit.push_char(
-        if rng.chance(0.9) {
-          choices[rng.below(choices.size)]
-        } else {
-          Char.of(u32(rng.below(0x2_0000))) else 'a'
-        }
-      )
-    }
-
-    if unit.chars.any(c => c.is_unsafe_to_print()) { continue }
-    name.add(unit.repeat(rng.between(1, if rng.chance(0.2) { 80 } else { 6 })))
-  }
-
-  name
-}
-
-fn ink(text: Str) -> Text { unicode.words(text.replace("│", "")).join("") }
-
-test "whatever the names, every row fits its box, and nothing but space is left out" (seed: u64) {
-  var rng = random.new(seed), items = kitchen().items
-  for index, edit next in items { next.name = "{odd_name(edit rng)}{index}" }
-  printed = all(Review.of(plan_of(items)))
-  for line in printed.lines() { expect line.is_empty() or tui.display_width(line) == 72 }
-  expect is_printout("{printed}\n")
-
-  var plain = ink(all(Review.of(kitchen())))
-  for index, next in kitchen().items { plain = plain.replace(ink(next.name), "<{index}>") }
-  for index, next in items { plain = plain.replace("<{index}>", ink(next.name)) }
-  expect ink(printed) == plain
-}
-
-test "cards from an earlier build are known as cards, even with a row that sticks out" {
-  row = each(
-    "│ - ✗ Camera 1 + Camera 2 cross 山田　太郎–佐藤　花子, 佐藤　花子–高橋\u{3000} │",
-    "│ - Kamera\u{ad}{"n".repeat(60)} │",
-  )
-  printed = "{all(Review.of(kitchen()))}\n"
-  expect tui.display_width(row) > 72 and is_printout(printed.replace("┤\n", "┤\n{row}\n"))
-}
-
-test "other text isn't taken for cards, and nor are cards with notes on them" {
-  printed = "{all(Review.of(kitchen()))}\n"
-  expect not is_printout(
-    each(
-      "",
-      "\n",
-      "shopping list",
-      "Call at 9\n{printed}",
-      "{printed}Call at 9\n",
-      printed.replace("┘\n\n┌", "┘\nCall at 9\n┌"),
-      printed.replace("│\n├", "│ Call at 9\n├"),
-      printed.replace("│ Camera 2", "│ Camera 2 is Jo's"),
-      printed.replace("north-west corner   │", "north-west corner by the door │"),
-      printed.replace("Room,", "Menu,"),
-    )
-  )
-  expect not is_printout(concat([printed, [0xff]]))
 }

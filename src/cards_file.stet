@@ -3,6 +3,7 @@ import file_changes { Snapshot }
 import io
 import system { Setting }
 import ./cards
+import ./recognition
 import ./review { Review }
 
 // The cards' name belongs to something that they mustn't replace, or in the case of other cards,
@@ -43,7 +44,7 @@ pub fn CardsFile.save(edit self, plan_name: Setting, found: Review, confirmed: [
       bytes == old @last_saved
         or bytes == printout(old @opened).bytes
         or bytes == printout(found).bytes
-        or bytes == confirmed and cards.is_printout(bytes)
+        or bytes == confirmed and recognition.looks_like_cards(bytes)
     }
   }
 
@@ -89,7 +90,7 @@ fn CardsFile.write(self, path: Path, name: Str, text: Str, confirmed: [u8]?) {
 
   earlier = file_changes.snapshot(path)
   if earlier.bytes is some(bytes) and not @is_own(bytes, text) {
-    if not cards.is_printout(bytes) { fail NameTaken.by_other(name) }
+    if not recognition.looks_like_cards(bytes) { fail NameTaken.by_other(name) }
     if bytes != confirmed { fail NameTaken.by_cards(name, bytes) }
   }
 

@@ -234,3 +234,8 @@ pub fn huddled_plan(seed: u64) -> Plan {
 
   plan_of(items)
 }
+
+// Characters for names. Some join with the space beside them, or change the width of what they
+// follow.
+pub const odd_chars =
+  "a │田\u{301}\u{600}\u{d4e}\u{903}\u{200d}\u{fe0f}\u{20e3}\u{1100}\u{1161}❤👩🏽🇳\u{a0}"
