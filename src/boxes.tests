@@ -1,15 +1,14 @@
 import random
-import ./cards
+import ./cards { cards_of }
 import ./recognition { looks_like_cards }
-import ./review { Review }
 import ./sets { camera, item, kitchen, odd_chars, plan_of }
 
 test "long and wide names stay inside the card" {
   name = each("田中 さん", "田".repeat(90), "Ann".repeat(40))
-  printed = cards.all(Review.of(plan_of([
+  printed = cards_of(plan_of([
     item("Wide", camera(18), 2500, 3800),
     item(name, :speaker, 2500, 1000),
-  ])))
+  ])).utf8_lossy()
   expect printed.lines().all(line => line.is_empty() or tui.display_width(line) == 72)
 }
 
@@ -45,11 +44,11 @@ fn ink(text: Str) -> Text { unicode.words(text.replace("│", "")).join("") }
 test "whatever the names, every row fits its box, and nothing but space is left out" (seed: u64) {
   var rng = random.new(seed), items = kitchen().items
   for index, edit next in items { next.name = "{odd_name(edit rng)}{index}" }
-  printed = cards.all(Review.of(plan_of(items)))
+  printed = cards_of(plan_of(items)).utf8_lossy()
   for line in printed.lines() { expect line.is_empty() or tui.display_width(line) == 72 }
-  expect looks_like_cards("{printed}\n")
+  expect looks_like_cards(printed)
 
-  var plain = ink(cards.all(Review.of(kitchen())))
+  var plain = ink(cards_of(kitchen()).utf8_lossy())
   for index, next in kitchen().items { plain = plain.replace(ink(next.name), "<{index}>") }
   for index, next in items { plain = plain.replace("<{index}>", ink(next.name)) }
   expect ink(printed) == plain

@@ -12,6 +12,10 @@ pub fn all(found: Review) -> Text {
   cards.join("\n")
 }
 
+// The cards as they leave the program, with a blank line after each. Printing and saving both write
+// just this, so the file is what `--cards` prints.
+pub fn printout(found: Review) -> Text { "{all(found)}\n" }
+
 fn room_card(layout: Plan) -> Text {
   var lines: List<Line> = [
     Line {

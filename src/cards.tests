@@ -4,6 +4,15 @@ import ./sets {
   shoulder_and_reflection, side_and_mirror, side_by_side, sofa,
 }
 
+// What a file of the plan's cards holds, for any test.
+pub fn cards_of(layout: Plan) -> List<u8> { printout(Review.of(layout)).into_bytes() }
+
+test "the printout has every card, with a blank line after each" {
+  found = Review.of(kitchen())
+  expect printout(found)
+    == "{room_card(kitchen())}\n{found.shots.map(shot => "{camera_card(found, shot)}\n").join("")}"
+}
+
 test "a camera's card has all that its operator needs" {
   found = Review.of(kitchen())
   expect camera_card(found, found.shots[0]).trim_end() == """

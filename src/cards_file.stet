@@ -2,7 +2,7 @@
 import file_changes { Snapshot }
 import io
 import system { Setting }
-import ./cards
+import ./cards { printout }
 import ./recognition
 import ./review { Review }
 
@@ -28,24 +28,17 @@ pub type CardsFile { opened: Frozen<Review>, last_saved: List<u8>? = none }
 
 pub fn CardsFile.new(opened: Frozen<Review>) -> CardsFile { CardsFile { opened } }
 
-// Writes the cards as `--cards` prints them, and returns the name of their file. `confirmed` is
-// what the file held when the crew was asked, if they've agreed to replace that.
+// Writes the cards' printout, and returns the name of their file. `confirmed` is what the file held
+// when the crew was asked, if they've agreed to replace that.
 pub fn CardsFile.save(edit self, plan_name: Setting, found: Review, confirmed: [u8]?) -> Setting {
+  // It's `write` that decides what may be replaced, and it's told the truth.
   claim never uses files except [CardsFile.write]
-  claim if succeeds {
-    any CardsFile.write(_, path, _, text, _) returned _ {
-      path.bytes == path_of(result).bytes and text == printout(found)
-    }
+  claim before CardsFile.write(file, _, text, agreed) {
+    identical(file, old self) and text == printout(found) and agreed == confirmed
   }
 
-  // Unless it's confirmed, only the plan's own unedited cards are replaced.
-  claim before Snapshot.replace_if_unchanged(expected, _, _, _) {
-    if expected.bytes is some(bytes) {
-      bytes == old @last_saved
-        or bytes == printout(old @opened).bytes
-        or bytes == printout(found).bytes
-        or bytes == confirmed and recognition.looks_like_cards(bytes)
-    }
+  claim if succeeds {
+    any CardsFile.write(_, name, _, _) returned _ { path_of(name).bytes == path_of(result).bytes }
   }
 
   // Nothing else comes to count as the plan's own.
@@ -58,20 +51,19 @@ pub fn CardsFile.save(edit self, plan_name: Setting, found: Review, confirmed: [
   if name == plan_name { fail NameTaken.by_plan(copy Str(name)) }
 
   text = printout(found)
-  @write(path_of(name), name, text, confirmed)
+  @write(name, text, confirmed)
   @last_saved = text.into_bytes()
   name
 }
 
-fn path_of(name: Setting) -> Path { "{name}" }
-
-fn printout(found: Review) -> Text { "{cards.all(found)}\n" }
-
-fn CardsFile.write(self, path: Path, name: Str, text: Str, confirmed: [u8]?) {
+// `text` is the plan's cards now.
+fn CardsFile.write(self, name: Setting, text: Str, confirmed: [u8]?) {
   claim if succeeds {
-    any io.save_new(to, written, _) returned _ { to.bytes == path.bytes and written == text.bytes }
+    any io.save_new(to, written, _) returned _ {
+      to.bytes == path_of(name).bytes and written == text.bytes
+    }
       or any Snapshot.replace_if_unchanged(_, to, written, _) returned _ {
-        to.bytes == path.bytes and written == text.bytes
+        to.bytes == path_of(name).bytes and written == text.bytes
       }
   }
 
@@ -83,21 +75,33 @@ fn CardsFile.write(self, path: Path, name: Str, text: Str, confirmed: [u8]?) {
     Snapshot.replace_if_unchanged,
   ]
 
+  // Unless it's confirmed, only the plan's own unedited cards are replaced.
+  claim before Snapshot.replace_if_unchanged(expected, _, _, _) {
+    if expected.bytes is some(bytes) {
+      bytes == @last_saved
+        or bytes == printout(@opened).bytes
+        or bytes == text.bytes
+        or bytes == confirmed and recognition.looks_like_cards(bytes)
+    }
+  }
+
+  path = path_of(name)
   there = io.stat(path) else return io.save_new(path, text)
 
   // Reading a named pipe would hold up the screen for good.
-  if there.kind is not :file { fail NameTaken.by_other(name) }
+  if there.kind is not :file { fail NameTaken.by_other(copy Str(name)) }
 
   earlier = file_changes.snapshot(path)
   if earlier.bytes is some(bytes) and not @is_own(bytes, text) {
-    if not recognition.looks_like_cards(bytes) { fail NameTaken.by_other(name) }
-    if bytes != confirmed { fail NameTaken.by_cards(name, bytes) }
+    if not recognition.looks_like_cards(bytes) { fail NameTaken.by_other(copy Str(name)) }
+    if bytes != confirmed { fail NameTaken.by_cards(copy Str(name), bytes) }
   }
 
   earlier.replace_if_unchanged(path, text)
 }
 
-// `text` is the plan's cards now.
 fn CardsFile.is_own(self, contents: [u8], text: Str) -> Bool {
   contents == @last_saved or contents == text.bytes or contents == printout(@opened).bytes
 }
+
+fn path_of(name: Setting) -> Path { "{name}" }

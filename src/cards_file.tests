@@ -1,13 +1,11 @@
 import file_details
 import system { FakeDisk, FakeLog }
 import tasks
+import ./cards { cards_of }
 import ./plan_file
 import ./sets { kitchen, random_plan }
-import ./plan
 
 with Fs, Disk, FileInfo, FileControl = FakeDisk.new(), Log = FakeLog.new()
-
-fn cards_of(layout: plan.Plan) -> List<u8> { "{cards.all(Review.of(layout))}\n".into_bytes() }
 
 // This is a run's first save, and the plan is as it was opened.
 fn save(plan_name: Setting, found: Review, confirmed: [u8]?) -> Setting {
@@ -120,7 +118,7 @@ test "of three runs that save cards at once, only one succeeds, and the file has
       return []
     }
 
-    "{cards.all(found)}\n".into_bytes()
+    cards_of(found.layout)
   }))
 
   expect Fs.files.keys() == ["kitchen.txt"] and not Fs.files["kitchen.txt"].is_empty()

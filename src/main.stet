@@ -5,7 +5,7 @@ import cli
 import file_changes { Snapshot }
 import io
 import screen_io { ScreenIo }
-import system { Setting }
+import system { Setting, Stdout }
 import terminal
 import extra/term_ui as ui
 import ./app { App }
@@ -96,7 +96,7 @@ fn edit_plan(plan_name: Setting, take file: PlanFile) -> u8 {
     io.report(1, "camplan: can't use the terminal: {e}")
   }
 
-  if state.app.wants_cards_printed { Console.print(cards.all(state.app.review)) }
+  if state.app.wants_cards_printed { Stdout.write(cards.printout(state.app.review)) }
 
   // The work is saved however it ended, even if the terminal has gone.
   if save_or_rescue("{plan_name}", edit state.file, state.app.editor.layout) { code } else { 1 }
@@ -138,6 +138,6 @@ fn main() -> u8 {
     return io.report(1, "camplan: can't read the plan: {io.error(path, :missing)}")
   }
 
-  Console.print(cards.all(Review.of(file.saved)))
+  Stdout.write(cards.printout(Review.of(file.saved)))
   0
 }

@@ -1,4 +1,5 @@
 // Starting, stopping and the command line.
+import ./cards { cards_of }
 import ./sets { kitchen }
 
 with main
@@ -38,10 +39,10 @@ test "--cards prints the cards with no terminal, but not for a missing file" {
   expect main() == 1 and Stdout.out.is_empty()
 
   Fs.files["kitchen.json"] = plan_file.encode(kitchen()).into_bytes()
-  expect main() == 0 and Stdout.out == "{cards.all(Review.of(kitchen()))}\n"
+  expect main() == 0 and Stdout.out == cards_of(kitchen())
 }
 
 test "the cards can be printed from the screen, and the plan is still saved" {
   expect run_on("pcvp") == 0 and saved_names() == "Person 1, Camera 1"
-  expect Stdout.out.ends_with("{cards.all(Review.of(PlanFile.load("plan.json").saved))}\n")
+  expect Stdout.out.ends_with(cards_of(PlanFile.load("plan.json").saved))
 }

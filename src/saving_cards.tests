@@ -2,11 +2,10 @@
 import io
 import random
 import extra/tui
-import ./cards
+import ./cards { cards_of }
 import ./main { cards_as_printed, open_kitchen, press, run_on, run_with }
 import ./plan { Plan }
 import ./plan_file { PlanFile }
-import ./review { Review }
 import ./sets { kitchen }
 
 with main
@@ -48,7 +47,7 @@ test "the saved cards have the latest change, and saving them is no step of undo
 test "keys that follow s with no pause don't reach the saved cards" {
   open_kitchen()
   expect run_on("bvs{escape}uq") == 0
-  expect Fs.files["kitchen.txt"] == "{cards.all(Review.of(kitchen(:super_35)))}\n".bytes
+  expect Fs.files["kitchen.txt"] == cards_of(kitchen(:super_35))
 }
 
 test "the screen names the cards' file with its folder" {
@@ -142,14 +141,14 @@ test "whenever the screen says saved, the file has the cards of the plan as it s
 ) {
   choices = ["vs", "vs", "s", "b", "\tx", "u", "U", "c.", down, "v", "{escape}+", "nJo\r"]
   open_kitchen()
-  Fs.files["kitchen.txt"] = printout(kitchen())
+  Fs.files["kitchen.txt"] = cards_of(kitchen())
   _ = run_with(() => {
     for pick in picks {
       screen = press(choices[pick % choices.size])
       expect not screen.contains("Cards not saved")
       if screen.contains("Saved the cards in kitchen.txt.") {
         layout = PlanFile.load("kitchen.json").saved
-        expect Fs.files["kitchen.txt"] == "{cards.all(Review.of(layout))}\n".bytes
+        expect Fs.files["kitchen.txt"] == cards_of(layout)
       }
     }
 
@@ -247,13 +246,11 @@ fn any_cards_step(edit rng: random.Rng) -> CardsStep {
   if rng.chance(0.5) { :save } else { others[rng.below(others.size)] }
 }
 
-fn printout(layout: Plan) -> List<u8> { "{cards.all(Review.of(layout))}\n".into_bytes() }
-
 fn Contents.bytes(self) -> List<u8> {
   match self {
-    :cards_on(sensor) => printout(kitchen(sensor))
-    :with_note(is_late) => with_note(printout(kitchen()), if is_late { "At 9" } else { "At 8" })
-    :another_plans => printout(Plan.new())
+    :cards_on(sensor) => cards_of(kitchen(sensor))
+    :with_note(is_late) => with_note(cards_of(kitchen()), if is_late { "At 9" } else { "At 8" })
+    :another_plans => cards_of(Plan.new())
     :shopping_list => copy "shopping list".bytes
   }
 }
@@ -321,18 +318,18 @@ test "s replaces the plan's own cards at once, other cards if confirmed, and not
 
 test "any key between the two presses makes s start over" {
   open_kitchen()
-  Fs.files["kitchen.txt"] = printout(Plan.new())
+  Fs.files["kitchen.txt"] = cards_of(Plan.new())
   key = each(down, "\t", "S", "z", "vv", "\x0c", "\x13", "\x1b[15~", "\x1b[200~s\x1b[201~")
   _ = run_with(() => {
     expect asks_again(press("vs")) and not asks_again(press(key)) and asks_again(press("s"))
-    expect Fs.files["kitchen.txt"] == printout(Plan.new())
+    expect Fs.files["kitchen.txt"] == cards_of(Plan.new())
     _ = press("qq")
   })
 }
 
 test "a resize between the two presses leaves the question open" {
   open_kitchen()
-  Fs.files["kitchen.txt"] = printout(kitchen()).replace("Ann", "Amy")
+  Fs.files["kitchen.txt"] = cards_of(kitchen()).replace("Ann", "Amy")
   _ = run_with(() => {
     expect asks_again(press("vs"))
     Terminal.after(1ms, 100, 30)
