@@ -1,18 +1,11 @@
 // The state of the interface.
 import ./cards
+import ./cards_save { CardsSave }
 import ./editor { Change, Editor }
 import ./plan { Plan }
 import ./review { Review }
 
 pub type Mode = arranging | naming | sizing_room | reading_cards(lines: List<Text>) | reading_help
-
-// How far the last key has got with saving the cards. `other_cards` are those that were in the way,
-// and they're `confirmed` if the very next key asks again.
-pub type CardsSave =
-  | not_asked
-  | asked(confirmed: List<u8>?)
-  | saved(name: Text)
-  | failed(reason: Text, other_cards: List<u8>?)
 
 pub type App {
   pub readonly editor: Editor,
@@ -58,8 +51,4 @@ pub fn App.finish_naming(edit self) {
 pub fn App.show_cards(edit self) {
   printed = cards.all(@review)
   @mode = :reading_cards(printed.lines().map(line => "{line}"))
-}
-
-pub fn App.ask_to_save_cards(edit self) {
-  @cards_save = :asked(if @cards_save is :failed(_, other_cards) { other_cards } else { none })
 }

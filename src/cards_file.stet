@@ -6,22 +6,20 @@ import ./cards { printout }
 import ./recognition
 import ./review { Review }
 
-// The cards' name belongs to something that they mustn't replace, or in the case of other cards,
-// not until that's confirmed.
-pub type NameTaken =
-  | by_plan(name: Text)
-  | by_cards(name: Text, contents: List<u8>)
-  | by_other(name: Text)
+// The cards' name belongs to something that they must never replace.
+pub type NameTaken = by_plan(name: Text) | by_other(name: Text)
 
 pub NameTaken is Shown {
   fn text(self) -> Text {
     match self {
       :by_plan(name) => "{name} is the plan's own file."
-      :by_cards(name, _) => "{name} has other cards. Press s again to replace them."
       :by_other(name) => "{name} holds something other than cards."
     }
   }
 }
+
+// The file has cards that aren't the plan's own, which are replaced only once that's confirmed.
+pub data OtherCards { name: Text, contents: List<u8> }
 
 // A file can't tell whose cards it holds, so this run knows its own by what they say.
 pub type CardsFile { opened: Frozen<Review>, last_saved: List<u8>? = none }
@@ -94,7 +92,7 @@ fn CardsFile.write(self, name: Setting, text: Str, confirmed: [u8]?) {
   earlier = file_changes.snapshot(path)
   if earlier.bytes is some(bytes) and not @is_own(bytes, text) {
     if not recognition.looks_like_cards(bytes) { fail NameTaken.by_other(copy Str(name)) }
-    if bytes != confirmed { fail NameTaken.by_cards(copy Str(name), bytes) }
+    if bytes != confirmed { fail OtherCards { name: copy Str(name), contents: bytes } }
   }
 
   earlier.replace_if_unchanged(path, text)

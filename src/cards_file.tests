@@ -38,7 +38,7 @@ test "the file is named for the plan, with the folder as it was typed" {
 test "other cards are replaced once confirmed, whether they were longer or shorter" (seed: u64) {
   other = cards_of(random_plan(seed))
   Fs.files["kitchen.txt"] = other
-  expect save_kitchen() fails NameTaken.by_cards("kitchen.txt", other)
+  expect save_kitchen() fails OtherCards { name: "kitchen.txt", contents: other }
   expect Fs.files["kitchen.txt"] == other
   _ = save_kitchen(confirmed: other)
   expect Fs.files == Map.of_pairs([("kitchen.txt", cards_of(kitchen()))])
@@ -114,7 +114,7 @@ test "of three runs that save cards at once, only one succeeds, and the file has
   reviews = seeds.map(seed => Review.of(random_plan(seed)))
   written = simulate(only: [], () => tasks.map(reviews, found => {
     _ = save("kitchen.json", found, cards_of(kitchen())) catch e {
-      expect e is io.Error(io.Error { reason: :changed | :exists, .. }) | NameTaken(:by_cards(_, _))
+      expect e is io.Error(io.Error { reason: :changed | :exists, .. }) | OtherCards(_)
       return []
     }
 

@@ -10,7 +10,7 @@ import terminal
 import extra/term_ui as ui
 import ./app { App }
 import ./cards
-import ./cards_file { CardsFile, NameTaken }
+import ./cards_file { CardsFile }
 import ./plan { Plan }
 import ./plan_file { PlanFile }
 import ./review { Review }
@@ -63,14 +63,7 @@ fn save_cards_if_asked(plan_name: Setting, edit file: CardsFile, edit state: App
     }
   }
 
-  :asked(confirmed) = state.cards_save else return
-  name = file.save(plan_name, state.review, confirmed) catch e {
-    other_cards = if e is NameTaken(:by_cards(_, contents)) { contents } else { none }
-    state.cards_save = :failed("{e}", other_cards)
-    return
-  }
-
-  state.cards_save = :saved("{name}")
+  state.cards_save.carry_out(edit file, plan_name, state.review)
 }
 
 // Takes over the terminal, runs the view until it ends, and then puts the terminal back.

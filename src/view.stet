@@ -14,9 +14,8 @@ import ./wording
 pub fn show(edit state: App) {
   ui.intercept_keys(event => {
     state.notice.clear()
-
-    // Only a second s in a row can confirm a save of the cards.
-    if event is not :key(:char('s'), :plain) { state.cards_save = :not_asked }
+    is_save_key = state.mode is :reading_cards(_) and event is :key(:char('s'), :plain)
+    state.cards_save = state.cards_save.after_key(is_save_key)
     false
   })
 
@@ -146,17 +145,16 @@ fn help_dialog(edit state: App) {
   })
 }
 
+// `s` is handled in `show`, which hears every key.
 fn cards_dialog(edit state: App, lines: [Text]) {
   title = "Setup cards (↑ ↓ scroll, s save, p print and quit, Esc back)"
   ui.dialog("cards", title, width: :fixed(80), height: :fill, () => {
     ui.scroll_list("lines", lines.size, index => ui.label(lines[index]))
-    match state.cards_save {
-      :not_asked | :asked(_) => {}
-      :saved(name) => ui.text("Saved the cards in {name}.", Style { color: :green })
-      :failed(reason, _) => ui.text("Cards not saved: {reason}", looks.alarm)
+    if state.cards_save.message() is some(message) {
+      style = if state.cards_save is :saved(_) { Style { color: :green } } else { looks.alarm }
+      ui.text(message, style)
     }
 
-    if ui.is_pressed(:char('s')) { state.ask_to_save_cards() }
     if ui.is_pressed(:char('p')) {
       state.wants_cards_printed = true
       ui.quit()
