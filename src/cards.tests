@@ -1,4 +1,5 @@
 import ./geometry
+import ./reading { entries }
 import ./sets {
   camera, interview, item, kitchen, mirrored_portrait, plan_of, portrait, random_plan,
   shoulder_and_reflection, side_and_mirror, side_by_side, sofa,
@@ -131,28 +132,6 @@ fn west_mirror_room() -> Plan {
 
 test "someone whom a mirror reverses isn't named again for their gaze" {
   check_verdict(west_mirror_room(), "! Wide + Side: a mirror reverses Ann, Ben")
-}
-
-// The entries under one heading of a camera's card, each as one line.
-fn entries(layout: Plan, camera: Str, heading: Str) -> List<Text> {
-  found = Review.of(layout)
-  shot = found.shots.first_where(next => layout.items[next.camera].name == camera)
-    else panic("{camera} has no shot")
-
-  card = camera_card(found, shot)
-  rest = card.cut_text("│ {heading}").1 else return []
-  var listed = List<Text>()
-  for line in rest.lines()[1..] {
-    row = (line.strip_prefix("│ ") else break).trim_suffix("│").trim_end()
-    if row.is_empty() { break }
-    if row.strip_prefix("- ") is some(entry) {
-      listed.push(entry)
-    } else if listed.pop() is some(start) {
-      listed.push("{start} {row.trim()}")
-    }
-  }
-
-  listed
 }
 
 test "a card warns of a reflection when only a shoulder is in direct view" {

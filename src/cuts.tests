@@ -2,7 +2,7 @@ import ./sets { camera, item, plan_of }
 
 fn judged(items: [Item]) -> List<Cut> { all(items, shots.all(plan_of(items))) }
 
-// Ann and Ben sit on the line y = 200.
+// Ann and Ben sit on the line y = 2000.
 fn flags(others: [Item]) -> List<Bool> {
   var items: List<Item> = [item("Ann", :speaker, 2000, 2000), item("Ben", :speaker, 3000, 2000)]
   items.extend(others)

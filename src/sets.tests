@@ -104,6 +104,22 @@ pub fn over_shoulder(lens: Lens, heading: Heading) -> Plan {
 
 fn any_sensor(edit rng: random.Rng) -> Sensor { Sensor.all[rng.below(Sensor.all.size)] }
 
+// What a random room is filled from. The camera is first, and speakers and mirrors come up twice as
+// often as the rest.
+fn kinds_to_draw(a_camera: Kind, length: plan.Length) -> List<Kind> {
+  [
+    a_camera,
+    :speaker,
+    :speaker,
+    :bystander,
+    :lamp,
+    :stand,
+    :mirror(length),
+    :mirror(length),
+    :wall(length),
+  ]
+}
+
 // Returns a cluttered room. Half of them are laid out on a coarse grid, where things line up,
 // touch and coincide.
 pub fn random_plan(seed: u64) -> Plan {
@@ -111,17 +127,7 @@ pub fn random_plan(seed: u64) -> Plan {
   (step, turn) = if rng.chance(0.5) { (500, 45) } else { (1, 1) }
   for number in 0..rng.between(4, 16) {
     length: plan.Length = rng.between(2, 30) * 100
-    kinds: List<Kind> = [
-      camera(rng.between(8, 50), any_sensor(edit rng)),
-      :speaker,
-      :speaker,
-      :bystander,
-      :lamp,
-      :stand,
-      :mirror(length),
-      :mirror(length),
-      :wall(length),
-    ]
+    kinds = kinds_to_draw(camera(rng.between(8, 50), any_sensor(edit rng)), length)
     kind = kinds[if number < 2 { 0 } else { rng.below(kinds.size) }]
     (x, y) = (rng.between(0, 5000 / step) * step, rng.between(0, 4000 / step) * step)
     items.push(item("Item {number}", kind, x, y, rng.below(360 / turn) * turn))
@@ -138,17 +144,7 @@ pub fn any_size_plan(seed: u64) -> Plan {
   var items = List<Item>()
   for number in 0..rng.between(5, 12) {
     length: plan.Length = spread(edit rng, 200, max(room.width, room.depth))
-    kinds: List<Kind> = [
-      camera(spread(edit rng, 8, 400), any_sensor(edit rng)),
-      :speaker,
-      :speaker,
-      :bystander,
-      :lamp,
-      :stand,
-      :mirror(length),
-      :mirror(length),
-      :wall(length),
-    ]
+    kinds = kinds_to_draw(camera(spread(edit rng, 8, 400), any_sensor(edit rng)), length)
     var (x, y) = (rng.between(0, room.width), rng.between(0, room.depth))
     if rng.chance(0.3) and rng.choice(items) is some(neighbor) {
       x = (neighbor.at.x + rng.between(-900, 900)).clamp(0, room.width)

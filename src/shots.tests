@@ -1,3 +1,4 @@
+import ./reading { named }
 import ./sets { camera, item, plan_of }
 
 // The camera is at the south wall, and takes in 45 degrees on each side of north.
@@ -7,17 +8,12 @@ fn filmed(others: [Item]) -> Plan {
   plan_of(items)
 }
 
-fn names(layout: Plan, found: [Sighting]) -> Text {
-  found
-    .map(seen => {
-      place = if seen.mirror is some(mirror) { " in {layout.items[mirror].name}" } else { "" }
-      "{layout.items[seen.item].name}{place}"
-    })
-    .join(", ")
+fn listed(layout: Plan, found: [Sighting]) -> Text {
+  found.map(seen => named(layout.items, seen.item, seen.mirror)).join(", ")
 }
 
-fn subjects_of(layout: Plan, shot: Size = 0) -> Text { names(layout, all(layout)[shot].subjects) }
-fn equipment_of(layout: Plan) -> Text { names(layout, all(layout)[0].equipment) }
+fn subjects_of(layout: Plan, shot: Size = 0) -> Text { listed(layout, all(layout)[shot].subjects) }
+fn equipment_of(layout: Plan) -> Text { listed(layout, all(layout)[0].equipment) }
 
 test "subjects run from left to right, whichever way the camera faces" {
   layout = filmed([

@@ -1,5 +1,6 @@
 import ./model { Model, Seen }
 import ./plan { Plan }
+import ./reading { named }
 import ./review { Review }
 import ./sets { any_size_plan, camera, crowded_plan, item, mirrored_plan, plan_of, random_plan }
 import ./shots { Sighting }
@@ -109,10 +110,6 @@ test "if a wall hides Ann's middle, the middle of what shows decides" {
   expect covering_warnings(items).size == expected
 }
 
-fn named(items: [Item], seen: Seen) -> Text {
-  items[seen.0].name + if seen.1 is some(mirror) { " in {items[mirror].name}" } else { "" }
-}
-
 // What's on the line of sight that decides whether the subject is covered. That's the one to their
 // own middle if it's in the picture, and else to the middle of what shows. Returns none if the line
 // is so near an edge of something that it may be rounded either way.
@@ -140,9 +137,9 @@ fn check_covering(layout: Plan) {
       near = room.foremost(shot.camera, there) else panic("the subject is there")
       is_level = near.1 == far.1
         and room.distance(shot.camera, far).round() == room.distance(shot.camera, near).round()
-      ending = " is in front of {named(items, far)}."
+      ending = " is in front of {named(items, far.0, far.1)}."
       given = found.warnings_for(shot).filter(warning => warning.ends_with(ending))
-      expect given == if is_level { [] } else { [named(items, near) + ending] }
+      expect given == if is_level { [] } else { [named(items, near.0, near.1) + ending] }
     }
   }
 }

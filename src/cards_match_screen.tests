@@ -3,15 +3,14 @@
 import extra/term_ui as ui
 import extra/tui { Frame }
 import ./app { App }
-import ./cards
+import ./geometry
 import ./model { Model }
 import ./plan { Item, Plan }
+import ./reading { Card, named, printed_cards }
 import ./review { Review }
 import ./sets { any_size_plan, mirrored_plan, random_plan }
-import ./shots { Sighting }
 import ./sketch
 import ./view
-import ./geometry
 
 fn some_plan(seed: u64) -> Plan {
   match seed % 3 {
@@ -19,34 +18,6 @@ fn some_plan(seed: u64) -> Plan {
     1 => random_plan(seed)
     else => any_size_plan(seed)
   }
-}
-
-data Section { heading: Text, entries: List<Text> = [] }
-data Card { title: Text, sections: List<Section> = [] }
-
-fn printed_cards(found: Review) -> List<Card> {
-  printed = cards.all(found)
-  printed.split_text("\n\n").map(box => {
-    rows = box.lines().filter_map(line => line.strip_prefix("│ ")?.trim_suffix("│").trim_end())
-    var card = Card { title: rows[0] }
-    for row in rows[1..] {
-      last = card.sections.size - 1
-      if row.strip_prefix("- ") is some(entry) {
-        card.sections[last].entries.push(entry)
-      } else if not row.starts_with("  ") {
-        card.sections.push(Section { heading: row })
-      } else if card.sections[last].entries.pop() is some(start) {
-        card.sections[last].entries.push("{start}\n{row.trim()}")
-      }
-    }
-
-    card
-  })
-}
-
-fn Card.section(self, start: Str) -> Section {
-  @sections.first_where(next => next.heading.starts_with(start))
-    else panic("{@title} has no {start}")
 }
 
 fn between(text: Str, before: Str, after: Str) -> Text {
@@ -147,10 +118,6 @@ test "each camera's card has the subjects, gear, warnings and cuts that the scre
   }
 }
 
-fn named(items: [Item], seen: Sighting) -> Text {
-  items[seen.item].name + if seen.mirror is some(mirror) { " in {items[mirror].name}" } else { "" }
-}
-
 fn size_at(millimeters_across: F64) -> Str {
   names = ["extreme close-up", "close-up", "medium close-up", "medium shot", "wide shot"]
   names[[600.0, 1000.0, 1500.0, 2500.0].count(start => millimeters_across >= start)]
@@ -163,11 +130,12 @@ test "a card names what its shot has, with each mirror, distance, width and size
     == items.filter(item => item.kind is :camera(_)).map(item => "{item.name}")
   for index, shot in found.shots {
     card = printed[index + 1]
-    expect card.section("Equipment").entries == shot.equipment.map(seen => named(items, seen))
+    expect card.section("Equipment").entries
+      == shot.equipment.map(seen => named(items, seen.item, seen.mirror))
 
     subjects = card.section("Subjects").entries
     expect subjects.map(entry => "{entry.cut(',').0}")
-      == shot.subjects.map(seen => named(items, seen))
+      == shot.subjects.map(seen => named(items, seen.item, seen.mirror))
     for place, seen in shot.subjects {
       distance = millimeters(between(subjects[place], ", ", " m away"))
       expect distance == room.centimeters(shot.camera, (seen.item, seen.mirror)) * 10.0
