@@ -1,8 +1,8 @@
 import ./geometry
 import ./reading { entries }
 import ./sets {
-  camera, interview, item, kitchen, mirrored_portrait, plan_of, portrait, random_plan,
-  shoulder_and_reflection, side_and_mirror, side_by_side, sofa,
+  camera, item, kitchen, mirrored_portrait, plan_of, portrait, random_plan, shoulder_and_reflection,
+  west_mirror_room,
 }
 
 // What a file of the plan's cards holds, for any test.
@@ -57,97 +57,18 @@ test "any plan has a card for the room, and one for each camera" (seed: u64) {
     == 1 + layout.items.count(placed => placed.kind is :camera(_))
 }
 
-// Expects the verdict on both cameras' cards, and no other.
-fn check_verdict(layout: Plan, verdict: Str) {
-  found = Review.of(layout)
-  expect found.shots.size == 2
-  for shot in found.shots {
-    expect camera_card(found, shot).lines().filter(line => line.contains(" + "))
-      == ["│ - {verdict.pad_end(66)} │"]
-  }
-}
-
-test "a mirror reverses the speakers whom both shots list" {
-  check_verdict(interview(side_and_mirror()), "! Wide + Side: a mirror reverses Ann, Ben")
-  check_verdict(interview(side_and_mirror(135, 167)), "! Wide + Side: a mirror reverses Ann")
-}
-
-fn north_mirror() -> Item { item("Mirror", :mirror(2000), 2500, 0, 180) }
-
-test "a mirror that keeps two speakers' gazes but swaps their order reverses both" {
-  layout = interview([item("Side", camera(70), 4500, 3000, 324), north_mirror()])
-  check_verdict(layout, "! Wide + Side: a mirror reverses Ann, Ben")
-}
-
-test "a mirror that keeps the gazes and the order reverses nobody" {
-  layout = interview([item("Side", camera(50), 2500, 1700, 0), north_mirror()])
-  check_verdict(layout, "✓ Wide + Side cut together")
-}
-
-test "silent people are never reversed" {
-  others = side_and_mirror()
-  check_verdict(interview(others, ben: :bystander), "! Wide + Side: a mirror reverses Ann")
-  check_verdict(interview(others, :bystander, :bystander), "✓ Wide + Side cut together")
-}
-
-test "two guests on a sofa flip their gazes between the far corners, unless they're silent" {
-  check_verdict(sofa(:speaker), "! Left + Right: the gaze flips for Ann, Ben")
-  check_verdict(sofa(:bystander), "✓ Left + Right cut together")
-}
-
-test "a lone speaker's gaze can flip, but not if they look into a lens" {
-  ann = item("Ann", :speaker, 2500, 1000, 180)
-  ben = item("Ben", :bystander, 2500, 3000, 0)
-  side = item("Side", camera(85), 3400, 3000, 336)
-  check_verdict(
-    plan_of([ann, ben, item("Wide", camera(50), 1800, 3000, 19), side]),
-    "! Wide + Side: the gaze flips for Ann",
-  )
-  check_verdict(
-    plan_of([ann, item("Wide", camera(50), 2500, 3000, 0), side]),
-    "✓ Wide + Side cut together",
-  )
-}
-
-test "a verdict names those whom a mirror reverses, and then those whose gaze flips" {
-  layout = plan_of([
-    item("Ann", :speaker, 1000, 1000, 180),
-    item("Ben", :speaker, 4000, 1000, 180),
-    item("Glass", :mirror(2000), 2500, 0, 180),
-    item("Wide", camera(24), 2500, 3500, 0),
-    item("Side", camera(50), 500, 3000, 30),
-  ])
-  check_verdict(layout, "! Wide + Side: a mirror reverses Ben; the gaze flips for Ann")
-}
-
-fn west_mirror_room() -> Plan {
-  plan_of([
-    item("Ann", :speaker, 1000, 1000, 135),
-    item("Ben", :speaker, 2500, 1000, 270),
-    item("Glass", :mirror(2000), 0, 1500, 90),
-    item("Wide", camera(24), 2500, 3500, 0),
-    item("Side", camera(24), 3500, 2500, 270),
-  ])
-}
-
-test "someone whom a mirror reverses isn't named again for their gaze" {
-  check_verdict(west_mirror_room(), "! Wide + Side: a mirror reverses Ann, Ben")
-}
-
 test "a card warns of a reflection when only a shoulder is in direct view" {
   layout = shoulder_and_reflection(80)
   expect entries(layout, "Side", "Subjects")
     == ["Ann, 1.80 m away, looks right, medium close-up (1.30 m across)"]
   expect entries(layout, "Side", "Watch out") == ["Ann also shows in Glass."]
   expect entries(layout, "Wide", "Watch out") == []
-  check_verdict(layout, "✓ Wide + Side cut together")
 }
 
 test "someone who shows only in a mirror is listed there, with no warning" {
   layout = shoulder_and_reflection(86)
   expect entries(layout, "Side", "Subjects").map(entry => "{entry.cut(',').0}") == ["Ann in Glass"]
   expect entries(layout, "Side", "Watch out") == []
-  check_verdict(layout, "! Wide + Side: a mirror reverses Ann")
 }
 
 test "of two people in a mirror, the warning is for the one who's also in direct view" {
@@ -224,25 +145,7 @@ test "a reflection's width goes by the way through the mirror, as the card round
     == ["Ann, 2.00 m away, looks into the lens, medium shot (2.06 m across)"]
 }
 
-test "a jump cut is on both cards, with the widths that decide it" {
-  (sensor, across, verdict): (plan.Sensor, Str, Str) = each(
-    (:full_frame, "1.58", "! A + B: a jump cut on Ann (10°)"),
-    (:super_35, "1.05", "! A + B: a jump cut on Ann (10°)"),
-    (:micro_four_thirds, "0.79", "✓ A + B cut together"),
-  )
-  var layout = side_by_side()
-  layout.replace(2, Item { ..layout.items[2], kind: camera(50, sensor) })
-  expect entries(layout, "A", "Subjects")[0].ends_with("(1.48 m across)")
-  expect entries(layout, "B", "Subjects")[0].ends_with("({across} m across)")
-  check_verdict(layout, verdict)
-}
-
-test "a distance of 2.0248 m is 2.02 m, which makes a jump cut, and one of 2.025 m is 2.03 m" {
-  layout = portrait([item("Near", camera(35), 1800, 2900, 20), item("Far", camera(70), 2500, 3700)])
-  expect entries(layout, "Near", "Subjects")
-    == ["Ann, 2.02 m away, looks right, medium shot (2.08 m across)"]
-  check_verdict(layout, "! Near + Far: a jump cut on Ann (20°)")
-
+test "a distance of 2.025 m is 2.03 m" {
   half = portrait([item("A", camera(35), 2500, 3025)])
   expect entries(half, "A", "Subjects")[0].starts_with("Ann, 2.03 m away")
 }

@@ -93,6 +93,17 @@ pub fn shoulder_and_reflection(side_heading: Heading) -> Plan {
   ])
 }
 
+// Side has Ann both directly and in Glass, and Ben only in Glass.
+pub fn west_mirror_room() -> Plan {
+  plan_of([
+    item("Ann", :speaker, 1000, 1000, 135),
+    item("Ben", :speaker, 2500, 1000, 270),
+    item("Glass", :mirror(2000), 0, 1500, 90),
+    item("Wide", camera(24), 2500, 3500, 0),
+    item("Side", camera(24), 3500, 2500, 270),
+  ])
+}
+
 // Ann is filmed over Ben's shoulder.
 pub fn over_shoulder(lens: Lens, heading: Heading) -> Plan {
   plan_of([
