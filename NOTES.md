@@ -58,7 +58,7 @@
   on the camera's own spot is seen from behind.
 - A subject's distance is the true one from the camera's middle to theirs, directly or by way of the
   mirror's glass, to the nearest centimeter, halves up. Their width is worked out from that rounded
-  distance, and the rounded width decides the size.
+  distance and rounded in the same way, and that figure decides the size.
 
 ### Warnings
 A shot's warnings come in this order.
@@ -106,5 +106,5 @@ A shot's warnings come in this order.
 - Between two presses of `s`, the file counts as unchanged if it has the same bytes. A paste counts as
   another key, and a resize doesn't.
 - What became of a save of the cards shows under them until the next key, and the file isn't watched
-  meanwhile. Unlike a save of the plan, one that fails isn't tried again, and doesn't change the exit
-  code.
+  meanwhile. A save is no step of undo. Unlike a save of the plan, one that fails isn't tried again,
+  and doesn't change the exit code.

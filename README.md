@@ -1,79 +1,76 @@
 # Interview Camera Plan
 
-Sketch a room in the terminal, and place speakers, cameras, lamps, stands, mirrors and walls in it.
-A strip shows each camera's view from left to right, with any equipment that a mirror gives away:
-
-    ┌ Camera 1: 28 mm, 65° wide ─────────┐
-    │C3               C1 L1              │    equipment
-    │      █Ann→██          █Ben←██      │    people, and the way that they look
-    └───────────────═══M1════────────────┘    the mirrors and walls behind them
-     Ann → WS, Ben ← WS
-     Gear: Camera 3, Camera 1 in Mirror 1, Lamp 1 in Mirror 1
-     Ben also shows in Mirror 1.
-
-A camera's sensor is full frame (36 mm wide), Super 35 (24 mm) or Micro Four Thirds (18 mm). With
-the lens, it sets the angle of view, and each subject's shot size. The plan has no heights, so sizes
-go by width alone. That's the picture's width where the subject is, or for a reflection by way of
-the mirror:
-
-| Width | Card | Screen |
-|-|-|-|
-| under 0.60 m | extreme close-up | ECU |
-| from 0.60 m | close-up | CU |
-| from 1.00 m | medium close-up | MCU |
-| from 1.50 m | medium shot | MS |
-| from 2.50 m | wide shot | WS |
-
-Every two cameras get a verdict. They may be on opposite sides of the line between two speakers. Or
-else a mirror may reverse the way that a speaker looks, or the order of two speakers, or a speaker
-who faces between the cameras may look left in one shot and right in the other. Or it may be a jump
-cut: both show a speaker directly, or in the same mirror, from less than 30° apart, and the larger
-width is less than one and a half times the smaller.
-
-    ✗ Wide + Far cross Ann–Ben
-    ! Wide + Side: a mirror reverses Ann, Ben
-    ! Left + Right: the gaze flips for Ann
-    ! Left + Near: a jump cut on Ann (18°), Ben (15°)
-    ✓ Wide + Close cut together
-
-Someone who shows both directly and in a mirror is listed and judged by the direct view alone, even
-if that's a sliver of a shoulder, since a plan can't say which image you mean to film. So the shot
-warns `Ann also shows in Glass.`, and if you mean to film the reflection, don't rely on the verdict.
-Nor is there an "in front of" warning if someone covers only that reflection.
-
-A mirror that's turned where it hangs sinks into its wall, and the buried part reflects nothing. So
-every shot warns `Mirror 1 pokes through a wall.` until you move it clear.
-
-There's a setup card to print for the room and for each camera. While they're on the screen, `s`
-saves them all to a text file beside the plan, such as kitchen.txt for kitchen.json. It saves at once
-only if the name is free, or the file holds exactly one of these:
-- what this run last saved there
-- the cards of the plan as it was opened
-- the plan's cards now
-
-A file can't tell whose cards it holds. So any other cards are left alone, whether they're another
-plan's, have a note typed in them, or are this plan's from further back. The screen then says
-`Cards not saved: kitchen.txt has other cards. Press s again to replace them.` If the very next key
-is `s`, and the file hasn't changed meanwhile, it's replaced. Otherwise the next `s` starts over. A
-file that isn't cards, or is the plan, is refused however often you press, and the screen says why.
+This program helps a documentary crew plan an interview before they walk into the room. You sketch
+the room in a terminal, and place speakers, cameras, lamps, stands, mirrors and walls in it. It shows
+what each camera sees, including equipment that a mirror gives away, and tells you which shots will
+cut together. Then it makes a setup card for the room, and one for each camera.
 
 ## Running it
 
-    stet build                                # writes tmp/main
-    tmp/main                                  # opens plan.json, or starts it
-    tmp/main examples/kitchen.json            # an interview with mistakes to mend
-    tmp/main examples/kitchen.json --cards    # prints its cards, for a file or a printer
+You need Stet to build it, and a UTF-8 terminal of 80 by 24 or more.
 
-It's meant for a UTF-8 terminal of 80 by 24 or more. The plan is saved as it changes. One from
-before there were sensors opens with its cameras full frame. Once it's changed and saved, a build
-from before then refuses it.
+    stet build                   # writes tmp/main
+    tmp/main                     # opens plan.json, or starts with an empty room
+    tmp/main day.json            # does the same with day.json
+    tmp/main day.json --cards    # prints that plan's cards, without opening the screen
 
-If it can't be saved when the program ends, even by a closed terminal, it's printed, and rescued to a
-new file such as plan.json.unsaved-1, which opens like any plan. That takes the lowest number whose
-name is free, and the last message names it. If it can't be written either, as on a full disk, the
-message says so, and the print is the only copy. So if the terminal has gone too, the plan is lost.
-There's no last save or rescue after SIGKILL, or if a frozen terminal holds the program up for 5 s
-after a signal.
+## An example: mending the kitchen
+
+The kitchen example is an interview with two mistakes. A plan is saved as it changes, so open a copy:
+
+    stet build
+    cp examples/kitchen.json tmp/kitchen.json
+    tmp/main tmp/kitchen.json
+
+The sketch is on the left, with the cuts below it. Camera 3 is on the far side of the line between
+Ann and Ben, so they would swap sides whenever you cut to it:
+
+    ✗ Camera 1 + Camera 3 cross Ann–Ben
+    ✗ Camera 2 + Camera 3 cross Ann–Ben
+    ✓ Camera 1 + Camera 2 cut together
+
+On the right, a strip shows each camera's view from left to right. Camera 1 sees itself and a lamp
+in the mirror:
+
+    ┌ Camera 1: 28 mm, 65° wide ──────┐
+    │C3             C1░L1             │    equipment
+    │      █Ann→█         █Ben←█      │    people, and the way that they look
+    └──────────────═══M1═══───────────┘    the mirrors and walls behind them
+     Ann → WS, Ben ← WS
+     Gear: Camera 3, Camera 1 in
+     Mirror 1, Lamp 1 in Mirror 1
+     Ben also shows in Mirror 1.
+
+1. Press Tab twice to select Camera 3. Press Shift-Down four times and Shift-Right once, which
+   brings it over the line. Press `f` three times to turn it to Ben. All three cuts now get ✓.
+2. Press Tab five times to select Mirror 1, and `x` to take it down. Now no shot has any gear in it,
+   or any warning.
+3. Press `v` to see the cards, and `s` to save them. The screen says
+   `Saved the cards in tmp/kitchen.txt.`
+4. Press `q` to close the cards, and `q` again to quit.
+
+The file tmp/kitchen.txt is now ready to print, and `tmp/main tmp/kitchen.json --cards` prints the
+same text. Its last card is this one:
+
+    ┌──────────────────────────────────────────────────────────────────────┐
+    │ Camera 3                                                             │
+    ├──────────────────────────────────────────────────────────────────────┤
+    │ Place  1.00 m east, 2.70 m south of the north-west corner            │
+    │ Aim    NE 61°                                                        │
+    │ Lens   85 mm, 24° wide on full frame                                 │
+    │                                                                      │
+    │ Subjects, left to right                                              │
+    │ - Ben, 2.51 m away, looks left, medium close-up (1.06 m across)      │
+    │                                                                      │
+    │ Equipment in the shot                                                │
+    │   None                                                               │
+    │                                                                      │
+    │ Cuts (✗ crosses the speakers' line, ! reverses or jumps)             │
+    │ - ✓ Camera 1 + Camera 3 cut together                                 │
+    │ - ✓ Camera 2 + Camera 3 cut together                                 │
+    └──────────────────────────────────────────────────────────────────────┘
+
+## Keys
 
 | Key | What it does |
 |-|-|
@@ -91,10 +88,87 @@ after a signal.
 | `v` | View the cards. There, `s` saves them to a text file, and `p` prints them and quits |
 | `?`, `q` | Help, quit |
 
+## What it tells you
+
+NOTES.md has the finer points of these rules.
+
+**Shot sizes.** A camera's sensor is full frame (36 mm wide), Super 35 (24 mm) or Micro Four Thirds
+(18 mm). The sensor and the lens set the angle of view, and each subject's shot size. The size goes
+by the picture's width where the subject is, which for a reflection is measured by way of the mirror.
+
+| Width | Card | Screen |
+|-|-|-|
+| under 0.60 m | extreme close-up | ECU |
+| from 0.60 m | close-up | CU |
+| from 1.00 m | medium close-up | MCU |
+| from 1.50 m | medium shot | MS |
+| from 2.50 m | wide shot | WS |
+
+**Cuts.** Every two cameras get one verdict, and the verdicts are listed in this order.
+- They get ✗ if they're on opposite sides of the line between two speakers.
+- Otherwise they get ! if a mirror reverses the way that a speaker looks, or the order of two
+  speakers. They also get it if a speaker who faces between them looks left in one shot and right in
+  the other, or if it's a jump cut. In a jump cut, both show a speaker directly, or in the same
+  mirror, from less than 30° apart, and the larger width is less than one and a half times the
+  smaller.
+- Otherwise they get ✓.
+
+Here is one of each kind:
+
+    ✗ Wide + Far cross Ann–Ben
+    ! Wide + Side: a mirror reverses Ann, Ben
+    ! Left + Right: the gaze flips for Ann
+    ! Left + Near: a jump cut on Ann (18°), Ben (15°)
+    ✓ Wide + Close cut together
+
+**Warnings.** A shot can have four kinds.
+- `Mirror 1 pokes through a wall.` A mirror that's turned where it hangs sinks into its wall, and the
+  buried part reflects nothing. Every shot says so until you move it clear.
+- `Ben is in front of Ann.` He covers her middle.
+- `Lamp 1 pokes through Wall 1.` Part of it is on each side, so the wall may not hide it.
+- `Ann also shows in Mirror 1.` She's in the picture both directly and as a reflection.
+
+## Saving
+
+**The plan** is saved as it changes, and the screen says `Not saved` while that fails. If it still
+can't be saved when the program ends, even by a closed terminal, it's printed, and rescued to a new
+file such as plan.json.unsaved-1, which opens like any plan. That takes the lowest number whose name
+is free, and the last message names it.
+
+**The cards** are saved when you press `s` while they're on the screen. They go to a text file beside
+the plan, such as kitchen.txt for kitchen.json. They're saved at once if that name is free, or if the
+file holds exactly what this run last saved there, the cards of the plan as it was opened, or the
+plan's cards now.
+
+A file can't tell whose cards it holds. So any other cards are left alone, whether they're another
+plan's, have a note typed in them, or are this plan's from further back. The screen then says
+`Cards not saved: kitchen.txt has other cards. Press s again to replace them.` If the very next key
+is `s`, and the file hasn't changed meanwhile, it's replaced. Otherwise the next `s` starts over. A
+file that isn't cards, or is the plan, is refused however often you press, and the screen says why.
+
+## Limits
+
+- The plan has no heights, so shot sizes go by width alone.
+- Someone who's in direct view is listed and judged by that view alone, even if it's a sliver of a
+  shoulder, since a plan can't say which image you mean to film. The shot warns that they also show
+  in the mirror, but their covered reflection gets no "in front of" warning. If you mean to film the
+  reflection, don't rely on the verdict.
+- Names that start alike, such as Interviewer and Interviewee, can share a label on the sketch and
+  in the strip. The text under the strip has them in full.
+- At 80 by 24, the cards cover the plan's `Not saved` line.
+- Ctrl-Z right after a change leaves it unsaved until the program resumes or ends.
+- If a rescue can't be written either, as on a full disk, the last message says so, and the print is
+  the only copy. So if the terminal has gone too, the plan is lost.
+- There's no last save or rescue after SIGKILL, or if a frozen terminal holds the program up for 5 s
+  after a signal.
+- A plan from before there were sensors opens with its cameras full frame. Once it's changed and
+  saved, a build from before then refuses it.
+
 ## What's proved
 
 The proofs are about the shots and cuts that the program works out, and about saving. That the screen
-and the cards show all that was worked out, in the right words, is only tested.
+and the cards show all that was worked out, in the right words, is only tested. `stet prove` checks
+the proofs, and `stet test --scripts` runs the tests.
 
 **Along one line of sight.** These are exact, and `src/light.stet` says what seeing means.
 - A line finds just those things whose outline it reaches before it touches any wall or mirror,
@@ -142,11 +216,7 @@ plan has been written to the new file.
 **In a save of the cards.** They count as saved only once a text made from the plan as it stands has
 been written, under the name that's given to the screen. A file is replaced only if it holds what
 this run last saved, the cards of the plan as it was opened or as it stands, or else text that looks
-like cards and is just what was confirmed. These are only tested:
-- That the text has every card, and is what `--cards` prints.
-- That the plan's own cards are always replaced, and that nothing but cards is taken for cards.
-- That only a second `s` in a row confirms, and that the plan as opened is the one that's remembered.
-- The choice of the name, that it's never the plan's, and that the message shows until the next key.
+like cards and is just what was confirmed.
 
 **In any write.** The program only makes a file whose name is free, or replaces one that still holds
 what it expects. For the plan, that's what this run last read or wrote there. For the cards, it's a
@@ -155,24 +225,29 @@ another program makes in that instant can be lost.
 
 ## What's only tested
 
-The proofs stop where floating point begins. These are compared with a model of bouncing light, which
-starts from the plan and calls none of the program's geometry. Its random rooms are from 1 m to 50 m,
-with lenses from 8 mm to 400 mm on every sensor.
-- That each shape has the right size and place, and that a mirror faces the right way.
-- That each line is aimed at its piece of the picture, and that one line a piece is enough to find
-  everything in view. Something that shows for less than about 1/10,000 of the picture's width may
-  be missed.
-- Which way someone looks, how far away they are by way of a mirror, and how many degrees apart they
-  see two cameras.
-- Each sensor's width, and the name of each shot size.
-- The order of ties and of equipment, and the choice among several mirrors.
-- Who's in front of whom, directly or in a mirror, and whether someone's own middle is in the picture.
-- Which mirrors poke through a wall, and that every shot says so first.
-- The verdicts' words, and that their order is ✗, !, ✓.
+The proofs stop where floating point begins. From there on, the program is compared with a model of
+bouncing light, which starts from the plan and calls none of the program's geometry. Its random rooms
+are from 1 m to 50 m, with lenses from 8 mm to 400 mm on every sensor. The tests check these things:
+- Each shape has the right size and place, and a mirror faces the right way.
+- Each line is aimed at its piece of the picture, and one line a piece is enough to find everything
+  in view. Something that shows for less than about 1/10,000 of the picture's width may be missed.
+- The program has the right answer for which way someone looks, how far away they are by way of a
+  mirror, and how many degrees apart they see two cameras.
+- Each sensor has the right width, and each shot size the right name.
+- Ties and equipment are in order, and the right one of several mirrors is chosen.
+- The right person is said to be in front of another, directly or in a mirror, going by whether the
+  other's own middle is in the picture.
+- Just the mirrors that poke through a wall are named, and every shot names them first.
+- The verdicts have the right words, and their order is ✗, !, ✓.
 
 In the same rooms, the printed cards are read back. Their subjects, sizes, gear, warnings, cuts and
 marks are compared with the text on the screen, and their marks with the plan and the sketch.
 With random names from many scripts, every row has to fit its box, and lose no letter.
+
+For a save of the cards, it's only tested that the text has every card, and is what `--cards` prints.
+The same goes for always replacing the plan's own cards, taking nothing else for cards, confirming
+only by a second `s` in a row, and remembering the plan as it was opened. The choice of the name,
+which is never the plan's, and showing the message until the next key, are only tested too.
 
 The other warnings, the strip, the keys, undo and names that look alike are tested with examples and
 generated inputs. So is the rest of saving: when it happens, that it goes to the right file, which

@@ -46,3 +46,20 @@ test "the cards can be printed from the screen, and the plan is still saved" {
   expect run_on("pcvp") == 0 and saved_names() == "Person 1, Camera 1"
   expect Stdout.out.ends_with(cards_of(PlanFile.load("plan.json").saved))
 }
+
+test "the example in README.md mends the kitchen and saves its cards" {
+  (shift_down, shift_right) = ("\x1b[1;2B", "\x1b[1;2C")
+  open_kitchen("tmp/kitchen.json")
+  code = run_with(() => {
+    opened = press("")
+    expect opened.count("✗") == 2 and opened.contains("Lamp 1 in Mirror 1")
+    expect press("\t\t{shift_down.repeat(4)}{shift_right}fff").count("✓") == 3
+    expect not press("{"\t".repeat(5)}x").contains("Gear")
+    expect press("vs").contains("Saved the cards in tmp/kitchen.txt.")
+    _ = press("qq")
+  })
+
+  saved = Fs.files["tmp/kitchen.txt"]
+  expect code == 0 and saved == cards_as_printed() and not saved.contains("Watch out")
+  expect saved.contains("- Ben, 2.51 m away, looks left, medium close-up (1.06 m across)")
+}
