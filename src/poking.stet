@@ -21,9 +21,9 @@ fn poking_mirrors(layout: Plan) -> List<Size> {
   walls = layout.items.filter(item => item.kind is :wall(_)).filter_map(item => Panel.of(item))
   var found = List<Size>()
   for index, item in layout.items {
-    if item.kind is :mirror(_)
-        and Panel.of(item) is some(glass)
-        and (glass.true_ends().any(end => is_beyond(layout.room, end)) or crosses(glass, walls)) {
+    if item.kind is not :mirror(_) { continue }
+    glass = scene.glass_of(item)
+    if glass.true_ends().any(end => is_beyond(layout.room, end)) or crosses(glass, walls) {
       found.push(index)
     }
   }
